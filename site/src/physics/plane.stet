@@ -1,0 +1,15 @@
+// Places and velocities in the plane of the picture. Lengths are in millimeters, and y points down.
+import vectors { Vec2 }
+
+pub type Vector = Vec2<F64>
+
+pub const zero = vector(0.0, 0.0)
+
+pub fn vector(x: F64, y: F64) -> Vector { Vec2 { x, y } }
+
+// A positive angle, in radians, turns clockwise on the screen.
+pub fn turned(arrow: Vector, angle: F64) -> Vector {
+  arrow.rotate(vector(angle.cos(), angle.sin()))
+}
+
+pub fn distance(a: Vector, b: Vector) -> F64 { (a - b).length() }
