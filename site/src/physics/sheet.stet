@@ -83,6 +83,17 @@ pub fn Sheet.seams(self) -> List<Seam> {
   seams
 }
 
+// A cell's four seams, clockwise from the top, each with the cell that's beyond it.
+pub fn Sheet.sides_of(self, cell: Size) -> [(Seam, Int); 4] {
+  (right, below) = (cell + 1, cell + @columns)
+  [
+    (Seam { cell, side: :top }, cell - @columns),
+    (Seam { cell: right, side: :left }, right),
+    (Seam { cell: below, side: :top }, below),
+    (Seam { cell, side: :left }, cell - 1),
+  ]
+}
+
 pub fn Sheet.place_of(self, corner: Int) -> Vector {
   column = F64(corner % @columns) - F64(@columns) / 2.0
   row = F64(corner / @columns) - F64(@rows()) / 2.0
@@ -99,3 +110,29 @@ pub fn Sheet.cut(edit self, seam: Seam) {
 
   if @conducts(seam) { @cuts.add(seam) }
 }
+
+// Takes out the metal that isn't kept, and returns it as a sheet of its own.
+pub fn Sheet.split_off(edit self, is_kept: [Bool]) -> Sheet {
+  require is_kept.size == @cell_count()
+
+  // Each cell of metal ends up in just one of the two.
+  claim every cell in 0..is_kept.size {
+    @is_metal(cell) == ((old self).is_metal(cell) and is_kept[cell])
+      and result.is_metal(cell) == ((old self).is_metal(cell) and not is_kept[cell])
+  }
+
+  offcut = Sheet {
+    ..self,
+    metal: List.filled_by(@metal.size, cell => @metal[cell] and not is_kept[cell]),
+  }
+
+  @metal = List.filled_by(@metal.size, cell => @metal[cell] and is_kept[cell])
+  offcut
+}
+
+pub fn Sheet.metal_cells(self) -> List<Int> {
+  List.filled_by(@metal.size, cell => cell).filter(cell => @metal[cell])
+}
+
+// In millimeters.
+pub fn Sheet.sawn_length(self) -> F64 { F64(@cuts.size) * cell_size }
