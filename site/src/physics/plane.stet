@@ -5,6 +5,9 @@ pub type Vector = Vec2<F64>
 
 pub const zero = vector(0.0, 0.0)
 
+// In millimeters a second, each second.
+pub const gravity = vector(0.0, 9810.0)
+
 pub fn vector(x: F64, y: F64) -> Vector { Vec2 { x, y } }
 
 // A positive angle, in radians, turns clockwise on the screen.
@@ -13,3 +16,6 @@ pub fn turned(arrow: Vector, angle: F64) -> Vector {
 }
 
 pub fn distance(a: Vector, b: Vector) -> F64 { (a - b).length() }
+
+// Where something is, and its velocity in millimeters a second.
+pub data Motion { place: Vector, velocity: Vector = zero }

@@ -1,0 +1,145 @@
+// A piece of metal on its mount, which a passing magnet stirs and drags along.
+import ./circuit { Circuit, Drag }
+import ./flow { Flow }
+import ./metal { Metal }
+import ./mount { Mount, Pose, friction, own_inertia }
+import ./plane { Motion, Vector, gravity, turned, vector, zero }
+import ./saw { Line }
+import ./sheet { Sheet }
+
+// How a piece is set up. The mount holds it at its `grips`, which are places on the sheet.
+pub data Setup { name: Text, home: Vector, mount: Mount, grips: List<Vector> }
+
+// What a piece is made of.
+pub data Stock { metal: Metal, sheet: Sheet }
+
+pub type Piece {
+  pub readonly setup: Setup,
+  pub readonly metal: Metal,
+  pub readonly circuit: Frozen<Circuit>,
+  pub readonly flow: Flow,
+  pub readonly travel: F64 = 0.0,
+  pub readonly speed: F64 = 0.0,
+  weight: Weight,
+}
+  // Current never crosses a cut, even one that has only just been made.
+  claim @flow.keeps_to(@circuit.sheet)
+
+// How hard a piece is to set moving, and the sum of its cells' levers, each times its mass.
+type Weight { inertia: F64, leverage: Vector }
+
+fn Weight.of(stock: Stock, mount: Mount) -> Weight {
+  var weight = Weight { inertia: own_inertia(mount), leverage: zero }
+  for cell in stock.sheet.metal_cells() {
+    lever = mount.lever(stock.sheet.middle_of(cell))
+    weight.inertia += lever.length_squared() * stock.metal.cell_mass()
+    weight.leverage += lever * stock.metal.cell_mass()
+  }
+
+  weight
+}
+
+pub fn Piece.new(take setup: Setup, stock: Stock) -> Piece {
+  claim identical(result.circuit.sheet, stock.sheet) and result.flow.is_still()
+
+  Piece {
+    setup,
+    metal: stock.metal,
+    circuit: Frozen.of(Circuit(stock.sheet)),
+    flow: Flow.still(stock.sheet.columns),
+    weight: Weight.of(stock, setup.mount),
+  }
+}
+
+pub fn Piece.stock(self) -> Stock { Stock { metal: @metal, sheet: @circuit.sheet } }
+pub fn Piece.pose(self) -> Pose { @setup.mount.pose(@setup.home, @travel) }
+
+// Changes the piece's metal or its shape, and lets it go on moving.
+pub fn Piece.restock(edit self, stock: Stock) {
+  claim identical(@circuit.sheet, stock.sheet)
+
+  self = Piece { ..Piece(@setup, stock), travel: @travel, speed: @speed }
+}
+
+// Saws along a line in the world, and returns the part of the sheet that falls off.
+pub fn Piece.saw(edit self, line: Line) -> Sheet {
+  var stock = @stock()
+  on_sheet = Line { from: @pose().to_sheet(line.from), to: @pose().to_sheet(line.to) }
+  saw.cut_along(edit stock.sheet, on_sheet)
+  offcut = saw.drop_loose_metal(edit stock.sheet, @setup.grips)
+  if stock != @stock() { @restock(stock) }
+  offcut
+}
+
+pub fn Piece.send_home(edit self) {
+  @travel = 0.0
+  @speed = 0.0
+  @flow = Flow.still(@circuit.sheet.columns)
+}
+
+// The magnet's place on the sheet, and its velocity past the metal there.
+fn Piece.view_of(self, magnet: Motion) -> Motion {
+  claim if magnet.velocity == zero and @speed == 0.0 { result.velocity == zero }
+
+  pose = @pose()
+  place = pose.to_sheet(magnet.place)
+  if magnet.velocity == zero and @speed == 0.0 { return Motion { place } }
+  Motion {
+    place,
+    velocity: turned(magnet.velocity, -pose.angle) - @setup.mount.lever(place) * @speed,
+  }
+}
+
+// Works out the currents that the magnet's motion makes.
+pub fn Piece.stir(edit self, magnet: Motion) {
+  claim identical(self, Piece { ..old self, flow: @flow })
+  claim if magnet.velocity == zero and @speed == 0.0 { @flow.is_still() }
+
+  seen = @view_of(magnet)
+  @flow = @circuit.flow(seen.place, seen.velocity, @metal.conductance())
+}
+
+// The force on the magnet in newtons, and the joules that the currents turned into heat.
+pub data Braking { force: Vector = zero, heat: F64 = 0.0 }
+pub Braking is vector
+
+// Lets the currents slow the magnet for a moment, and push the piece as hard the other way.
+pub fn Piece.brake(edit self, edit magnet: Motion, mass: F64, seconds: F64) -> Braking {
+  seen = @view_of(magnet)
+  if seen.velocity == zero { return Braking {} }
+  drag = @circuit.drag(seen.place, @metal.conductance())
+  lever = @setup.mount.lever(seen.place)
+  inertia = @weight.inertia
+
+  // The push is worked out from the velocity that it leaves, so it can never overshoot, however
+  // light the piece is.
+  slip = solve(seen.velocity, after => {
+    push = drag.force_against(after) * seconds
+    after - push / mass - lever * (lever.dot(push) / inertia)
+  })
+
+  impulse = drag.force_against(slip) * seconds
+  push_on_magnet = turned(impulse, @pose().angle)
+  magnet.velocity += push_on_magnet / mass
+  @speed -= lever.dot(impulse) / inertia
+  heat = -impulse.dot(seen.velocity + slip) / 2.0
+  Braking { force: push_on_magnet / seconds / 1e3, heat: heat / 1e6 }
+}
+
+// Finds the vector that a linear function turns into `target`, by Cramer's rule.
+fn solve(target: Vector, linear: fn(Vector) -> Vector) -> Vector {
+  (first, second) = (linear(vector(1.0, 0.0)), linear(vector(0.0, 1.0)))
+  vector(target.cross(second), first.cross(target)) / first.cross(second)
+}
+
+// Moves the piece on by its own weight and momentum.
+pub fn Piece.coast(edit self, seconds: F64) {
+  pull = @weight.leverage.dot(turned(gravity, -@pose().angle))
+  @speed += pull / @weight.inertia * seconds
+  @speed *= (-friction(@setup.mount) * seconds).exp()
+  @travel += @speed * seconds
+  if @setup.mount is :trolley(least, most) and not (least <= @travel <= most) {
+    @travel = @travel.clamp(least, most)
+    @speed *= -0.3
+  }
+}

@@ -1,0 +1,91 @@
+const mass = 0.2
+
+fn plate_on(mount: Mount, metal: Metal = :copper) -> Piece {
+  setup = Setup { name: "Plate", home: vector(100.0, 100.0), mount, grips: [vector(-40.0, -40.0)] }
+  Piece(setup, Stock { metal, sheet: Sheet.plate(80.0, 80.0) })
+}
+
+fn passing_center() -> Motion {
+  Motion { place: vector(100.0, 100.0), velocity: vector(1000.0, 0.0) }
+}
+
+// In joules.
+fn kinetic_energy(piece: Piece, magnet: Motion) -> F64 {
+  (mass * magnet.velocity.length_squared() + piece.weight.inertia * piece.speed.powi(2)) / 2e6
+}
+
+test "a trolley gains the momentum that the magnet loses, until they move as one" {
+  var piece = plate_on(:trolley(-500.0, 500.0)), magnet = passing_center()
+  for _ in 0..100 { _ = piece.brake(edit magnet, mass, 0.01) }
+
+  // The plate is 25.6 cubic centimeters of copper, and its trolley weighs 30 grams.
+  shared_speed = 1000.0 * mass / (mass + 0.229_376 + 0.03)
+  expect piece.speed.is_near(shared_speed, 0.01) and magnet.velocity.x.is_near(shared_speed, 0.01)
+  piece.stir(magnet)
+  expect piece.flow.strongest_eddy() == 0.0
+}
+
+type Offset = Int where -60 <= it <= 60
+
+const mounts: List<Mount> = [:clamp, :trolley(-99.0, 99.0), :strings(vector(0.0, -120.0)), :axle]
+
+test "braking never adds energy, and all that it takes is heat" (
+  metal: Metal,
+  x: Offset,
+  y: Offset,
+  speed: Offset,
+  turn: Offset,
+) {
+  for mount in mounts {
+    var piece = Piece {
+      ..plate_on(mount, metal: metal),
+      travel: F64(turn) / 200.0,
+      speed: F64(speed) / 9.0,
+    }
+
+    var magnet = Motion {
+      place: vector(100.0 + F64(x), 100.0 + F64(y)),
+      velocity: vector(700.0, -400.0),
+    }
+
+    before = kinetic_energy(piece, magnet)
+    heat = piece.brake(edit magnet, mass, 0.5).heat
+    expect heat >= 0.0 and (before - heat).is_near(kinetic_energy(piece, magnet), 1e-9)
+  }
+}
+
+test "a magnet that passes under a pivot to the right swings the piece to the right" {
+  var piece = plate_on(:strings(vector(0.0, -120.0))), magnet = passing_center()
+  _ = piece.brake(edit magnet, mass, 0.05)
+  piece.coast(0.01)
+  expect piece.pose().center.x > 101.0 and piece.pose().center.y < 100.0
+}
+
+test "a hanging piece swings with a pendulum's period" {
+  var piece = Piece { ..plate_on(:strings(vector(0.0, -400.0))), travel: 0.05 }
+  var seconds = 0.0
+  while piece.speed <= 0.0 {
+    piece.coast(0.001)
+    seconds += 0.001
+  }
+
+  // Half of 2π √(0.4 m / g) is 0.634 s, and friction adds a little.
+  expect 0.634 < seconds < 0.645
+}
+
+test "the currents go with the metal's conductivity" {
+  var copper = plate_on(:clamp), lead = plate_on(:clamp, metal: :lead)
+  copper.stir(passing_center())
+  lead.stir(passing_center())
+  expect (copper.flow.strongest_eddy() / lead.flow.strongest_eddy()).is_near(59.6 / 4.8, 0.01)
+}
+
+test "sawing a piece that has turned cuts it where the line is now" {
+  var piece = Piece { ..plate_on(:axle), travel: 1.5708 }
+
+  // The grip has turned to the top right, so the quarter on the left falls off.
+  offcut = piece.saw(Line { from: vector(80.0, 0.0), to: vector(80.0, 200.0) })
+  expect offcut.metal_cells().size == 100
+  expect every cell in offcut.metal_cells() { offcut.middle_of(cell).y > 20.0 }
+  expect piece.travel == 1.5708
+}
