@@ -1,0 +1,71 @@
+// Draws sheets of metal, in their own coordinates.
+import browser
+import ../physics/metal { Metal }
+import ../physics/mount { Pose }
+import ../physics/plane { vector }
+import ../physics/sheet { Sheet }
+import ./contours
+import ./strokes { Pen, add_curve, gradient, halo, line, scatter, stroke }
+
+// The metals are dark with age, which lets the currents shine on them.
+data Finish { dark: Literal, light: Literal, edge: Literal, tarnish: Literal }
+
+table finish_of(metal: Metal) -> Finish {
+  :copper   => Finish { dark: "#522511", light: "#8c4626", edge: "#e39a68", tarnish: "#2c6b5a40" }
+  :aluminum => Finish { dark: "#3f4a55", light: "#707d89", edge: "#cfd9e2", tarnish: "#c5d0d826" }
+  :brass    => Finish { dark: "#4c3c10", light: "#877024", edge: "#e3c862", tarnish: "#2a220c55" }
+  :lead     => Finish { dark: "#23273a", light: "#3d435c", edge: "#858cab", tarnish: "#9aa0b526" }
+  :steel    => Finish { dark: "#283438", light: "#55676b", edge: "#a9c0c4", tarnish: "#6b452833" }
+}
+
+// Has `draw` use the coordinates of a sheet that's in that pose.
+pub fn in_pose(pen: Pen, pose: Pose, draw: fn()) {
+  pen.save()
+  pen.translate(pose.center.x, pose.center.y)
+  pen.rotate(pose.angle)
+  draw()
+  pen.restore()
+}
+
+// Draws the sheet, and has `decorate` draw on it. Nothing of that shows off the metal or in a cut.
+pub fn draw_sheet(pen: Pen, sheet: Sheet, metal: Metal, decorate: fn()) {
+  finish = finish_of(metal)
+  pen.save()
+  pen.begin_path()
+  for outline in contours.outlines(sheet) { add_curve(pen, outline) }
+
+  corner = sheet.place_of(0)
+  pen.fill_style =
+    gradient(pen, corner, -corner, [finish.dark, finish.light, finish.dark, finish.dark])
+  pen.fill()
+  stroke(pen, 0.9, finish.edge)
+  pen.clip()
+  draw_wear(pen, sheet, finish)
+  decorate()
+  draw_cuts(pen, sheet, finish)
+  pen.restore()
+}
+
+fn draw_wear(pen: Pen, sheet: Sheet, finish: Finish) {
+  corner = sheet.place_of(0)
+  for mark in 1..9 {
+    place = corner * vector(2.0 * scatter(mark) - 1.0, 2.0 * scatter(mark + 20) - 1.0)
+    halo(pen, place, 14.0 + 22.0 * scatter(mark + 40), finish.tarnish)
+    scratch = vector(24.0 * scatter(mark + 60), 14.0 * scatter(mark + 80) - 9.0)
+    line(pen, -place, scratch - place, 0.3, "rgb(255 255 255 / 0.1)")
+  }
+}
+
+fn draw_cuts(pen: Pen, sheet: Sheet, finish: Finish) {
+  pen.begin_path()
+  for seam in sheet.cuts {
+    // A cut that has lost the metal on one side has become an edge.
+    if not (sheet.is_metal(seam.cell) and sheet.is_metal(seam.neighbor(sheet.columns))) { continue }
+    (start, end) = (sheet.place_of(seam.start(sheet.columns)), sheet.place_of(seam.end()))
+    pen.move_to(start.x, start.y)
+    pen.line_to(end.x, end.y)
+  }
+
+  stroke(pen, 2.3, finish.edge)
+  stroke(pen, 1.6, "#07101a")
+}

@@ -1,0 +1,28 @@
+// Draws one frame of the bench, from back to front.
+import browser
+import ../physics/bench { Bench }
+import ../physics/piece { Piece }
+import ./currents
+import ./fittings
+import ./metalwork { draw_sheet, in_pose }
+import ./scenery
+import ./strokes { Pen }
+import ./tackle
+
+pub fn draw(pen: Pen, bench: Bench, clock: F64) {
+  pen.clear_rect(0, 0, scenery.size.x + 1.0, scenery.size.y + 1.0)
+  fittings.draw_beam(pen)
+  for piece in bench.pieces { draw_piece(pen, piece, clock) }
+
+  tackle.draw(pen, bench.magnet, bench.braking.force)
+}
+
+fn draw_piece(pen: Pen, piece: Piece, clock: F64) {
+  sheet = piece.circuit.sheet
+  fittings.draw_support(pen, piece)
+  in_pose(pen, piece.pose(), () => {
+    draw_sheet(pen, sheet, piece.metal, () => currents.draw(pen, piece.flow, sheet, clock))
+  })
+
+  fittings.draw_bolts(pen, piece)
+}

@@ -1,0 +1,66 @@
+// The canvas that the bench is drawn on, and the pointer that works it.
+import browser
+import ./lab
+import ./physics/plane { Vector, vector }
+import ./picture/scene
+import ./picture/scenery
+import ./picture/strokes { Pen }
+
+pub view Stage() {
+  <div class="stage">
+    <canvas aria-hidden="true" on.mount={await keep_scenery_painted(element)}></canvas>
+    <canvas
+      id="bench"
+      role="img"
+      aria-label="The bench"
+      on.mount={await animate(element)}
+      on.pointerdown={lab.press(place_of(event))}
+      on.pointermove={lab.move(place_of(event))}
+      on.pointerup={lab.release()}
+      on.pointercancel={lab.release()}
+    ></canvas>
+  </div>
+}
+
+fn place_of(event: PointerEvent) -> Vector {
+  vector(event.x, event.y) * (scenery.size.x / event.width)
+}
+
+fn animate(canvas: HTMLCanvasElement) {
+  pen = canvas.get_context("2d") else return
+  var last_frame = await Window.next_frame()
+  loop {
+    now = await Window.next_frame()
+
+    // A hidden tab gets no frames, so a long gap counts as a short one.
+    lab.advance(min(now - last_frame, 50.0) / 1000.0)
+    last_frame = now
+    _ = fit(canvas, pen)
+    scene.draw(pen, lab.bench, lab.clock)
+  }
+}
+
+// The scenery never moves, so it has a canvas of its own, behind the bench's.
+fn keep_scenery_painted(canvas: HTMLCanvasElement) {
+  pen = canvas.get_context("2d") else return
+  loop {
+    if fit(canvas, pen) { scenery.draw(pen) }
+    _ = await Window.next_frame()
+  }
+}
+
+// Gives the canvas a pixel for each of the screen's, and has the pen measure in millimeters. It
+// returns true if that wiped the canvas.
+fn fit(canvas: HTMLCanvasElement, pen: Pen) -> Bool {
+  pixels = F64(canvas.client_width) * min(window.device_pixel_ratio, 2.0)
+  width = pixels.round().to_int_clamped(1, 2400)
+  scale = F64(width) / scenery.size.x
+  height = (scenery.size.y * scale).round().to_int_clamped(1, 2400)
+  if canvas.width == width and canvas.height == height { return false }
+  canvas.width = width
+  canvas.height = height
+  pen.scale(scale, scale)
+  pen.line_cap = :round
+  pen.line_join = :round
+  true
+}
