@@ -43,6 +43,8 @@ aside { gap: 1rem }
 .stage { position: relative; aspect-ratio: 4 / 3; border-radius: 0.75rem; box-shadow: 0 0 0 1px var(--line) }
 .stage canvas { position: absolute; inset: 0; width: 100%; height: 100%; border-radius: inherit }
 #bench { touch-action: none; cursor: grab }
+#bench:active { cursor: grabbing }
+#bench.sawing { cursor: crosshair }
 
 .tools { display: flex; flex-wrap: wrap; align-items: center; gap: 0.5rem }
 
@@ -52,6 +54,10 @@ aside { gap: 1rem }
 .meters dt { color: var(--muted-foreground); font-size: 0.8rem }
 .meters dd { margin: 0; color: var(--muted-foreground); white-space: nowrap }
 .meters b { color: var(--foreground); font-size: 1.4rem; line-height: 1.1; font-variant-numeric: tabular-nums }
+
+.pieces { display: grid; gap: 0.25rem; margin: 0; padding: 0; list-style: none }
+.pieces li { display: grid; grid-template-columns: 4.5rem 1fr 6rem; align-items: center; gap: 0.5rem }
+.pieces small { color: var(--muted-foreground); text-align: right; font-variant-numeric: tabular-nums }
 
 @media (max-width: 54rem) {
   .lab { grid-template-columns: minmax(0, 1fr); padding: 0.75rem 0.5rem 2rem }

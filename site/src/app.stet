@@ -1,4 +1,4 @@
-import icons { Icon }
+import ./controls { Pieces, Tools }
 import ./experiments
 import ./lab
 import ./stage { Stage }
@@ -8,25 +8,30 @@ view Page() {
     <header><h1>"A Magnet in " <em>"Invisible Syrup"</em></h1></header>
     <main>
       <Stage/>
-      <div class="tools">
-        <button class="primary" on.click={lab.launch()}>
-          <Icon name={icons.play}/>{lab.experiment.launch_label}
-        </button>
-      </div>
+      <Tools/>
     </main>
     <aside>
-      <p class="story">{experiments.story(lab.experiment)}</p>
+      <p class="story">{experiments.story(lab.station.experiment)}</p>
       <Meters/>
+      <Pieces/>
     </aside>
   </div>
 }
 
 view Meters() {
   <dl class="meters">
-    <Meter label="Speed" figure={(lab.bench.magnet.speed() / 10.0).to_fixed(0)} unit="cm/s"/>
-    <Meter label="Strongest eddy" figure={lab.bench.strongest_eddy().to_fixed(0)} unit="A"/>
-    <Meter label="Drag" figure={lab.bench.braking.force.length().to_fixed(1)} unit="N"/>
-    <Meter label="Heat made" figure={(lab.bench.braking.heat * 1000.0).to_fixed(0)} unit="mJ"/>
+    <Meter
+      label="Speed"
+      figure={(lab.station.bench.magnet.speed() / 10.0).to_fixed(0)}
+      unit="cm/s"
+    />
+    <Meter label="Strongest eddy" figure={lab.station.bench.strongest_eddy().to_fixed(0)} unit="A"/>
+    <Meter label="Drag" figure={lab.station.bench.braking.force.length().to_fixed(1)} unit="N"/>
+    <Meter
+      label="Heat made"
+      figure={(lab.station.bench.braking.heat * 1000.0).to_fixed(0)}
+      unit="mJ"
+    />
   </dl>
 }
 

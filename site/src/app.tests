@@ -1,10 +1,48 @@
-import test_tabs { css, open_tab, wait }
+import test_tabs { BrowserTab, css, wait }
+import ./helpers { bench, color_at, drag, meters, open_lab, point, press_at, sawn }
 
-test "the copper catches the swinging magnet, and then all is still" with test_tabs {
-  tab = open_tab("/")
+with test_tabs
+
+test "the copper catches the swinging magnet, and then all is still" {
+  tab = open_lab()
   wait(700ms)
-  expect tab.texts(css(".meters dd"))[1] != "0 A"
-  tab.set_frame_rate(20)
+  expect meters(tab)[1] > 20.0
   wait(10s)
   expect tab.texts(css(".meters dd"))[..3] == ["0 cm/s", "0 A", "0.0 N"]
+}
+
+test "a slot is sawn when the pointer is let go, and Undo and Mend take it back" {
+  tab = open_lab()
+  expect tab.is_disabled("Undo") and tab.is_disabled("Mend")
+  tab.click("Saw")
+  press_at(tab, 320.0, 100.0)
+  point(tab, 326.0, 264.0)
+  expect sawn(tab) == ["Not sawn"]
+  tab.pointer_up()
+  expect sawn(tab) == ["10.0 cm sawn"]
+  drag(tab, (100.0, 200.0), (212.0, 200.0))
+  expect sawn(tab) == ["14.0 cm sawn"]
+  tab.click("Undo")
+  expect sawn(tab) == ["10.0 cm sawn"]
+  wait(1s)
+  expect color_at(tab, 320.0, 200.0).r < 40 and color_at(tab, 320.0, 280.0).r > 60
+  tab.click("Mend")
+  wait(100ms)
+  expect sawn(tab) == ["Not sawn"] and color_at(tab, 320.0, 200.0).r > 60
+}
+
+test "metal that's sawn right off falls away" {
+  tab = open_lab()
+  tab.click("Saw")
+  wait(100ms)
+  expect color_at(tab, 320.0, 200.0).r > 60
+  drag(tab, (100.0, 220.0), (400.0, 220.0))
+  wait(1s)
+  expect color_at(tab, 320.0, 200.0).r < 40 and color_at(tab, 320.0, 240.0).r > 60
+}
+
+test "the hand doesn't saw" {
+  tab = open_lab()
+  drag(tab, (320.0, 100.0), (320.0, 264.0))
+  expect sawn(tab) == ["Not sawn"]
 }

@@ -3,6 +3,7 @@ import ./physics/bench { Bench }
 import ./physics/magnet { Tether }
 import ./physics/piece { Piece, Setup, Stock }
 import ./physics/plane { Motion, turned, vector }
+import ./physics/saw { Line }
 import ./physics/sheet { Sheet }
 
 pub table Experiment | title: Str | launch_label: Str {
@@ -41,5 +42,18 @@ fn scrap(width: F64, height: F64) -> Sheet {
   Sheet.shaped(width, height, place => {
     (from_side, from_top) = (width / 2.0 - place.x.abs(), height / 2.0 + place.y)
     from_side + from_top > if place.x < 0.0 { 10.0 } else { 22.0 }
+  })
+}
+
+// The cuts that the page will make if it's asked, while the pieces are at home.
+pub table ready_cuts(experiment: Experiment) -> List<Line> {
+  :swing => comb(Line { from: vector(188.0, 150.0), to: vector(188.0, 304.0) }, 13)
+}
+
+// A row of slots that are 12 mm apart, and begin with that one.
+fn comb(first: Line, count: Size) -> List<Line> {
+  List.filled_by(count, i => {
+    shift = vector(12.0 * F64(i), 0.0)
+    Line { from: first.from + shift, to: first.to + shift }
   })
 }

@@ -1,27 +1,77 @@
 // The page's state, and all that the player can do to it.
-import ./experiments { Experiment }
+import ./debris { Debris }
+import ./experiments
+import ./physics/metal { Metal }
 import ./physics/plane { Vector }
+import ./physics/saw { Line }
+import ./station { Station }
 
 // Real magnets are too quick to follow, so time runs slower than life.
 const pace = 0.5
 
-pub var experiment = Experiment.swing
-pub var bench = experiments.new_bench(:swing)
+pub type Tool = hand | saw
+
+pub var station = Station(:swing)
+pub var tool = Tool.hand
+
+// The line that's being marked out for the saw.
+pub var marked: Line? = none
+pub var debris: List<Debris> = []
 
 // The seconds that have passed on the bench, which the drawings move by.
 pub var clock = 0.0
 
 pub fn advance(real_seconds: F64) {
-  @bench.advance(real_seconds * pace)
+  @station.bench.advance(real_seconds * pace)
   @clock += real_seconds * pace
+  now = @clock
+  @debris.retain(mess => not mess.is_gone(now))
 }
 
-pub fn launch() { @bench.launch(experiments.start(@experiment)) }
+pub fn launch() { @station.launch() }
 
-pub fn press(place: Vector) { @bench.pull_toward(place) }
+pub fn choose_tool(chosen: Tool) {
+  cancel()
+  @tool = chosen
+}
+
+// A gesture is a press, some moves, and then a release or a cancel.
+pub fn press(place: Vector) {
+  match @tool {
+    :hand => @station.bench.pull_toward(place)
+    :saw => @marked = Line { from: place, to: place }
+  }
+}
 
 pub fn move(place: Vector) {
-  if @bench.magnet.hand is not none { @bench.pull_toward(place) }
+  if @station.bench.magnet.hand is not none { @station.bench.pull_toward(place) }
+  if @marked is some(line) { @marked = Line { from: line.from, to: place }.straightened() }
 }
 
-pub fn release() { @bench.let_go() }
+pub fn release() {
+  if @marked is some(line) { saw_along([line]) }
+  cancel()
+}
+
+pub fn cancel() {
+  @marked = none
+  @station.bench.let_go()
+}
+
+// The launch comes first, since it puts the pieces where the cuts expect them.
+pub fn saw_ready_cuts() {
+  launch()
+  saw_along(experiments.ready_cuts(@station.experiment))
+}
+
+fn saw_along(lines: [Line]) {
+  before = @station.bench.pieces
+  offcuts = @station.saw(lines)
+  for i, piece in @station.bench.pieces {
+    @debris.push(Debris.of(before[i], piece.circuit.sheet, offcuts[i], @clock))
+  }
+}
+
+pub fn set_metal(piece: Size, metal: Metal) { @station.set_metal(piece, metal) }
+pub fn mend() { @station.mend() }
+pub fn undo() { @station.undo() }

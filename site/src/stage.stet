@@ -2,24 +2,53 @@
 import browser
 import ./lab
 import ./physics/plane { Vector, vector }
+import ./picture/sawing
 import ./picture/scene
 import ./picture/scenery
 import ./picture/strokes { Pen }
+
+// The pointer that's at work. Any other, such as a second finger, is ignored.
+var pointer: Int? = none
 
 pub view Stage() {
   <div class="stage">
     <canvas aria-hidden="true" on.mount={await keep_scenery_painted(element)}></canvas>
     <canvas
       id="bench"
+      class.sawing={lab.tool == :saw}
       role="img"
       aria-label="The bench"
       on.mount={await animate(element)}
-      on.pointerdown={lab.press(place_of(event))}
-      on.pointermove={lab.move(place_of(event))}
-      on.pointerup={lab.release()}
-      on.pointercancel={lab.release()}
+      on.pointerdown={press(event)}
+      on.pointermove={if event.id == @pointer { lab.move(place_of(event)) }}
+      on.pointerup={if event.id == @pointer { release() }}
+      on.pointercancel={if event.id == @pointer { cancel() }}
     ></canvas>
   </div>
+}
+
+fn press(event: PointerEvent) {
+  if event.button != 0 or (@pointer is some(other) and other != event.id) { return }
+  @pointer = event.id
+  lab.press(place_of(event))
+}
+
+fn release() {
+  @pointer = none
+  lab.release()
+}
+
+fn cancel() {
+  @pointer = none
+  lab.cancel()
+}
+
+// A button that's let go in another window is never reported.
+task cancel_on_leaving {
+  loop {
+    await Window.wait_for(["blur"])
+    cancel()
+  }
 }
 
 fn place_of(event: PointerEvent) -> Vector {
@@ -36,8 +65,15 @@ fn animate(canvas: HTMLCanvasElement) {
     lab.advance(min(now - last_frame, 50.0) / 1000.0)
     last_frame = now
     _ = fit(canvas, pen)
-    scene.draw(pen, lab.bench, lab.clock)
+    draw(pen)
   }
+}
+
+fn draw(pen: Pen) {
+  scene.draw(pen, lab.station.bench, lab.clock)
+  for mess in lab.debris { sawing.draw_debris(pen, mess, lab.clock) }
+
+  if lab.marked is some(line) { sawing.draw_mark(pen, line) }
 }
 
 // The scenery never moves, so it has a canvas of its own, behind the bench's.

@@ -62,10 +62,10 @@ pub fn Bench.pull_toward(edit self, place: Vector) {
 
 pub fn Bench.let_go(edit self) { @magnet.hand = none }
 
-// Saws every piece that the line crosses. It returns what fell off each, in the pieces' order.
-pub fn Bench.saw(edit self, line: Line) -> List<Sheet> {
+// Saws every piece that the lines cross. It returns what fell off each, in the pieces' order.
+pub fn Bench.saw(edit self, lines: [Line]) -> List<Sheet> {
   var offcuts = List<Sheet>()
-  for edit piece in @pieces { offcuts.push(piece.saw(line)) }
+  for edit piece in @pieces { offcuts.push(piece.saw(lines)) }
 
   offcuts
 }

@@ -47,7 +47,7 @@ test "a magnet that's held still over copper stirs nothing, and doesn't cling wh
 test "sawing under a moving magnet frees it at once" {
   var bench = wall_of(:copper)
   bench.advance(0.1)
-  _ = bench.saw(Line { from: vector(180.0, 0.0), to: vector(180.0, 350.0) })
+  _ = bench.saw([Line { from: vector(180.0, 0.0), to: vector(180.0, 350.0) }])
   bench.advance(0.1)
   expect bench.magnet.speed() > 1200.0
 }

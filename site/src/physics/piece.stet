@@ -61,11 +61,14 @@ pub fn Piece.restock(edit self, stock: Stock) {
   self = Piece { ..Piece(@setup, stock), travel: @travel, speed: @speed }
 }
 
-// Saws along a line in the world, and returns the part of the sheet that falls off.
-pub fn Piece.saw(edit self, line: Line) -> Sheet {
+// Saws along lines in the world, and returns the part of the sheet that falls off.
+pub fn Piece.saw(edit self, lines: [Line]) -> Sheet {
   var stock = @stock()
-  on_sheet = Line { from: @pose().to_sheet(line.from), to: @pose().to_sheet(line.to) }
-  saw.cut_along(edit stock.sheet, on_sheet)
+  for line in lines {
+    on_sheet = Line { from: @pose().to_sheet(line.from), to: @pose().to_sheet(line.to) }
+    saw.cut_along(edit stock.sheet, on_sheet)
+  }
+
   offcut = saw.drop_loose_metal(edit stock.sheet, @setup.grips)
   if stock != @stock() { @restock(stock) }
   offcut

@@ -84,7 +84,7 @@ test "sawing a piece that has turned cuts it where the line is now" {
   var piece = Piece { ..plate_on(:axle), travel: 1.5708 }
 
   // The grip has turned to the top right, so the quarter on the left falls off.
-  offcut = piece.saw(Line { from: vector(80.0, 0.0), to: vector(80.0, 200.0) })
+  offcut = piece.saw([Line { from: vector(80.0, 0.0), to: vector(80.0, 200.0) }])
   expect offcut.metal_cells().size == 100
   expect every cell in offcut.metal_cells() { offcut.middle_of(cell).y > 20.0 }
   expect piece.travel == 1.5708

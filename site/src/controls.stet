@@ -1,0 +1,48 @@
+// The buttons under the stage, and the list of pieces beside it.
+import icons { Icon }
+import ./lab
+import ./physics/metal { Metal }
+
+pub view Tools() {
+  <div class="tools">
+    <button class="primary" on.click={lab.launch()}>
+      <Icon name={icons.play}/>{lab.station.experiment.launch_label}
+    </button>
+    <div class="segmented" role="group" aria-label="Tool">
+      <button aria-pressed={lab.tool == :hand} on.click={lab.choose_tool(:hand)}>
+        <Icon name={icons.hand}/>"Hand"
+      </button>
+      <button aria-pressed={lab.tool == :saw} on.click={lab.choose_tool(:saw)}>
+        <Icon name={icons.slice}/>"Saw"
+      </button>
+    </div>
+    <button on.click={lab.saw_ready_cuts()}><Icon name={icons.tally_4}/>"Saw for me"</button>
+    <button class="ghost" disabled={not lab.station.can_undo()} on.click={lab.undo()}>
+      <Icon name={icons.undo_2}/>"Undo"
+    </button>
+    <button class="ghost" disabled={not lab.station.is_sawn()} on.click={lab.mend()}>
+      <Icon name={icons.bandage}/>"Mend"
+    </button>
+  </div>
+}
+
+pub view Pieces() {
+  <ul class="pieces">
+    for i, piece in lab.station.bench.pieces key i {
+      sawn = piece.circuit.sheet.sawn_length()
+      <li>
+        <span>{piece.setup.name}</span>
+        <select
+          aria-label="Metal of {piece.setup.name}"
+          value={piece.metal}
+          on.change={lab.set_metal(i, value)}
+        >
+          for metal in Metal.all { <option value={metal.name}>{metal.label}</option> }
+        </select>
+        <small>
+          if sawn == 0.0 { "Not sawn" } else { "{(sawn / 10.0).to_fixed(1)} cm sawn" }
+        </small>
+      </li>
+    }
+  </ul>
+}

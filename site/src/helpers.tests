@@ -1,0 +1,41 @@
+// What the page tests share. They give places in the picture's millimeters.
+import test_tabs { BrowserTab, TestColor, css, open_tab }
+
+// Frames are slow to paint in a test, and this is as few as keep the page's clock true.
+pub fn open_lab() -> BrowserTab {
+  tab = open_tab("/")
+  tab.set_frame_rate(20)
+  tab
+}
+
+pub fn bench() -> Text { css("#bench") }
+
+pub fn pixels_a_millimeter(tab: BrowserTab) -> F64 { tab.bounding_box(bench()).width / 520.0 }
+
+pub fn point(tab: BrowserTab, x: F64, y: F64) {
+  scale = pixels_a_millimeter(tab)
+  tab.point_at(bench(), x * scale, y * scale)
+}
+
+pub fn press_at(tab: BrowserTab, x: F64, y: F64) {
+  point(tab, x, y)
+  tab.pointer_down()
+}
+
+pub fn drag(tab: BrowserTab, from: (F64, F64), to: (F64, F64)) {
+  press_at(tab, from.0, from.1)
+  point(tab, to.0, to.1)
+  tab.pointer_up()
+}
+
+pub fn color_at(tab: BrowserTab, x: F64, y: F64) -> TestColor {
+  scale = pixels_a_millimeter(tab)
+  tab.color_at(bench(), x * scale, y * scale)
+}
+
+// The speed, the strongest eddy, the drag and the heat.
+pub fn meters(tab: BrowserTab) -> List<F64> {
+  tab.texts(css(".meters b")).map(text => text.to_float() else panic("a meter shows a number"))
+}
+
+pub fn sawn(tab: BrowserTab) -> List<Text> { tab.texts(css(".pieces small")) }

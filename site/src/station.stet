@@ -1,0 +1,68 @@
+// An experiment as the player has left it: its bench, and the changes that can be undone.
+import extra/undo
+import ./experiments { Experiment }
+import ./physics/bench { Bench }
+import ./physics/metal { Metal }
+import ./physics/piece { Stock }
+import ./physics/saw { Line }
+import ./physics/sheet { Sheet }
+
+pub type Station {
+  pub readonly experiment: Experiment,
+  pub bench: Bench,
+  // Each piece's sheet before any sawing.
+  blanks: List<Sheet>,
+  history: undo.History<List<Stock>>,
+}
+
+pub fn Station.new(experiment: Experiment) -> Station {
+  bench = experiments.new_bench(experiment)
+  blanks = bench.stocks().map(stock => stock.sheet)
+  Station { experiment, bench, blanks, history: undo.History.new(max_steps: 200) }
+}
+
+pub fn Station.launch(edit self) { @bench.launch(experiments.start(@experiment)) }
+
+// Saws along the lines as one step. It returns what fell off each piece, in the pieces' order.
+pub fn Station.saw(edit self, lines: [Line]) -> List<Sheet> {
+  before = @bench.stocks()
+  offcuts = @bench.saw(lines)
+  @record(before)
+  offcuts
+}
+
+pub fn Station.set_metal(edit self, piece: Size, metal: Metal) {
+  var stocks = @bench.stocks()
+  stocks[piece].metal = metal
+  @restock(stocks)
+}
+
+// Makes every piece whole again, and leaves it the metal that it is.
+pub fn Station.mend(edit self) {
+  var stocks = @bench.stocks()
+  for i, edit stock in stocks { stock.sheet = @blanks[i] }
+
+  @restock(stocks)
+}
+
+pub fn Station.is_sawn(self) -> Bool {
+  @bench.pieces.any(piece => piece.circuit.sheet.sawn_length() > 0.0)
+}
+
+pub fn Station.can_undo(self) -> Bool { @history.can_undo() }
+
+pub fn Station.undo(edit self) {
+  var stocks = @bench.stocks()
+  if @history.undo(edit stocks) { @bench.restock(stocks) }
+}
+
+fn Station.restock(edit self, stocks: [Stock]) {
+  before = @bench.stocks()
+  @bench.restock(stocks)
+  @record(before)
+}
+
+// A stroke that missed the metal isn't a step to undo.
+fn Station.record(edit self, take before: List<Stock>) {
+  if before != @bench.stocks() { @history.record(before) }
+}

@@ -1,0 +1,51 @@
+import ./physics/plane { vector }
+
+fn slot_at(x: F64) -> Line { Line { from: vector(x, 0.0), to: vector(x, 264.0) } }
+
+fn sawn_length(station: Station) -> F64 { station.bench.pieces[0].circuit.sheet.sawn_length() }
+
+test "undo takes back one change at a time, and skips those that changed nothing" {
+  var station = Station(:swing)
+  _ = station.saw([slot_at(20.0)])
+  station.mend()
+  station.set_metal(0, :copper)
+  expect not station.can_undo()
+  _ = station.saw([slot_at(240.0), slot_at(280.0)])
+  station.set_metal(0, :brass)
+  station.mend()
+  expect not station.is_sawn() and station.bench.pieces[0].metal == :brass
+  station.undo()
+  expect sawn_length(station) == 200.0
+  station.undo()
+  expect sawn_length(station) == 200.0 and station.bench.pieces[0].metal == :copper
+  station.undo()
+  expect station.bench.stocks() == Station(:swing).bench.stocks() and not station.can_undo()
+}
+
+test "mending brings back metal that fell off" {
+  var station = Station(:swing)
+  offcuts = station.saw([Line { from: vector(0.0, 284.0), to: vector(520.0, 284.0) }])
+  expect not offcuts[0].metal_cells().is_empty()
+  expect station.bench.pieces[0].circuit.sheet.metal_cells().size == 44 * 10
+  station.mend()
+  expect station.bench.stocks() == Station(:swing).bench.stocks()
+}
+
+// How far to the right the magnet gets in one swing.
+fn furthest_reach(take station: Station) -> F64 {
+  var furthest = 0.0
+  station.launch()
+  for _ in 0..70 {
+    station.bench.advance(0.01)
+    furthest = max(furthest, station.bench.magnet.motion.place.x)
+  }
+
+  furthest
+}
+
+test "whole copper stops the magnet before the middle, and slots let it swing out the far side" {
+  var station = Station(:swing)
+  expect 200.0 < furthest_reach(station) < 260.0
+  _ = station.saw(experiments.ready_cuts(:swing))
+  expect furthest_reach(station) > 420.0
+}
