@@ -10,29 +10,31 @@
   --line: #22313d;
 }
 
-body { background: #080e14 }
+html, body { background: #080e14 }
 
 /* The stage is as large as it can be with the tools still in the window. */
 .lab {
-  --stage-width: max(36rem, (100dvh - 9.75rem) * 4 / 3);
-  display: grid;
-  grid-template-columns: minmax(0, var(--stage-width)) 21rem;
-  justify-content: center;
-  align-content: start;
-  gap: 0.75rem 1.5rem;
-  min-height: 100dvh;
-  padding: 0.75rem 1.25rem;
+  --stage-width: max(34rem, (100dvh - 9.5rem) * 4 / 3);
+  --side-width: 22rem;
+  box-sizing: content-box;
+  max-width: calc(var(--stage-width) + 1.5rem + var(--side-width));
+  margin: 0 auto;
+  padding: 0.5rem 1.25rem;
   background: none;
 }
 
 .lab > header {
-  grid-column: 1 / -1;
   display: flex;
   flex-wrap: wrap;
   align-items: center;
   justify-content: space-between;
-  gap: 0.25rem 1.5rem;
+  gap: 0 1.5rem;
+  margin-bottom: 0.75rem;
 }
+
+[role=tablist] { width: var(--side-width); margin: 0; justify-content: space-between }
+
+.experiment { display: grid; grid-template-columns: minmax(0, 1fr) var(--side-width); gap: 1rem 1.5rem; padding: 0 }
 
 h1 { margin: 0; font-size: 1.7rem; font-weight: 500 }
 h1 em { color: var(--copper) }
@@ -56,10 +58,11 @@ aside { gap: 1rem }
 .meters b { color: var(--foreground); font-size: 1.4rem; line-height: 1.1; font-variant-numeric: tabular-nums }
 
 .pieces { display: grid; gap: 0.25rem; margin: 0; padding: 0; list-style: none }
-.pieces li { display: grid; grid-template-columns: 4.5rem 1fr 6rem; align-items: center; gap: 0.5rem }
+.pieces li { display: grid; grid-template-columns: 5rem 1fr 6rem; align-items: center; gap: 0.5rem }
 .pieces small { color: var(--muted-foreground); text-align: right; font-variant-numeric: tabular-nums }
 
 @media (max-width: 54rem) {
-  .lab { grid-template-columns: minmax(0, 1fr); padding: 0.75rem 0.5rem 2rem }
+  .lab { --side-width: 100%; padding: 0.5rem 0.5rem 2rem }
+  .experiment { grid-template-columns: minmax(0, 1fr) }
   h1 { font-size: 1.35rem }
 }

@@ -1,20 +1,34 @@
+import widgets/tabs
 import ./controls { Pieces, Tools }
-import ./experiments
+import ./experiments { Experiment }
 import ./lab
 import ./stage { Stage }
 
 view Page() {
   <div class="lab dark">
-    <header><h1>"A Magnet in " <em>"Invisible Syrup"</em></h1></header>
-    <main>
-      <Stage/>
-      <Tools/>
-    </main>
-    <aside>
-      <p class="story">{experiments.story(lab.station.experiment)}</p>
-      <Meters/>
-      <Pieces/>
-    </aside>
+    <header>
+      <h1>"A Magnet in " <em>"Invisible Syrup"</em></h1>
+      <tabs.Tabs
+        id="experiments"
+        aria-label="Experiments"
+        items={Experiment.all}
+        selected={lab.station.experiment}
+        on.select={lab.visit(value)}
+      >
+        view label(experiment) { {experiment.title} }
+      </tabs.Tabs>
+    </header>
+    <tabs.Panel id="experiments" class="experiment">
+      <main>
+        <Stage/>
+        <Tools/>
+      </main>
+      <aside>
+        <p class="story">{experiments.story(lab.station.experiment)}</p>
+        <Meters/>
+        <Pieces/>
+      </aside>
+    </tabs.Panel>
   </div>
 }
 

@@ -46,3 +46,19 @@ test "the hand doesn't saw" {
   drag(tab, (320.0, 100.0), (320.0, 264.0))
   expect sawn(tab) == ["Not sawn"]
 }
+
+test "each experiment keeps its own cuts and its own Undo" {
+  tab = open_lab()
+  tab.click("Saw for me")
+  tab.click("Rings")
+  expect sawn(tab) == ["Not sawn", "Not sawn", "Not sawn"] and tab.is_disabled("Undo")
+  tab.click("Saw for me")
+  expect sawn(tab) == ["Not sawn", "1.6 cm sawn", "Not sawn"]
+  tab.type("Metal of Left ring", "Lead")
+  tab.click("Swing")
+  expect sawn(tab) == ["181.2 cm sawn"] and tab.value("Metal of Sheet") == "copper"
+  tab.click("Undo")
+  expect sawn(tab) == ["Not sawn"]
+  tab.click("Rings")
+  expect sawn(tab)[1] == "1.6 cm sawn" and tab.value("Metal of Left ring") == "lead"
+}

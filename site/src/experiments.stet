@@ -1,59 +1,91 @@
 // How each experiment is set up.
+import math { tau }
 import ./physics/bench { Bench }
 import ./physics/magnet { Tether }
-import ./physics/piece { Piece, Setup, Stock }
-import ./physics/plane { Motion, turned, vector }
+import ./physics/piece { Piece }
+import ./physics/plane { Motion, Vector, turned, vector }
 import ./physics/saw { Line }
-import ./physics/sheet { Sheet }
+import ./pieces { beam_height, hanging_ring, strip, strip_middle, wheel_center }
 
 pub table Experiment | title: Str | launch_label: Str {
   swing              | "Swing"    | "Swing it"
+  drop               | "Drop"     | "Drop it"
+  slide              | "Slide"    | "Slide it"
+  rings              | "Rings"    | "Swing it"
+  wheel              | "Wheel"    | "Drop it"
 }
 
 pub table story(experiment: Experiment) -> Str {
   :swing => "You fish a sheet of copper from the canal. The magnet won’t stick to it at all, and yet it can’t swing past."
+  :drop  => "Four strips, and none is magnetic. The better one conducts, the thicker its syrup, and the slower the magnet sinks."
+  :slide => "The copper pushes back on the magnet, so the magnet pushes on the copper. On wheels, it comes along."
+  :rings => "Current races all the way round a whole ring, and the ring is dragged along. One small gap spoils that."
+  :wheel => "Nothing touches this wheel, but you can turn it. Only the slip between magnet and metal makes a current."
 }
 
-const swing_anchor = vector(260.0, 12.0)
-const swing_length = 240.0
+const anchor = vector(260.0, beam_height)
+const rope_length = 240.0
 
-table tether(experiment: Experiment) -> Tether { :swing => :rope(swing_anchor, swing_length) }
+// Where the magnet is when its rope is that many radians left of straight down.
+fn on_rope(angle: F64) -> Vector { anchor + turned(vector(0.0, rope_length), angle) }
 
-// How the magnet sets off when it's launched.
-pub table start(experiment: Experiment) -> Motion {
-  :swing => Motion { place: swing_anchor + turned(vector(0.0, swing_length), 1.2) }
+const rail_height = 228.0
+
+table tether(experiment: Experiment) -> Tether {
+  :swing or :rings => :rope(anchor, rope_length)
+  :slide           => :rail(rail_height)
+  :drop or :wheel  => :free
+}
+
+// The ways that the magnet can be launched, which are taken in turn.
+pub table starts(experiment: Experiment) -> List<Motion> {
+  :swing or :rings => [Motion { place: on_rope(1.2) }]
+  :drop            => List.filled_by(4, lane => Motion { place: vector(strip_middle(lane), 40.0) })
+  :slide           => [Motion { place: vector(20.0, rail_height), velocity: vector(1100.0, 0.0) }]
+  :wheel           => [Motion { place: vector(338.0, 40.0) }]
 }
 
 // The experiment as it's first found, with the magnet at its start.
 pub fn new_bench(experiment: Experiment) -> Bench {
-  Bench(tether(experiment), start(experiment).place, pieces(experiment))
+  Bench(tether(experiment), starts(experiment)[0].place, pieces_of(experiment))
 }
 
-table pieces(experiment: Experiment) -> List<Piece> { :swing => [clamped_sheet()] }
-
-fn clamped_sheet() -> Piece {
-  grips = [vector(-68.0, 74.0), vector(68.0, 74.0)]
-  setup = Setup { name: "Sheet", home: vector(260.0, 244.0), mount: :clamp, grips }
-  Piece(setup, Stock { metal: :copper, sheet: scrap(176.0, 160.0) })
+table pieces_of(experiment: Experiment) -> List<Piece> {
+  :swing => [pieces.clamped_sheet()]
+  :drop  => [strip(0, :copper), strip(1, :aluminum), strip(2, :brass), strip(3, :lead)]
+  :slide => [pieces.sheet_on_trolley()]
+  :rings => three_rings()
+  :wheel => [pieces.wheel()]
 }
 
-// A plate that has lost its top corners in the canal.
-fn scrap(width: F64, height: F64) -> Sheet {
-  Sheet.shaped(width, height, place => {
-    (from_side, from_top) = (width / 2.0 - place.x.abs(), height / 2.0 + place.y)
-    from_side + from_top > if place.x < 0.0 { 10.0 } else { 22.0 }
-  })
+fn three_rings() -> List<Piece> {
+  [
+    hanging_ring("Left ring", on_rope(0.62), :copper, is_broken: true),
+    hanging_ring("Middle ring", on_rope(0.0), :copper),
+    hanging_ring("Right ring", on_rope(-0.62), :aluminum),
+  ]
 }
 
 // The cuts that the page will make if it's asked, while the pieces are at home.
 pub table ready_cuts(experiment: Experiment) -> List<Line> {
-  :swing => comb(Line { from: vector(188.0, 150.0), to: vector(188.0, 304.0) }, 13)
+  :swing => comb(188.0, 150.0, 304.0, 13)
+  :drop  => comb(50.0, 50.0, 284.0, 5)
+  :slide => comb(152.0, 300.0, 176.0, 11)
+  :rings => [Line { from: on_rope(0.0), to: on_rope(0.0) + vector(0.0, 60.0) }]
+  :wheel => spokes(32)
 }
 
-// A row of slots that are 12 mm apart, and begin with that one.
-fn comb(first: Line, count: Size) -> List<Line> {
+// A row of upright slots, 12 mm apart.
+fn comb(left: F64, from_height: F64, to_height: F64, count: Size) -> List<Line> {
   List.filled_by(count, i => {
-    shift = vector(12.0 * F64(i), 0.0)
-    Line { from: first.from + shift, to: first.to + shift }
+    x = left + 12.0 * F64(i)
+    Line { from: vector(x, from_height), to: vector(x, to_height) }
+  })
+}
+
+fn spokes(count: Size) -> List<Line> {
+  List.filled_by(count, i => {
+    outward = turned(vector(1.0, 0.0), tau * F64(i) / F64(count))
+    Line { from: wheel_center + outward * 60.0, to: wheel_center + outward * 125.0 }
   })
 }

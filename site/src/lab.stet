@@ -1,6 +1,6 @@
 // The page's state, and all that the player can do to it.
 import ./debris { Debris }
-import ./experiments
+import ./experiments { Experiment }
 import ./physics/metal { Metal }
 import ./physics/plane { Vector }
 import ./physics/saw { Line }
@@ -11,7 +11,10 @@ const pace = 0.5
 
 pub type Tool = hand | saw
 
-pub var station = Station(:swing)
+pub var station = launched(:swing)
+
+// The experiments that the player has left, which wait as they were.
+var shelf = Map<Experiment, Station>()
 pub var tool = Tool.hand
 
 // The line that's being marked out for the saw.
@@ -26,6 +29,19 @@ pub fn advance(real_seconds: F64) {
   @clock += real_seconds * pace
   now = @clock
   @debris.retain(mess => not mess.is_gone(now))
+}
+
+fn launched(experiment: Experiment) -> Station {
+  var fresh = Station(experiment)
+  fresh.launch()
+  fresh
+}
+
+pub fn visit(experiment: Experiment) {
+  cancel()
+  @debris = []
+  @shelf[@station.experiment] = @station
+  @station = @shelf.swap_remove(experiment) else launched(experiment)
 }
 
 pub fn launch() { @station.launch() }
@@ -60,7 +76,7 @@ pub fn cancel() {
 
 // The launch comes first, since it puts the pieces where the cuts expect them.
 pub fn saw_ready_cuts() {
-  launch()
+  @station.launch_from(0)
   saw_along(experiments.ready_cuts(@station.experiment))
 }
 

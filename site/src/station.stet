@@ -13,6 +13,7 @@ pub type Station {
   // Each piece's sheet before any sawing.
   blanks: List<Sheet>,
   history: undo.History<List<Stock>>,
+  next_start: Size = 0,
 }
 
 pub fn Station.new(experiment: Experiment) -> Station {
@@ -21,7 +22,13 @@ pub fn Station.new(experiment: Experiment) -> Station {
   Station { experiment, bench, blanks, history: undo.History.new(max_steps: 200) }
 }
 
-pub fn Station.launch(edit self) { @bench.launch(experiments.start(@experiment)) }
+pub fn Station.launch(edit self) { @launch_from(@next_start) }
+
+pub fn Station.launch_from(edit self, start: Size) {
+  starts = experiments.starts(@experiment)
+  @bench.launch(starts[start])
+  @next_start = (start + 1) % starts.size
+}
 
 // Saws along the lines as one step. It returns what fell off each piece, in the pieces' order.
 pub fn Station.saw(edit self, lines: [Line]) -> List<Sheet> {

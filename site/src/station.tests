@@ -49,3 +49,54 @@ test "whole copper stops the magnet before the middle, and slots let it swing ou
   _ = station.saw(experiments.ready_cuts(:swing))
   expect furthest_reach(station) > 420.0
 }
+
+fn after_launch(take station: Station, seconds: F64) -> Station {
+  station.launch_from(0)
+  station.bench.advance(seconds)
+  station
+}
+
+test "the ready cuts drop no metal, and leave the magnet going half as fast again" {
+  // By these times the magnet is well into the metal, and hasn't hit anything.
+  (experiment, seconds) = each(
+    (Experiment.swing, 0.3),
+    (Experiment.drop, 0.2),
+    (Experiment.slide, 0.2),
+    (Experiment.wheel, 0.2),
+  )
+  whole = Station(experiment)
+  var sawn = whole
+  expect sawn.saw(experiments.ready_cuts(experiment)).all(offcut => offcut.metal_cells().is_empty())
+  expect after_launch(sawn, seconds).bench.magnet.speed()
+    > 1.5 * after_launch(whole, seconds).bench.magnet.speed()
+}
+
+test "a sliding magnet carries the trolley along with it" {
+  bench = after_launch(Station(:slide), 0.5).bench
+  expect bench.pieces[0].travel > 60.0
+  expect bench.magnet.motion.velocity.x.is_near(bench.pieces[0].speed, 15.0)
+}
+
+// In radians, for each piece.
+fn widest_swings(take station: Station) -> List<F64> {
+  var widest = [0.0, 0.0, 0.0]
+  station.launch()
+  for _ in 0..55 {
+    station.bench.advance(0.01)
+    for i, piece in station.bench.pieces { widest[i] = max(widest[i], piece.travel.abs()) }
+  }
+
+  widest
+}
+
+test "a whole ring swings much further than a broken one, until it's slit too" {
+  var station = Station(:rings)
+  before = widest_swings(station)
+  expect before[1] > 2.0 * before[0]
+  _ = station.saw(experiments.ready_cuts(:rings))
+  expect widest_swings(station)[1] < before[1] / 2.0
+}
+
+test "a magnet that falls past the right of the wheel turns it clockwise" {
+  expect after_launch(Station(:wheel), 1.0).bench.pieces[0].speed > 3.0
+}

@@ -2,10 +2,11 @@
 import browser
 import ../physics/magnet { room }
 import ../physics/piece { Piece }
-import ../physics/plane { Vector, vector }
-import ./strokes { Pen, block, dot, line }
+import ../physics/plane { Vector, turned, vector }
+import ./strokes { Pen, block, dot, line, stroke }
 
 const iron = "#33434f"
+const steel = "#8d9ca7"
 
 pub fn draw_beam(pen: Pen) {
   block(pen, vector(room.x / 2.0, 4.0), room.x + 8.0, 12.0, "#2a211a")
@@ -14,19 +15,57 @@ pub fn draw_beam(pen: Pen) {
 
 // The parts of a mount that are behind its piece.
 pub fn draw_support(pen: Pen, piece: Piece) {
-  for grip in piece.setup.grips { draw_post(pen, piece.pose().to_world(grip)) }
+  home = piece.setup.home
+  grips = piece.setup.grips.map(grip => piece.pose().to_world(grip))
+  match piece.setup.mount {
+    :clamp => for grip in grips { draw_post(pen, grip, grip.x) }
+    :axle => for side in [-70.0, 70.0] { draw_post(pen, home, home.x + side) }
+    :strings(pivot) => for grip in grips { draw_string(pen, home + pivot, grip) }
+    :trolley(least, most) => draw_trolley(pen, grips, least - piece.travel, most - piece.travel)
+  }
 }
 
-fn draw_post(pen: Pen, top: Vector) {
-  line(pen, top, vector(top.x, room.y - 3.0), 4.0, iron)
-  block(pen, vector(top.x, room.y - 2.0), 24.0, 4.0, iron)
+fn draw_post(pen: Pen, top: Vector, foot: F64) {
+  line(pen, top, vector(foot, room.y - 3.0), 4.0, iron)
+  block(pen, vector(foot, room.y - 2.0), 22.0, 4.0, iron)
+}
+
+fn draw_string(pen: Pen, pivot: Vector, grip: Vector) {
+  line(pen, pivot, grip, 0.7, "#7f909b")
+  dot(pen, pivot, 2.0, steel)
+}
+
+const wheel_radius = 8.0
+
+// The trolley has a wheel above each grip, and can roll that far each way before it hits a buffer.
+fn draw_trolley(pen: Pen, grips: [Vector], leftward: F64, rightward: F64) {
+  axles = grips.map(grip => grip - vector(0.0, 40.0))
+  [back, front] = axles else panic("a trolley has two wheels")
+  track = back.y + wheel_radius + 2.0
+  line(pen, vector(0.0, track), vector(room.x, track), 3.0, iron)
+  for buffer in [back.x + leftward - wheel_radius - 3.0, front.x + rightward + wheel_radius + 3.0] {
+    block(pen, vector(buffer, track - 7.0), 5.0, 14.0, "#b8483c")
+  }
+
+  line(pen, back, front, 2.0, "#586975")
+  for i, axle in axles {
+    line(pen, axle, grips[i], 3.0, "#586975")
+    draw_wheel(pen, axle)
+  }
+}
+
+fn draw_wheel(pen: Pen, axle: Vector) {
+  dot(pen, axle, wheel_radius, "#18232b")
+  stroke(pen, 1.4, steel)
+  spoke = turned(vector(wheel_radius, 0.0), axle.x / wheel_radius)
+  for arm in [spoke, spoke.perpendicular()] { line(pen, axle - arm, axle + arm, 0.9, steel) }
 }
 
 pub fn draw_bolts(pen: Pen, piece: Piece) {
   for grip in piece.setup.grips {
     place = piece.pose().to_world(grip)
     dot(pen, place, 4.2, "#18232b")
-    dot(pen, place, 3.2, "#8d9ca7")
+    dot(pen, place, 3.2, steel)
     dot(pen, place, 1.3, iron)
   }
 }

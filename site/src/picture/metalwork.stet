@@ -12,7 +12,7 @@ data Finish { dark: Literal, light: Literal, edge: Literal, tarnish: Literal }
 
 table finish_of(metal: Metal) -> Finish {
   :copper   => Finish { dark: "#522511", light: "#8c4626", edge: "#e39a68", tarnish: "#2c6b5a40" }
-  :aluminum => Finish { dark: "#3f4a55", light: "#707d89", edge: "#cfd9e2", tarnish: "#c5d0d826" }
+  :aluminum => Finish { dark: "#37424d", light: "#64717d", edge: "#cfd9e2", tarnish: "#c5d0d826" }
   :brass    => Finish { dark: "#4c3c10", light: "#877024", edge: "#e3c862", tarnish: "#2a220c55" }
   :lead     => Finish { dark: "#23273a", light: "#3d435c", edge: "#858cab", tarnish: "#9aa0b526" }
   :steel    => Finish { dark: "#283438", light: "#55676b", edge: "#a9c0c4", tarnish: "#6b452833" }
@@ -40,15 +40,15 @@ pub fn draw_sheet(pen: Pen, sheet: Sheet, metal: Metal, decorate: fn()) {
   pen.fill()
   stroke(pen, 0.9, finish.edge)
   pen.clip()
-  draw_wear(pen, sheet, finish)
+  draw_wear(pen, sheet, finish, Int(metal) * 100)
   decorate()
   draw_cuts(pen, sheet, finish)
   pen.restore()
 }
 
-fn draw_wear(pen: Pen, sheet: Sheet, finish: Finish) {
+fn draw_wear(pen: Pen, sheet: Sheet, finish: Finish, seed: Int) {
   corner = sheet.place_of(0)
-  for mark in 1..9 {
+  for mark in seed + 1..seed + 9 {
     place = corner * vector(2.0 * scatter(mark) - 1.0, 2.0 * scatter(mark + 20) - 1.0)
     halo(pen, place, 14.0 + 22.0 * scatter(mark + 40), finish.tarnish)
     scratch = vector(24.0 * scatter(mark + 60), 14.0 * scatter(mark + 80) - 9.0)

@@ -10,6 +10,7 @@ const arrow_scale = 17.0
 pub fn draw(pen: Pen, magnet: Magnet, drag: Vector) {
   place = magnet.motion.place
   if magnet.tether is :rope(anchor, length) { draw_rope(pen, anchor, length, place) }
+  if magnet.tether is :rail(height) { draw_rail(pen, height + radius + 1.5) }
   if magnet.hand is some(hand) { draw_hand(pen, hand.place, place) }
   draw_magnet(pen, place)
   draw_drag(pen, place, drag)
@@ -32,6 +33,12 @@ fn draw_rope(pen: Pen, anchor: Vector, length: F64, place: Vector) {
     circle(pen, ring, 2.6)
     stroke(pen, 1.4, "#aab7c0")
   }
+}
+
+// The rail is a shelf of glass, so that it doesn't hide the currents or look like a cut.
+fn draw_rail(pen: Pen, height: F64) {
+  line(pen, vector(0.0, height), vector(room.x, height), 3.0, "rgb(190 230 240 / 0.2)")
+  line(pen, vector(0.0, height - 1.3), vector(room.x, height - 1.3), 0.5, "rgb(220 245 255 / 0.6)")
 }
 
 fn draw_hand(pen: Pen, hand: Vector, place: Vector) {

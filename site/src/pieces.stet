@@ -1,0 +1,70 @@
+// The scrap that the experiments use, and where each piece hangs.
+import math { tau }
+import ./physics/metal { Metal }
+import ./physics/piece { Piece, Setup, Stock }
+import ./physics/plane { Vector, distance, turned, vector, zero }
+import ./physics/sheet { Sheet }
+
+// Ropes and strings hang from this height.
+pub const beam_height = 12.0
+
+pub fn clamped_sheet() -> Piece {
+  grips = [vector(-68.0, 74.0), vector(68.0, 74.0)]
+  setup = Setup { name: "Sheet", home: vector(260.0, 244.0), mount: :clamp, grips }
+  Piece(setup, Stock { metal: :copper, sheet: scrap(176.0, 160.0) })
+}
+
+// A plate that has lost its top corners in the canal.
+fn scrap(width: F64, height: F64) -> Sheet {
+  Sheet.shaped(width, height, place => {
+    (from_side, from_top) = (width / 2.0 - place.x.abs(), height / 2.0 + place.y)
+    from_side + from_top > if place.x < 0.0 { 10.0 } else { 22.0 }
+  })
+}
+
+// The strips stand side by side, and all reach from one height to another.
+pub const strip_width = 88.0
+pub const strip_top = 64.0
+pub const strip_bottom = 304.0
+
+pub fn strip_middle(lane: Int) -> F64 { 74.0 + 124.0 * F64(lane) }
+
+pub fn strip(lane: Int, metal: Metal) -> Piece {
+  home = vector(strip_middle(lane), (strip_top + strip_bottom) / 2.0)
+  grips = [vector(-34.0, 114.0), vector(34.0, 114.0)]
+  setup = Setup { name: "Strip {lane + 1}", home, mount: :clamp, grips }
+  Piece(setup, Stock { metal, sheet: Sheet.plate(strip_width, strip_bottom - strip_top) })
+}
+
+pub fn sheet_on_trolley() -> Piece {
+  grips = [vector(-48.0, -58.0), vector(48.0, -58.0)]
+  setup = Setup { name: "Sheet", home: vector(212.0, 220.0), mount: :trolley(-128.0, 168.0), grips }
+  Piece(setup, Stock { metal: :copper, sheet: Sheet.plate(136.0, 128.0) })
+}
+
+// These radii come out nearly round on the grid.
+pub fn hanging_ring(name: Str, home: Vector, metal: Metal, is_broken: Bool = false) -> Piece {
+  sheet = Sheet.shaped(96.0, 96.0, place => {
+    is_in_gap = is_broken and place.y > 0.0 and place.x.abs() < 4.0
+    30.5 <= place.length() <= 48.0 and not is_in_gap
+  })
+
+  pivot = vector(0.0, beam_height - home.y)
+  Piece(
+    Setup { name, home, mount: :strings(pivot), grips: [vector(0.0, -41.0)] },
+    Stock { metal, sheet },
+  )
+}
+
+pub const wheel_center = vector(260.0, 196.0)
+
+// The holes round its hub show how it turns.
+pub fn wheel() -> Piece {
+  holes = List.filled_by(4, i => turned(vector(0.0, 32.0), tau * F64(i) / 4.0))
+  sheet = Sheet.shaped(224.0, 224.0, place => {
+    place.length() <= 112.0 and holes.all(hole => distance(hole, place) > 12.0)
+  })
+
+  setup = Setup { name: "Wheel", home: wheel_center, mount: :axle, grips: [zero] }
+  Piece(setup, Stock { metal: :aluminum, sheet })
+}
