@@ -57,6 +57,20 @@ aside { gap: 1rem }
 .meters dd { margin: 0; color: var(--muted-foreground); white-space: nowrap }
 .meters b { color: var(--foreground); font-size: 1.4rem; line-height: 1.1; font-variant-numeric: tabular-nums }
 
+.chart { margin: 0; color: var(--muted-foreground); font-size: 0.8rem }
+.chart svg { display: block; width: 100%; max-width: 30rem }
+.chart line { stroke: var(--line) }
+.chart text { fill: currentColor; font-size: 11px; text-anchor: middle }
+.chart text.speed { text-anchor: end }
+.chart polyline { fill: none; stroke: var(--ink); stroke-width: 1.5; stroke-linejoin: round }
+.chart polyline.latest { stroke-width: 2.5 }
+.chart polyline.no-metal { stroke-dasharray: 2 3 }
+.chart .latest { --ink: white }
+.chart .earlier { --ink: #c77b48 }
+.chart .no-metal { --ink: #8da2b3; --dashes: dotted }
+.chart figcaption { display: flex; flex-wrap: wrap; gap: 0 0.7rem; margin: 0; font-size: inherit }
+.chart span::before { content: ""; display: inline-block; width: 0.8rem; margin: 0 0.3rem 0.25em 0; border-top: 2px var(--dashes, solid) var(--ink) }
+
 .pieces { display: grid; gap: 0.25rem; margin: 0; padding: 0; list-style: none }
 .pieces li { display: grid; grid-template-columns: 5rem 1fr 6rem; align-items: center; gap: 0.5rem }
 .pieces small { color: var(--muted-foreground); text-align: right; font-variant-numeric: tabular-nums }

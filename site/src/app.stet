@@ -1,4 +1,5 @@
 import widgets/tabs
+import ./chart { SpeedChart }
 import ./controls { Pieces, Tools }
 import ./experiments { Experiment }
 import ./lab
@@ -26,6 +27,7 @@ view Page() {
       <aside>
         <p class="story">{experiments.story(lab.station.experiment)}</p>
         <Meters/>
+        <SpeedChart/>
         <Pieces/>
       </aside>
     </tabs.Panel>

@@ -25,7 +25,7 @@ pub var debris: List<Debris> = []
 pub var clock = 0.0
 
 pub fn advance(real_seconds: F64) {
-  @station.bench.advance(real_seconds * pace)
+  @station.advance(real_seconds * pace)
   @clock += real_seconds * pace
   now = @clock
   @debris.retain(mess => not mess.is_gone(now))
@@ -54,13 +54,13 @@ pub fn choose_tool(chosen: Tool) {
 // A gesture is a press, some moves, and then a release or a cancel.
 pub fn press(place: Vector) {
   match @tool {
-    :hand => @station.bench.pull_toward(place)
+    :hand => @station.pull_toward(place)
     :saw => @marked = Line { from: place, to: place }
   }
 }
 
 pub fn move(place: Vector) {
-  if @station.bench.magnet.hand is not none { @station.bench.pull_toward(place) }
+  if @station.is_held() { @station.pull_toward(place) }
   if @marked is some(line) { @marked = Line { from: line.from, to: place }.straightened() }
 }
 
@@ -71,7 +71,7 @@ pub fn release() {
 
 pub fn cancel() {
   @marked = none
-  @station.bench.let_go()
+  @station.let_go()
 }
 
 // The launch comes first, since it puts the pieces where the cuts expect them.

@@ -4,12 +4,16 @@ import ./experiments { Experiment }
 import ./physics/bench { Bench }
 import ./physics/metal { Metal }
 import ./physics/piece { Stock }
+import ./physics/plane { Vector }
 import ./physics/saw { Line }
 import ./physics/sheet { Sheet }
+import ./run { Run, Sample }
 
 pub type Station {
   pub readonly experiment: Experiment,
-  pub bench: Bench,
+  pub readonly bench: Bench,
+  pub readonly run: Run,
+  pub readonly earlier_samples: List<Sample> = [],
   // Each piece's sheet before any sawing.
   blanks: List<Sheet>,
   history: undo.History<List<Stock>>,
@@ -19,7 +23,13 @@ pub type Station {
 pub fn Station.new(experiment: Experiment) -> Station {
   bench = experiments.new_bench(experiment)
   blanks = bench.stocks().map(stock => stock.sheet)
-  Station { experiment, bench, blanks, history: undo.History.new(max_steps: 200) }
+  Station {
+    experiment,
+    bench,
+    run: Run(bench.magnet),
+    blanks,
+    history: undo.History.new(max_steps: 200),
+  }
 }
 
 pub fn Station.launch(edit self) { @launch_from(@next_start) }
@@ -28,6 +38,29 @@ pub fn Station.launch_from(edit self, start: Size) {
   starts = experiments.starts(@experiment)
   @bench.launch(starts[start])
   @next_start = (start + 1) % starts.size
+  @begin_run()
+}
+
+pub fn Station.is_held(self) -> Bool { @bench.magnet.hand is not none }
+
+pub fn Station.pull_toward(edit self, place: Vector) { @bench.pull_toward(place) }
+
+pub fn Station.let_go(edit self) {
+  if not @is_held() { return }
+  @bench.let_go()
+  @begin_run()
+}
+
+// A run that had hardly begun isn't worth comparing with.
+fn Station.begin_run(edit self) {
+  if @run.samples.size > 5 { @earlier_samples = @run.samples }
+  @run = Run(@bench.magnet)
+}
+
+pub fn Station.advance(edit self, seconds: F64) {
+  from = @bench.magnet.motion
+  @bench.advance(seconds)
+  if not @is_held() { @run.extend(from, @bench.magnet.motion, seconds) }
 }
 
 // Saws along the lines as one step. It returns what fell off each piece, in the pieces' order.

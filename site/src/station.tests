@@ -36,7 +36,7 @@ fn furthest_reach(take station: Station) -> F64 {
   var furthest = 0.0
   station.launch()
   for _ in 0..70 {
-    station.bench.advance(0.01)
+    station.advance(0.01)
     furthest = max(furthest, station.bench.magnet.motion.place.x)
   }
 
@@ -52,7 +52,7 @@ test "whole copper stops the magnet before the middle, and slots let it swing ou
 
 fn after_launch(take station: Station, seconds: F64) -> Station {
   station.launch_from(0)
-  station.bench.advance(seconds)
+  station.advance(seconds)
   station
 }
 
@@ -82,7 +82,7 @@ fn widest_swings(take station: Station) -> List<F64> {
   var widest = [0.0, 0.0, 0.0]
   station.launch()
   for _ in 0..55 {
-    station.bench.advance(0.01)
+    station.advance(0.01)
     for i, piece in station.bench.pieces { widest[i] = max(widest[i], piece.travel.abs()) }
   }
 

@@ -19,3 +19,8 @@ pub fn distance(a: Vector, b: Vector) -> F64 { (a - b).length() }
 
 // Where something is, and its velocity in millimeters a second.
 pub data Motion { place: Vector, velocity: Vector = zero }
+
+// The motion that's a share of the way from this one to the next.
+pub fn Motion.mix(self, next: Motion, share: F64) -> Motion {
+  Motion { place: @place.mix(next.place, share), velocity: @velocity.mix(next.velocity, share) }
+}

@@ -1,19 +1,22 @@
 // Draws one frame of the bench, from back to front.
 import browser
-import ../physics/bench { Bench }
 import ../physics/piece { Piece }
+import ../station { Station }
 import ./currents
 import ./fittings
 import ./metalwork { draw_sheet, in_pose }
 import ./scenery
 import ./strokes { Pen }
 import ./tackle
+import ./trail
 
-pub fn draw(pen: Pen, bench: Bench, clock: F64) {
+pub fn draw(pen: Pen, station: Station, clock: F64) {
+  bench = station.bench
   pen.clear_rect(0, 0, scenery.size.x + 1.0, scenery.size.y + 1.0)
   fittings.draw_beam(pen)
   for piece in bench.pieces { draw_piece(pen, piece, clock) }
 
+  if not station.is_held() { trail.draw(pen, station.run) }
   tackle.draw(pen, bench.magnet, bench.braking.force)
 }
 
