@@ -50,6 +50,9 @@ aside { gap: 1rem }
 
 .tools { display: flex; flex-wrap: wrap; align-items: center; gap: 0.5rem }
 
+.switches { display: flex; gap: 0.25rem; margin-left: auto }
+.tools [aria-pressed=true] { color: var(--copper) }
+
 .story { margin: 0; font: 1.1rem/1.4 var(--font-heading) }
 
 .meters { display: grid; grid-template-columns: 1fr 1fr; gap: 0.5rem 1rem; margin: 0 }

@@ -1,4 +1,5 @@
 import widgets/tabs
+import widgets/tooltips
 import ./chart { SpeedChart }
 import ./controls { Pieces, Tools }
 import ./experiments { Experiment }
@@ -31,6 +32,7 @@ view Page() {
         <Pieces/>
       </aside>
     </tabs.Panel>
+    <tooltips.Tooltips/>
   </div>
 }
 
@@ -42,12 +44,8 @@ view Meters() {
       unit="cm/s"
     />
     <Meter label="Strongest eddy" figure={lab.station.bench.strongest_eddy().to_fixed(0)} unit="A"/>
-    <Meter label="Drag" figure={lab.station.bench.braking.force.length().to_fixed(1)} unit="N"/>
-    <Meter
-      label="Heat made"
-      figure={(lab.station.bench.braking.heat * 1000.0).to_fixed(0)}
-      unit="mJ"
-    />
+    <Meter label="Drag" figure={lab.station.bench.force().length().to_fixed(1)} unit="N"/>
+    <Meter label="Heat made" figure={(lab.station.bench.heat * 1000.0).to_fixed(0)} unit="mJ"/>
   </dl>
 }
 

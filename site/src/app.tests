@@ -62,3 +62,60 @@ test "each experiment keeps its own cuts and its own Undo" {
   tab.click("Rings")
   expect sawn(tab)[1] == "1.6 cm sawn" and tab.value("Metal of Left ring") == "lead"
 }
+
+// In the middle of the copper strip, where the magnet sinks steadily at 36 cm/s.
+fn freeze_a_drop() -> BrowserTab {
+  tab = open_lab()
+  tab.click("Drop")
+  wait(700ms)
+  tab.click("Freeze")
+  wait(100ms)
+  tab
+}
+
+// The magnet weighs 2.16 N. It has fallen about 145 mm, and 14 mJ of that is still in its speed.
+test "the meters show a steady drop, in which the drag bears the magnet's weight" {
+  [speed, eddy, force, heat] = meters(freeze_a_drop()) else panic("there are four meters")
+  expect speed == 36.0 and force == 2.2 and 285.0 < heat < 315.0
+
+  // In an endless sheet it would be σ t v B h / √27, which is 159 A. The edges take a little.
+  expect 140.0 < eddy < 159.0
+}
+
+test "sawing while time is frozen reroutes the currents, and moves nothing" {
+  tab = freeze_a_drop()
+  before = meters(tab)
+  tab.click("Saw")
+  drag(tab, (74.0, 40.0), (74.0, 280.0))
+  wait(1s)
+  after = meters(tab)
+  expect after[0] == before[0] and after[3] == before[3]
+  expect after[1] < before[1] * 0.6 and after[2] < before[2] * 0.6
+  tab.click("Undo")
+  wait(100ms)
+  expect meters(tab) == before
+  tab.click("Freeze")
+  wait(100ms)
+  expect meters(tab)[3] > before[3]
+}
+
+test "the eddy ahead is drawn in gold and the one behind in blue, and neither once it has passed" {
+  tab = freeze_a_drop()
+  (behind, ahead) = (color_at(tab, 74.0 + 10.0, 160.0), color_at(tab, 74.0 + 10.0, 210.0))
+  expect behind.b > behind.r + 40 and ahead.r > 170 and ahead.r > ahead.b + 60
+  tab.click("Freeze")
+  wait(3s)
+  expect color_at(tab, 84.0, 160.0).b < 70 and color_at(tab, 84.0, 210.0).r < 150
+}
+
+// A falling magnet gains 9.81 cm/s in each hundredth of a second.
+test "time runs at half speed, or a tenth in slow motion" {
+  tab = open_lab()
+  tab.click("Wheel")
+  wait(100ms)
+  expect meters(tab)[0].is_near(49.0, 1.0)
+  tab.click("Slow motion")
+  tab.click("Drop it")
+  wait(300ms)
+  expect meters(tab)[0].is_near(29.0, 1.0)
+}

@@ -23,7 +23,27 @@ pub view Tools() {
     <button class="ghost" disabled={not lab.station.is_sawn()} on.click={lab.mend()}>
       <Icon name={icons.bandage}/>"Mend"
     </button>
+    <div class="switches">
+      <Switch label="Freeze" is_on={lab.is_frozen} on.toggle={lab.toggle_frozen()}>
+        <Icon name={icons.pause}/>
+      </Switch>
+      <Switch label="Slow motion" is_on={lab.is_slow} on.toggle={lab.toggle_slow()}>
+        <Icon name={icons.snail}/>
+      </Switch>
+    </div>
   </div>
+}
+
+view Switch(label: Str, is_on: Bool, on.toggle, children: view()) {
+  <button
+    class="ghost icon"
+    aria-label={label}
+    data-tip={label}
+    aria-pressed={is_on}
+    on.click={on.toggle()}
+  >
+    children()
+  </button>
 }
 
 pub view Pieces() {

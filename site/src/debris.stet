@@ -5,13 +5,13 @@ import ./physics/piece { Piece }
 import ./physics/plane { Vector }
 import ./physics/sheet { Sheet }
 
-// In seconds on the bench's clock.
-pub const lifetime = 0.35
+// In seconds. Debris goes on falling while the bench is frozen.
+pub const lifetime = 0.7
 
 // The sparks fly from places in the world, and the offcut falls from its pose.
-pub data Debris { made_at: F64, sparks: List<Vector>, offcut: Sheet, metal: Metal, pose: Pose }
+pub data Debris { age: F64 = 0.0, sparks: List<Vector>, offcut: Sheet, metal: Metal, pose: Pose }
 
-pub fn Debris.of(before: Piece, sawn: Sheet, take offcut: Sheet, now: F64) -> Debris {
+pub fn Debris.of(before: Piece, sawn: Sheet, take offcut: Sheet) -> Debris {
   var sparks = List<Vector>()
   for seam in sawn.cuts {
     if not before.circuit.sheet.cuts.has(seam) {
@@ -19,7 +19,5 @@ pub fn Debris.of(before: Piece, sawn: Sheet, take offcut: Sheet, now: F64) -> De
     }
   }
 
-  Debris { made_at: now, sparks, offcut, metal: before.metal, pose: before.pose() }
+  Debris { sparks, offcut, metal: before.metal, pose: before.pose() }
 }
-
-pub fn Debris.is_gone(self, now: F64) -> Bool { now - @made_at >= lifetime }

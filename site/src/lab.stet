@@ -1,13 +1,14 @@
 // The page's state, and all that the player can do to it.
-import ./debris { Debris }
+import ./debris { Debris, lifetime }
 import ./experiments { Experiment }
 import ./physics/metal { Metal }
 import ./physics/plane { Vector }
 import ./physics/saw { Line }
 import ./station { Station }
 
-// Real magnets are too quick to follow, so time runs slower than life.
-const pace = 0.5
+// Real magnets are too quick to follow, so time always runs slower than life.
+const usual_pace = 0.5
+const slow_pace = 0.1
 
 pub type Tool = hand | saw
 
@@ -21,14 +22,27 @@ pub var tool = Tool.hand
 pub var marked: Line? = none
 pub var debris: List<Debris> = []
 
-// The seconds that have passed on the bench, which the drawings move by.
+pub var is_slow = false
+pub var is_frozen = false
+
+live pace = if @is_frozen { 0.0 } else if @is_slow { slow_pace } else { usual_pace }
+
+// The real seconds that the page has been running, which the decorations move by.
 pub var clock = 0.0
 
 pub fn advance(real_seconds: F64) {
-  @station.advance(real_seconds * pace)
-  @clock += real_seconds * pace
-  now = @clock
-  @debris.retain(mess => not mess.is_gone(now))
+  @station.advance(real_seconds * @pace)
+  @clock += real_seconds
+  for edit mess in @debris { mess.age += real_seconds }
+
+  @debris.retain(mess => mess.age < lifetime)
+}
+
+pub fn toggle_slow() { @is_slow = not @is_slow }
+
+pub fn toggle_frozen() {
+  cancel()
+  @is_frozen = not @is_frozen
 }
 
 fn launched(experiment: Experiment) -> Station {
@@ -40,11 +54,15 @@ fn launched(experiment: Experiment) -> Station {
 pub fn visit(experiment: Experiment) {
   cancel()
   @debris = []
+  @is_frozen = false
   @shelf[@station.experiment] = @station
   @station = @shelf.swap_remove(experiment) else launched(experiment)
 }
 
-pub fn launch() { @station.launch() }
+pub fn launch() {
+  @is_frozen = false
+  @station.launch()
+}
 
 pub fn choose_tool(chosen: Tool) {
   cancel()
@@ -54,7 +72,10 @@ pub fn choose_tool(chosen: Tool) {
 // A gesture is a press, some moves, and then a release or a cancel.
 pub fn press(place: Vector) {
   match @tool {
-    :hand => @station.pull_toward(place)
+    :hand => {
+      @is_frozen = false
+      @station.pull_toward(place)
+    }
     :saw => @marked = Line { from: place, to: place }
   }
 }
@@ -76,6 +97,7 @@ pub fn cancel() {
 
 // The launch comes first, since it puts the pieces where the cuts expect them.
 pub fn saw_ready_cuts() {
+  @is_frozen = false
   @station.launch_from(0)
   saw_along(experiments.ready_cuts(@station.experiment))
 }
@@ -84,7 +106,7 @@ fn saw_along(lines: [Line]) {
   before = @station.bench.pieces
   offcuts = @station.saw(lines)
   for i, piece in @station.bench.pieces {
-    @debris.push(Debris.of(before[i], piece.circuit.sheet, offcuts[i], @clock))
+    @debris.push(Debris.of(before[i], piece.circuit.sheet, offcuts[i]))
   }
 }
 

@@ -71,7 +71,7 @@ fn animate(canvas: HTMLCanvasElement) {
 
 fn draw(pen: Pen) {
   scene.draw(pen, lab.station, lab.clock)
-  for mess in lab.debris { sawing.draw_debris(pen, mess, lab.clock) }
+  for mess in lab.debris { sawing.draw_debris(pen, mess) }
 
   if lab.marked is some(line) { sawing.draw_mark(pen, line) }
 }

@@ -1,6 +1,6 @@
 // One magnet and the pieces of metal round it, moving together through time.
 import ./magnet { Magnet, Tether }
-import ./piece { Braking, Piece, Stock }
+import ./piece { Piece, Stock }
 import ./plane { Motion, Vector, zero }
 import ./saw { Line }
 import ./sheet { Sheet }
@@ -11,8 +11,8 @@ const longest_step = 0.0021
 pub type Bench {
   pub readonly magnet: Magnet,
   pub readonly pieces: List<Piece>,
-  // The force on the magnet just now, and all the heat since it was last taken up or launched.
-  pub readonly braking: Braking = Braking {},
+  // The joules that have been made since the magnet was last picked up or launched.
+  pub readonly heat: F64 = 0.0,
 }
   // A magnet at rest starts no current. Only a piece that's moving past it can have any.
   claim if @magnet.motion.velocity == zero {
@@ -25,26 +25,27 @@ pub fn Bench.new(tether: Tether, place: Vector, take pieces: List<Piece>) -> Ben
   Bench { magnet: Magnet { tether, motion: Motion { place } }, pieces }
 }
 
+// Even if no time passes, this brings the currents up to date.
 pub fn Bench.advance(edit self, seconds: F64) {
   steps = (seconds / longest_step).ceil().to_int_clamped(low: 0)
   for _ in 0..steps {
-    braking = step(edit @magnet, edit @pieces, seconds / F64(steps))
-    @braking = Braking { ..braking, heat: @braking.heat + braking.heat }
+    @heat += step(edit @magnet, edit @pieces, seconds / F64(steps))
   }
 
   for edit piece in @pieces { piece.stir(@magnet.motion) }
 }
 
-fn step(edit moving: Magnet, edit pieces: [Piece], seconds: F64) -> Braking {
-  var braking = Braking {}
+// It returns the heat that was made.
+fn step(edit moving: Magnet, edit pieces: [Piece], seconds: F64) -> F64 {
+  var heat = 0.0
   moving.accelerate(seconds)
   for edit piece in pieces {
-    braking += piece.brake(edit moving.motion, magnet.mass, seconds)
+    heat += piece.brake(edit moving.motion, magnet.mass, seconds)
     piece.coast(seconds)
   }
 
   moving.coast(seconds)
-  braking
+  heat
 }
 
 // Puts every piece back at its home, and sets the magnet off.
@@ -52,11 +53,11 @@ pub fn Bench.launch(edit self, start: Motion) {
   for edit piece in @pieces { piece.send_home() }
 
   @magnet = Magnet { tether: @magnet.tether, motion: start }
-  @braking = Braking {}
+  @heat = 0.0
 }
 
 pub fn Bench.pull_toward(edit self, place: Vector) {
-  if @magnet.hand is none { @braking.heat = 0.0 }
+  if @magnet.hand is none { @heat = 0.0 }
   @magnet.pull_toward(place)
 }
 
@@ -78,6 +79,14 @@ pub fn Bench.restock(edit self, stocks: [Stock]) {
   for i, edit piece in @pieces {
     if piece.stock() != stocks[i] { piece.restock(stocks[i]) }
   }
+}
+
+// The newtons with which all the currents push on the magnet.
+pub fn Bench.force(self) -> Vector {
+  var total = zero
+  for piece in @pieces { total += piece.force }
+
+  total
 }
 
 // In amps.

@@ -21,7 +21,7 @@ test "a magnet sinks past copper at the speed where the drag bears its weight" {
   var bench = wall_of(:copper)
   bench.advance(0.3)
   expect bench.magnet.speed().is_near(334.0, 10.0)
-  expect bench.braking.force.y.is_near(-2.16, 0.01)
+  expect bench.force().y.is_near(-2.16, 0.01)
 }
 
 test "the height that the magnet loses turns into speed and heat" {
@@ -29,7 +29,7 @@ test "the height that the magnet loses turns into speed and heat" {
   bench.advance(0.3)
   lost = magnet.mass * 9.81 * (bench.magnet.motion.place.y - 80.0) / 1000.0
   kinetic = magnet.mass * (bench.magnet.speed() / 1000.0).powi(2) / 2.0
-  expect ((kinetic + bench.braking.heat) / lost).is_near(1.0, 0.03)
+  expect ((kinetic + bench.heat) / lost).is_near(1.0, 0.03)
 }
 
 test "a magnet that's held still over copper stirs nothing, and doesn't cling when it's let go" {
@@ -38,7 +38,7 @@ test "a magnet that's held still over copper stirs nothing, and doesn't cling wh
   bench.advance(0.1)
   expect bench.strongest_eddy() > 50.0
   bench.advance(2.0)
-  expect bench.strongest_eddy() == 0.0 and bench.braking.force == zero
+  expect bench.strongest_eddy() == 0.0 and bench.force() == zero
   bench.let_go()
   bench.advance(2.0)
   expect bench.magnet.motion.place.y == 336.0
@@ -55,6 +55,5 @@ test "sawing under a moving magnet frees it at once" {
 test "no time changes nothing" {
   var bench = wall_of(:copper)
   bench.advance(0.0)
-  expect bench.magnet.motion == Motion { place: vector(260.0, 80.0) }
-    and bench.braking == Braking {}
+  expect bench.magnet.motion == Motion { place: vector(260.0, 80.0) } and bench.heat == 0.0
 }

@@ -18,6 +18,8 @@ pub type Piece {
   pub readonly metal: Metal,
   pub readonly circuit: Frozen<Circuit>,
   pub readonly flow: Flow,
+  // The newtons with which that flow pushes on the magnet.
+  pub readonly force: Vector = zero,
   pub readonly travel: F64 = 0.0,
   pub readonly speed: F64 = 0.0,
   weight: Weight,
@@ -78,6 +80,7 @@ pub fn Piece.send_home(edit self) {
   @travel = 0.0
   @speed = 0.0
   @flow = Flow.still(@circuit.sheet.columns)
+  @force = zero
 }
 
 // The magnet's place on the sheet, and its velocity past the metal there.
@@ -93,23 +96,22 @@ fn Piece.view_of(self, magnet: Motion) -> Motion {
   }
 }
 
-// Works out the currents that the magnet's motion makes.
+// Works out the currents that the magnet's motion makes, and how they push back.
 pub fn Piece.stir(edit self, magnet: Motion) {
-  claim identical(self, Piece { ..old self, flow: @flow })
+  claim identical(self, Piece { ..old self, flow: @flow, force: @force })
   claim if magnet.velocity == zero and @speed == 0.0 { @flow.is_still() }
 
   seen = @view_of(magnet)
   @flow = @circuit.flow(seen.place, seen.velocity, @metal.conductance())
+  drag = @circuit.drag(seen.place, @metal.conductance())
+  @force = turned(drag.force_against(seen.velocity / 1000.0), @pose().angle)
 }
 
-// The force on the magnet in newtons, and the joules that the currents turned into heat.
-pub data Braking { force: Vector = zero, heat: F64 = 0.0 }
-pub Braking is vector
-
-// Lets the currents slow the magnet for a moment, and push the piece as hard the other way.
-pub fn Piece.brake(edit self, edit magnet: Motion, mass: F64, seconds: F64) -> Braking {
+// Lets the currents slow the magnet for a moment, and push the piece as hard the other way. It
+// returns the joules that they turned into heat.
+pub fn Piece.brake(edit self, edit magnet: Motion, mass: F64, seconds: F64) -> F64 {
   seen = @view_of(magnet)
-  if seen.velocity == zero { return Braking {} }
+  if seen.velocity == zero { return 0.0 }
   drag = @circuit.drag(seen.place, @metal.conductance())
   lever = @setup.mount.lever(seen.place)
   inertia = @weight.inertia
@@ -122,11 +124,9 @@ pub fn Piece.brake(edit self, edit magnet: Motion, mass: F64, seconds: F64) -> B
   })
 
   impulse = drag.force_against(slip) * seconds
-  push_on_magnet = turned(impulse, @pose().angle)
-  magnet.velocity += push_on_magnet / mass
+  magnet.velocity += turned(impulse, @pose().angle) / mass
   @speed -= lever.dot(impulse) / inertia
-  heat = -impulse.dot(seen.velocity + slip) / 2.0
-  Braking { force: push_on_magnet / seconds / 1e3, heat: heat / 1e6 }
+  -impulse.dot(seen.velocity + slip) / 2e6
 }
 
 // Finds the vector that a linear function turns into `target`, by Cramer's rule.

@@ -49,7 +49,7 @@ test "braking never adds energy, and all that it takes is heat" (
     }
 
     before = kinetic_energy(piece, magnet)
-    heat = piece.brake(edit magnet, mass, 0.5).heat
+    heat = piece.brake(edit magnet, mass, 0.5)
     expect heat >= 0.0 and (before - heat).is_near(kinetic_energy(piece, magnet), 1e-9)
   }
 }

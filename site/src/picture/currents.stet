@@ -24,7 +24,7 @@ pub fn draw(pen: Pen, flow: Flow, sheet: Sheet, clock: F64) {
 
     // The outer lines fade as the inner ones grow, which keeps the eye on the eddies.
     brightness = (F64(amps) / strongest).pow(0.4) * min(0.6 + F64(rank) * 0.08, 1.0)
-    phase = clock * 1.6 + F64(rank) * 0.37
+    phase = clock * 0.6 + F64(rank) * 0.37
     for (sign, glow) in [(1, anticlockwise), (-1, clockwise)] {
       lines = contours.current_lines(flow, sheet, i32(sign * amps * 1000))
       draw_lines(pen, lines, glow, brightness, phase)

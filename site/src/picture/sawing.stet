@@ -16,11 +16,12 @@ pub fn draw_mark(pen: Pen, mark: Line) {
   for end in [mark.from, mark.to] { dot(pen, end, 2.0, "white") }
 }
 
-pub fn draw_debris(pen: Pen, debris: Debris, clock: F64) {
-  age = clock - debris.made_at
+pub fn draw_debris(pen: Pen, debris: Debris) {
+  // It falls at half speed, as things on the bench usually do.
+  age = debris.age / 2.0
   fall = gravity * (age * age / 2.0)
   pen.save()
-  pen.global_alpha = (1.0 - (age / lifetime).powi(2)).clamp(0.0, 1.0)
+  pen.global_alpha = (1.0 - (debris.age / lifetime).powi(2)).clamp(0.0, 1.0)
   falling = Pose { center: debris.pose.center + fall, angle: debris.pose.angle + age }
   in_pose(pen, falling, () => draw_sheet(pen, debris.offcut, debris.metal, () => {}))
   pen.begin_path()

@@ -17,7 +17,7 @@ pub fn draw(pen: Pen, station: Station, clock: F64) {
   for piece in bench.pieces { draw_piece(pen, piece, clock) }
 
   if not station.is_held() { trail.draw(pen, station.run) }
-  tackle.draw(pen, bench.magnet, bench.braking.force)
+  tackle.draw(pen, bench.magnet, bench.force())
 }
 
 fn draw_piece(pen: Pen, piece: Piece, clock: F64) {
