@@ -39,7 +39,7 @@ table tether(experiment: Experiment) -> Tether {
 
 // The ways that the magnet can be launched, which are taken in turn.
 pub table starts(experiment: Experiment) -> List<Motion> {
-  :swing or :rings => [Motion { place: on_rope(1.2) }]
+  :swing or :rings => [Motion { place: on_rope(1.3) }]
   :drop            => List.filled_by(4, lane => Motion { place: vector(strip_middle(lane), 40.0) })
   :slide           => [Motion { place: vector(20.0, rail_height), velocity: vector(1100.0, 0.0) }]
   :wheel           => [Motion { place: vector(338.0, 40.0) }]
@@ -68,7 +68,7 @@ fn three_rings() -> List<Piece> {
 
 // The cuts that the page will make if it's asked, while the pieces are at home.
 pub table ready_cuts(experiment: Experiment) -> List<Line> {
-  :swing => comb(188.0, 150.0, 304.0, 13)
+  :swing => comb(200.0, 150.0, 304.0, 11)
   :drop  => comb(50.0, 50.0, 284.0, 5)
   :slide => comb(152.0, 300.0, 176.0, 11)
   :rings => [Line { from: on_rope(0.0), to: on_rope(0.0) + vector(0.0, 60.0) }]

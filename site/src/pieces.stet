@@ -9,9 +9,9 @@ import ./physics/sheet { Sheet }
 pub const beam_height = 12.0
 
 pub fn clamped_sheet() -> Piece {
-  grips = [vector(-68.0, 74.0), vector(68.0, 74.0)]
+  grips = [vector(-54.0, 74.0), vector(54.0, 74.0)]
   setup = Setup { name: "Sheet", home: vector(260.0, 244.0), mount: :clamp, grips }
-  Piece(setup, Stock { metal: :copper, sheet: scrap(176.0, 160.0) })
+  Piece(setup, Stock { metal: :copper, sheet: scrap(136.0, 160.0) })
 }
 
 // A plate that has lost its top corners in the canal.

@@ -26,7 +26,7 @@ test "mending brings back metal that fell off" {
   var station = Station(:swing)
   offcuts = station.saw([Line { from: vector(0.0, 284.0), to: vector(520.0, 284.0) }])
   expect not offcuts[0].metal_cells().is_empty()
-  expect station.bench.pieces[0].circuit.sheet.metal_cells().size == 44 * 10
+  expect station.bench.pieces[0].circuit.sheet.metal_cells().size == 34 * 10
   station.mend()
   expect station.bench.stocks() == Station(:swing).bench.stocks()
 }
@@ -43,11 +43,11 @@ fn furthest_reach(take station: Station) -> F64 {
   furthest
 }
 
-test "whole copper stops the magnet before the middle, and slots let it swing out the far side" {
+test "whole copper stops the magnet in the middle, and slots let it swing out the far side" {
   var station = Station(:swing)
-  expect 200.0 < furthest_reach(station) < 260.0
+  expect 250.0 < furthest_reach(station) < 270.0
   _ = station.saw(experiments.ready_cuts(:swing))
-  expect furthest_reach(station) > 420.0
+  expect furthest_reach(station) > 450.0
 }
 
 fn after_launch(take station: Station, seconds: F64) -> Station {
