@@ -42,11 +42,23 @@ h1 em { color: var(--copper) }
 main, aside { display: flex; flex-direction: column; gap: 0.75rem; min-width: 0 }
 aside { gap: 1rem }
 
-.stage { position: relative; aspect-ratio: 4 / 3; border-radius: 0.75rem; box-shadow: 0 0 0 1px var(--line) }
+.stage { container-type: inline-size; position: relative; aspect-ratio: 4 / 3; border-radius: 0.75rem; box-shadow: 0 0 0 1px var(--line) }
 .stage canvas { position: absolute; inset: 0; width: 100%; height: 100%; border-radius: inherit }
 #bench { touch-action: none; cursor: grab }
 #bench:active { cursor: grabbing }
 #bench.sawing { cursor: crosshair }
+
+.captions { position: absolute; inset: auto 0 0; height: 6.2%; margin: 0; padding: 0; list-style: none; pointer-events: none }
+.captions li {
+  position: absolute;
+  top: 50%;
+  margin: 0;
+  translate: -50% -50%;
+  color: #a9bfca;
+  font-size: max(0.62rem, 1.75cqw);
+  white-space: nowrap;
+}
+.captions b { color: white; font-variant-numeric: tabular-nums }
 
 .tools { display: flex; flex-wrap: wrap; align-items: center; gap: 0.5rem }
 

@@ -5,7 +5,7 @@ import ./physics/magnet { Tether }
 import ./physics/piece { Piece }
 import ./physics/plane { Motion, Vector, turned, vector }
 import ./physics/saw { Line }
-import ./pieces { beam_height, hanging_ring, strip, strip_middle, wheel_center }
+import ./pieces { beam_height, hanging_ring, strip, strip_count, strip_middle, wheel_center }
 
 pub table Experiment | title: Str | launch_label: Str {
   swing              | "Swing"    | "Swing it"
@@ -40,7 +40,7 @@ table tether(experiment: Experiment) -> Tether {
 // The ways that the magnet can be launched, which are taken in turn.
 pub table starts(experiment: Experiment) -> List<Motion> {
   :swing or :rings => [Motion { place: on_rope(1.3) }]
-  :drop            => List.filled_by(4, lane => Motion { place: vector(strip_middle(lane), 40.0) })
+  :drop            => List.filled_by(strip_count, lane => Motion { place: vector(strip_middle(lane), 40.0) })
   :slide           => [Motion { place: vector(20.0, rail_height), velocity: vector(1100.0, 0.0) }]
   :wheel           => [Motion { place: vector(338.0, 40.0) }]
 }

@@ -23,6 +23,7 @@ fn scrap(width: F64, height: F64) -> Sheet {
 }
 
 // The strips stand side by side, and all reach from one height to another.
+pub const strip_count = 4
 pub const strip_width = 88.0
 pub const strip_top = 64.0
 pub const strip_bottom = 304.0

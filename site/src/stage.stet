@@ -1,5 +1,6 @@
 // The canvas that the bench is drawn on, and the pointer that works it.
 import browser
+import ./captions { Captions }
 import ./lab
 import ./physics/plane { Vector, vector }
 import ./picture/sawing
@@ -24,6 +25,7 @@ pub view Stage() {
       on.pointerup={if event.id == @pointer { release() }}
       on.pointercancel={if event.id == @pointer { cancel() }}
     ></canvas>
+    <Captions/>
   </div>
 }
 

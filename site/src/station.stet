@@ -8,12 +8,14 @@ import ./physics/plane { Vector }
 import ./physics/saw { Line }
 import ./physics/sheet { Sheet }
 import ./run { Run, Sample }
+import ./stopwatch { Stopwatch }
 
 pub type Station {
   pub readonly experiment: Experiment,
   pub readonly bench: Bench,
   pub readonly run: Run,
   pub readonly earlier_samples: List<Sample> = [],
+  pub readonly stopwatch: Stopwatch = Stopwatch(),
   // Each piece's sheet before any sawing.
   blanks: List<Sheet>,
   history: undo.History<List<Stock>>,
@@ -55,12 +57,16 @@ pub fn Station.let_go(edit self) {
 fn Station.begin_run(edit self) {
   if @run.samples.size > 5 { @earlier_samples = @run.samples }
   @run = Run(@bench.magnet)
+  @stopwatch.abandon()
 }
 
 pub fn Station.advance(edit self, seconds: F64) {
   from = @bench.magnet.motion
   @bench.advance(seconds)
-  if not @is_held() { @run.extend(from, @bench.magnet.motion, seconds) }
+  if @is_held() { return }
+  to = @bench.magnet.motion
+  @run.extend(from, to, seconds)
+  if @experiment == :drop { @stopwatch.follow(from.place, to.place, seconds) }
 }
 
 // Saws along the lines as one step. It returns what fell off each piece, in the pieces' order.
@@ -93,7 +99,10 @@ pub fn Station.can_undo(self) -> Bool { @history.can_undo() }
 
 pub fn Station.undo(edit self) {
   var stocks = @bench.stocks()
-  if @history.undo(edit stocks) { @bench.restock(stocks) }
+  before = stocks
+  if not @history.undo(edit stocks) { return }
+  @bench.restock(stocks)
+  @forget_results(before)
 }
 
 fn Station.restock(edit self, stocks: [Stock]) {
@@ -104,5 +113,17 @@ fn Station.restock(edit self, stocks: [Stock]) {
 
 // A stroke that missed the metal isn't a step to undo.
 fn Station.record(edit self, take before: List<Stock>) {
-  if before != @bench.stocks() { @history.record(before) }
+  if before == @bench.stocks() { return }
+  @forget_results(before)
+  @history.record(before)
+}
+
+// A piece that has changed has to be tried again, so it's where the next launch goes.
+fn Station.forget_results(edit self, before: [Stock]) {
+  for i, stock in reverse @bench.stocks() {
+    if stock != before[i] {
+      @stopwatch.forget(i)
+      @next_start = i % experiments.starts(@experiment).size
+    }
+  }
 }

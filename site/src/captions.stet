@@ -1,0 +1,24 @@
+// The figures that are written on the water, under the pieces.
+import math { tau }
+import ./lab
+import ./physics/piece { Piece }
+import ./picture/scenery
+
+pub view Captions() {
+  <ul class="captions">
+    for i, piece in lab.station.bench.pieces key i {
+      <li style.left="{piece.setup.home.x / scenery.size.x * 100.0}%">
+        "{piece.metal.label} " <b>{figure_for(i, piece)}</b>
+      </li>
+    }
+  </ul>
+}
+
+fn figure_for(lane: Size, piece: Piece) -> Text {
+  match lab.station.experiment {
+    :swing | :slide => ""
+    :drop => lab.station.stopwatch.times[lane].map(seconds => "{seconds.to_fixed(2)} s") else "–"
+    :rings => "{piece.travel.abs().to_degrees().to_fixed(0)}°"
+    :wheel => "{(piece.speed.abs() / tau * 60.0).to_fixed(0)} rpm"
+  }
+}
