@@ -45,6 +45,12 @@ pub table starts(experiment: Experiment) -> List<Motion> {
   :wheel           => [Motion { place: vector(338.0, 40.0) }]
 }
 
+pub table bell_place(experiment: Experiment) -> Vector? {
+  :swing => on_rope(-0.72)
+  :slide => vector(486.0, rail_height - 16.0)
+  else   => none
+}
+
 // The experiment as it's first found, with the magnet at its start.
 pub fn new_bench(experiment: Experiment) -> Bench {
   Bench(tether(experiment), starts(experiment)[0].place, pieces_of(experiment))

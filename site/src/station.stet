@@ -1,5 +1,6 @@
 // An experiment as the player has left it: its bench, and the changes that can be undone.
 import extra/undo
+import ./bell { Bell }
 import ./experiments { Experiment }
 import ./physics/bench { Bench }
 import ./physics/metal { Metal }
@@ -10,14 +11,21 @@ import ./physics/sheet { Sheet }
 import ./run { Run, Sample }
 import ./stopwatch { Stopwatch }
 
+// How the magnet was set off. A flight is disturbed once the magnet is caught or the metal is
+// changed.
+pub type Flight = launched | let_go | disturbed
+
 pub type Station {
   pub readonly experiment: Experiment,
   pub readonly bench: Bench,
+  pub readonly bell: Bell?,
+  pub readonly flight: Flight = :let_go,
+  pub readonly has_rung: Bool = false,
   pub readonly run: Run,
   pub readonly earlier_samples: List<Sample> = [],
   pub readonly stopwatch: Stopwatch = Stopwatch(),
   // Each piece's sheet before any sawing.
-  blanks: List<Sheet>,
+  pub readonly blanks: List<Sheet>,
   history: undo.History<List<Stock>>,
   next_start: Size = 0,
 }
@@ -28,6 +36,7 @@ pub fn Station.new(experiment: Experiment) -> Station {
   Station {
     experiment,
     bench,
+    bell: experiments.bell_place(experiment).map(place => Bell { place }),
     run: Run(bench.magnet),
     blanks,
     history: undo.History.new(max_steps: 200),
@@ -40,31 +49,37 @@ pub fn Station.launch_from(edit self, start: Size) {
   starts = experiments.starts(@experiment)
   @bench.launch(starts[start])
   @next_start = (start + 1) % starts.size
-  @begin_run()
+  @begin_run(:launched)
 }
 
 pub fn Station.is_held(self) -> Bool { @bench.magnet.hand is not none }
 
-pub fn Station.pull_toward(edit self, place: Vector) { @bench.pull_toward(place) }
+pub fn Station.pull_toward(edit self, place: Vector) {
+  @bench.pull_toward(place)
+  @flight = :disturbed
+}
 
 pub fn Station.let_go(edit self) {
   if not @is_held() { return }
   @bench.let_go()
-  @begin_run()
+  @begin_run(:let_go)
 }
 
 // A run that had hardly begun isn't worth comparing with.
-fn Station.begin_run(edit self) {
+fn Station.begin_run(edit self, flight: Flight) {
   if @run.samples.size > 5 { @earlier_samples = @run.samples }
   @run = Run(@bench.magnet)
+  @flight = flight
+  @has_rung = false
   @stopwatch.abandon()
 }
 
 pub fn Station.advance(edit self, seconds: F64) {
   from = @bench.magnet.motion
   @bench.advance(seconds)
-  if @is_held() { return }
   to = @bench.magnet.motion
+  if edit @bell is some(bell) and bell.follow(from.place, to.place, seconds) { @has_rung = true }
+  if @is_held() { return }
   @run.extend(from, to, seconds)
   if @experiment == :drop { @stopwatch.follow(from.place, to.place, seconds) }
 }
@@ -91,9 +106,7 @@ pub fn Station.mend(edit self) {
   @restock(stocks)
 }
 
-pub fn Station.is_sawn(self) -> Bool {
-  @bench.pieces.any(piece => piece.circuit.sheet.sawn_length() > 0.0)
-}
+pub fn Station.is_sawn(self) -> Bool { @bench.pieces.any(piece => piece.is_sawn()) }
 
 pub fn Station.can_undo(self) -> Bool { @history.can_undo() }
 
@@ -120,6 +133,7 @@ fn Station.record(edit self, take before: List<Stock>) {
 
 // A piece that has changed has to be tried again, so it's where the next launch goes.
 fn Station.forget_results(edit self, before: [Stock]) {
+  @flight = :disturbed
   for i, stock in reverse @bench.stocks() {
     if stock != before[i] {
       @stopwatch.forget(i)

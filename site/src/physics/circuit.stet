@@ -49,6 +49,9 @@ fn Wire.across(seam: Seam, sheet: Sheet, found: Loops) -> Wire {
   Wire { resistor, x: middle.x, y: middle.y, runs_down: seam.side == :top }
 }
 
+// Whether there's an unbroken way round this corner, through the metal.
+pub fn Circuit.can_circle(self, corner: Int) -> Bool { @loops.at_corner[corner] != @loops.count }
+
 // The volts round each loop if the magnet moves right at a meter a second, and if it moves down.
 // Both are solved halfway, which is all that the drag needs.
 fn Circuit.half_currents(self, magnet: Vector) -> (List<F64>, List<F64>) {

@@ -54,6 +54,7 @@ pub fn Piece.new(take setup: Setup, stock: Stock) -> Piece {
 }
 
 pub fn Piece.stock(self) -> Stock { Stock { metal: @metal, sheet: @circuit.sheet } }
+pub fn Piece.is_sawn(self) -> Bool { @circuit.sheet.sawn_length() > 0.0 }
 pub fn Piece.pose(self) -> Pose { @setup.mount.pose(@setup.home, @travel) }
 
 // Changes the piece's metal or its shape, and lets it go on moving.

@@ -62,6 +62,9 @@ pub fn Sheet.cell_count(self) -> Size { @metal.size }
 pub fn Sheet.corner_count(self) -> Int { @metal.size + @columns }
 pub fn Sheet.rows(self) -> Int { @metal.size / @columns }
 
+// The corner in the middle of the sheet.
+pub fn Sheet.center(self) -> Int { @rows() / 2 * @columns + @columns / 2 }
+
 pub fn Sheet.is_metal(self, cell: Int) -> Bool { 0 <= cell < @metal.size and @metal[cell] }
 
 // Whether the seam has metal on both sides, and hasn't been cut.

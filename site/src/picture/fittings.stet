@@ -1,9 +1,10 @@
 // Draws the beam and the mounts that hold the pieces.
 import browser
+import ../bell { Bell }
 import ../physics/magnet { room }
 import ../physics/piece { Piece }
 import ../physics/plane { Vector, turned, vector }
-import ./strokes { Pen, block, dot, line, stroke }
+import ./strokes { Pen, block, circle, dot, gradient, line, stroke }
 
 const iron = "#33434f"
 const steel = "#8d9ca7"
@@ -68,4 +69,24 @@ pub fn draw_bolts(pen: Pen, piece: Piece) {
     dot(pen, place, 3.2, steel)
     dot(pen, place, 1.3, iron)
   }
+}
+
+pub fn draw_bell(pen: Pen, bell: Bell) {
+  crown = bell.place - vector(0.0, 13.0)
+  line(pen, vector(crown.x, 10.0), crown, 0.7, "#55636d")
+  age = bell.seconds_since_struck else 10.0
+  for wave in [1.0, 0.6] {
+    circle(pen, bell.place, 14.0 + 110.0 * age * wave)
+    stroke(pen, 1.2, "rgb(255 220 130 / {max(0.8 - 1.8 * age, 0.0)})")
+  }
+
+  pen.save()
+  pen.translate(crown.x, crown.y)
+  pen.rotate(-0.6 * (-3.0 * age).exp() * (age * 26.0).sin())
+  dot(pen, vector(0.0, 22.5), 2.6, "#8a6a22")
+  pen.fill_style = gradient(pen, vector(-11.0, 0.0), vector(11.0, 0.0), [
+    "#a07c26", "#f6dc86", "#c39a35", "#7a5c18",
+  ])
+  pen.fill(Path2D("M 0 0 C 10 0 5 14 12 21 H -12 C -5 14 -10 0 0 0 Z"))
+  pen.restore()
 }

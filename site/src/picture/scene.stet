@@ -14,6 +14,7 @@ pub fn draw(pen: Pen, station: Station, clock: F64) {
   bench = station.bench
   pen.clear_rect(0, 0, scenery.size.x + 1.0, scenery.size.y + 1.0)
   fittings.draw_beam(pen)
+  if station.bell is some(bell) { fittings.draw_bell(pen, bell) }
   for piece in bench.pieces { draw_piece(pen, piece, clock) }
 
   if not station.is_held() { trail.draw(pen, station.run) }

@@ -1,0 +1,37 @@
+// A bell that the magnet rings by brushing past it.
+import ./physics/plane { Vector, distance }
+
+// The magnet touches the bell when their middles are this near.
+const reach = 24.0
+
+pub data Bell { place: Vector, seconds_since_struck: F64? = none }
+
+// Follows the magnet from one place to the next, and returns true if it struck the bell.
+pub fn Bell.follow(edit self, from: Vector, to: Vector, seconds: F64) -> Bool {
+  is_struck = distance(from, @place) > reach and nearest_approach(from, to, @place) <= reach
+  @seconds_since_struck = if is_struck {
+    0.0
+  } else {
+    @seconds_since_struck.map(it => it + seconds)
+  }
+
+  is_struck
+}
+
+// A fast magnet can go right past between two frames, so this looks at the whole of its move.
+fn nearest_approach(from: Vector, to: Vector, place: Vector) -> F64 {
+  heading = (to - from).normalize_or_zero()
+  along = (place - from).dot(heading).clamp(0.0, distance(from, to))
+  distance(from + heading * along, place)
+}
+
+test "a bell is struck once as the magnet arrives, however fast" {
+  var bell = Bell { place: Vector { x: 100.0, y: 10.0 } }
+  moves = [(0.0, 70.0), (70.0, 90.0), (90.0, 95.0), (95.0, 200.0), (200.0, 200.0), (200.0, 0.0)]
+  var strikes = List<Bool>()
+  for (from, to) in moves {
+    strikes.push(bell.follow(Vector { x: from, y: 0.0 }, Vector { x: to, y: 0.0 }, 0.1))
+  }
+
+  expect strikes == [false, true, false, false, false, true]
+}

@@ -1,0 +1,87 @@
+// The things to try in each experiment, and how to tell that one has been done.
+import math { tau }
+import ./experiments { Experiment }
+import ./physics/metal { Metal }
+import ./physics/piece { Piece }
+import ./station { Station }
+
+// The names are saved in the browser, so they mustn't change.
+pub table Goal     | experiment: Experiment | text: Str {
+  feel_the_drag    | :swing                 | "Drag the magnet across the sheet, and feel it lag behind your hand."
+  saw_slots        | :swing                 | "Saw slots in the copper until a swing rings the bell."
+  saw_sparingly    | :swing                 | "Ring it with no more than 30 cm of sawing, and no copper dropped. Where does the current crowd?"
+  time_every_strip | :drop                  | "Time a drop past all four strips."
+  outrun_brass     | :drop                  | "Saw the copper until its time beats whole brass."
+  tow_the_trolley  | :slide                 | "Tow the trolley to its left buffer, by hand."
+  slip_through     | :slide                 | "Find a metal that lets the slide ring the bell with no sawing."
+  swing_a_ring     | :rings                 | "Wave the magnet past a ring until it swings out by 20°. A light one is easiest."
+  open_every_ring  | :rings                 | "Slit both whole rings, and swing past them."
+  spin_the_wheel   | :wheel                 | "Stir the magnet round and round until the wheel reaches 120 rpm."
+}
+
+pub fn Goal.is_met(self, station: Station) -> Bool {
+  if station.experiment != @experiment { return false }
+  pieces = station.bench.pieces
+  first = pieces[0]
+  match self {
+    :feel_the_drag => station.is_held() and station.bench.force().length() >= 1.5
+    :saw_slots => has_swung_to_bell(station) and first.metal == :copper and station.is_sawn()
+    :saw_sparingly => has_launched_to_bell(station) and is_sparingly_sawn(station)
+    :time_every_strip => station.stopwatch.times.all(time => time is not none)
+    :outrun_brass => has_outrun_brass(station)
+    :tow_the_trolley => station.is_held() and is_at_left_buffer(first)
+    :slip_through => has_launched_to_bell(station) and not station.is_sawn()
+    :swing_a_ring => station.is_held() and pieces.any(is_dragged_aside)
+    :open_every_ring => has_swung_past_rings(station) and pieces.all(is_open_ring)
+    :spin_the_wheel => station.is_held() and first.speed.abs() >= 2.0 * tau
+  }
+}
+
+fn has_launched_to_bell(station: Station) -> Bool {
+  station.flight == :launched and station.has_rung
+}
+
+// A swing by hand counts too, if it began on the far side of the sheet.
+fn has_swung_to_bell(station: Station) -> Bool {
+  station.has_rung and station.flight != :disturbed and station.run.samples[0].place.x < 190.0
+}
+
+fn is_sparingly_sawn(station: Station) -> Bool {
+  piece = station.bench.pieces[0]
+  sheet = piece.circuit.sheet
+  piece.metal == :copper and sheet.sawn_length() <= 300.0 and sheet.metal == station.blanks[0].metal
+}
+
+fn has_outrun_brass(station: Station) -> Bool {
+  brass = times_for(station, :brass, is_sawn: false)
+  times_for(station, :copper, is_sawn: true).any(copper => brass.any(time => copper < time))
+}
+
+fn times_for(station: Station, metal: Metal, is_sawn: Bool = false) -> List<F64> {
+  var times = List<F64>()
+  for lane, strip in station.bench.pieces {
+    if strip.metal == metal
+        and strip.is_sawn() == is_sawn
+        and station.stopwatch.times[lane] is some(time) {
+      times.push(time)
+    }
+  }
+
+  times
+}
+
+// It bounces off the buffer, so it may never be seen right there.
+fn is_at_left_buffer(piece: Piece) -> Bool {
+  piece.setup.mount is :trolley(least, _) and piece.travel <= least + 6.0
+}
+
+// The ring has to be near enough to the magnet to feel it.
+fn is_dragged_aside(ring: Piece) -> Bool {
+  ring.travel.abs().to_degrees() >= 20.0 and ring.force.length() > 0.01
+}
+
+fn has_swung_past_rings(station: Station) -> Bool {
+  station.flight != :disturbed and station.run.seconds >= 0.45
+}
+
+fn is_open_ring(ring: Piece) -> Bool { not ring.circuit.can_circle(ring.circuit.sheet.center()) }

@@ -1,0 +1,120 @@
+import ./physics/plane { Vector, turned, vector }
+import ./physics/saw { Line }
+
+// Runs the bench, with the hand wherever `aim` says at each time, and lists the goals that are met.
+fn goals_met(edit station: Station, seconds: F64, aim: fn(F64) -> Vector?) -> List<Goal> {
+  var met = List<Goal>()
+  for frame in 0..(seconds * 100.0).to_int_clamped() {
+    if aim(F64(frame) / 100.0) is some(place) { station.pull_toward(place) }
+    station.advance(0.01)
+    for goal in Goal.all {
+      if goal.is_met(station) and not met.has(goal) { met.push(goal) }
+    }
+  }
+
+  met
+}
+
+fn by_launching(edit station: Station) -> List<Goal> {
+  station.launch()
+  goals_met(edit station, 1.0, _ => none)
+}
+
+fn line(x1: F64, y1: F64, x2: F64, y2: F64) -> Line {
+  Line { from: vector(x1, y1), to: vector(x2, y2) }
+}
+
+test "no goal is met just by watching" {
+  var station = Station(Experiment.all[each(0..5)])
+  station.launch()
+  expect goals_met(edit station, 3.0, _ => none).is_empty()
+}
+
+test "six slots ring the bell, and three don't" {
+  var station = Station(:swing)
+  _ = station.saw([212.0, 252.0, 292.0].map(x => line(x, 150.0, x, 300.0)))
+  expect by_launching(edit station).is_empty()
+  _ = station.saw([232.0, 272.0, 312.0].map(x => line(x, 150.0, x, 300.0)))
+  expect by_launching(edit station) == [Goal.saw_slots]
+}
+
+test "two cuts along the magnet's path are sparing, and chopping the top off isn't" {
+  var station = Station(:swing)
+  _ = station.saw([line(180.0, 240.0, 316.0, 240.0), line(180.0, 256.0, 316.0, 256.0)])
+  expect by_launching(edit station) == [Goal.saw_slots, Goal.saw_sparingly]
+  station.mend()
+  _ = station.saw([line(180.0, 280.0, 340.0, 280.0)])
+  expect by_launching(edit station) == [Goal.saw_slots]
+}
+
+test "the bell doesn't count if the metal is swapped on the way, or the magnet is carried to it" {
+  var station = Station(:swing)
+  station.set_metal(0, :lead)
+  _ = station.saw([line(260.0, 150.0, 260.0, 200.0)])
+  station.launch()
+  station.advance(0.36)
+  station.set_metal(0, :copper)
+  expect goals_met(edit station, 0.5, _ => none).is_empty() and station.has_rung
+  station.launch()
+  expect goals_met(edit station, 1.0, _ => vector(430.0, 180.0)).is_empty() and station.has_rung
+}
+
+test "the drag is felt by pulling the magnet across the sheet, and not by holding it there" {
+  var station = Station(:swing)
+  station.advance(2.0)
+  expect goals_met(edit station, 0.5, _ => vector(260.0, 252.0)).is_empty()
+  expect goals_met(edit station, 0.5, t => vector(260.0 + 500.0 * t, 220.0)) == [Goal.feel_the_drag]
+}
+
+test "the strips can all be timed, and sawn copper can beat brass" {
+  var station = Station(:drop)
+  for _ in 0..3 { expect by_launching(edit station).is_empty() }
+
+  expect by_launching(edit station) == [Goal.time_every_strip]
+  _ = station.saw([line(74.0, 50.0, 74.0, 100.0)])
+  expect by_launching(edit station) == [Goal.time_every_strip]
+  _ = station.saw(experiments.ready_cuts(:drop))
+  expect by_launching(edit station) == [Goal.time_every_strip, Goal.outrun_brass]
+}
+
+test "the trolley can be towed, and lead lets the magnet through where brass doesn't" {
+  var station = Station(:slide)
+  station.launch()
+  station.advance(2.0)
+  expect goals_met(edit station, 1.0, _ => vector(410.0, 0.0)).is_empty()
+  expect goals_met(edit station, 2.0, t => vector(410.0 - 250.0 * t, 0.0)) == [Goal.tow_the_trolley]
+  station.set_metal(0, :brass)
+  expect by_launching(edit station).is_empty()
+  station.set_metal(0, :lead)
+  expect by_launching(edit station) == [Goal.slip_through]
+}
+
+test "a ring can be swung by waving the magnet past it" {
+  var station = Station(:rings)
+  met = goals_met(
+    edit station,
+    4.0,
+    t => vector(400.0, 207.0) + vector(110.0 * (7.0 * t).sin(), 0.0),
+  )
+  expect met == [Goal.swing_a_ring]
+}
+
+test "both whole rings have to be slit right through" {
+  var station = Station(:rings)
+  _ = station.saw([line(260.0, 252.0, 260.0, 320.0), line(399.0, 207.0, 399.0, 246.0)])
+  expect by_launching(edit station).is_empty()
+  station.launch()
+  _ = station.saw([line(399.0, 207.0, 399.0, 280.0)])
+  expect by_launching(edit station) == [Goal.open_every_ring]
+}
+
+// That's less than one and a half circles a second for the player, since time runs at half speed.
+test "the wheel can be stirred up to speed" {
+  var station = Station(:wheel)
+  met = goals_met(
+    edit station,
+    2.5,
+    t => vector(260.0, 196.0) + turned(vector(80.0, 0.0), 16.0 * t),
+  )
+  expect met == [Goal.spin_the_wheel]
+}
