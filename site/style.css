@@ -67,6 +67,14 @@ aside { gap: 1rem }
 
 .story { margin: 0; font: 1.1rem/1.4 var(--font-heading) }
 
+.goals h2 { display: flex; justify-content: space-between; align-items: baseline; margin: 0 0 0.35rem; color: var(--copper); font-size: 1.05rem }
+.goals small { color: var(--muted-foreground); font: 0.8rem var(--font-sans) }
+.goals ul { display: grid; gap: 0.35rem; margin: 0; padding: 0; list-style: none }
+.goals li { display: flex; gap: 0.5rem; margin: 0; line-height: 1.35 }
+.goals svg { flex: none; margin-top: 0.1rem; color: var(--muted-foreground) }
+.goals .done { color: var(--muted-foreground) }
+.goals .done svg { color: #6fdc9c }
+
 .meters { display: grid; grid-template-columns: 1fr 1fr; gap: 0.5rem 1rem; margin: 0 }
 .meters dt { color: var(--muted-foreground); font-size: 0.8rem }
 .meters dd { margin: 0; color: var(--muted-foreground); white-space: nowrap }

@@ -1,9 +1,11 @@
 import widgets/tabs
+import widgets/toasts
 import widgets/tooltips
 import ./chart { SpeedChart }
 import ./controls { Pieces, Tools }
 import ./experiments { Experiment }
 import ./lab
+import ./progress { Goals }
 import ./stage { Stage }
 
 view Page() {
@@ -27,12 +29,14 @@ view Page() {
       </main>
       <aside>
         <p class="story">{experiments.story(lab.station.experiment)}</p>
+        <Goals/>
         <Meters/>
         <SpeedChart/>
         <Pieces/>
       </aside>
     </tabs.Panel>
     <tooltips.Tooltips/>
+    <toasts.ToastList/>
   </div>
 }
 

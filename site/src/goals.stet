@@ -19,6 +19,20 @@ pub table Goal     | experiment: Experiment | text: Str {
   spin_the_wheel   | :wheel                 | "Stir the magnet round and round until the wheel reaches 120 rpm."
 }
 
+// What the player is told on meeting a goal.
+pub table lesson(goal: Goal) -> Str {
+  :feel_the_drag    => "That’s the syrup. Go twice as fast and it drags twice as hard. Stop, and it’s gone."
+  :saw_slots        => "Ding! The slots leave room only for small, weak eddies."
+  :saw_sparingly    => "Neatly done. The current crowds across the magnet’s path, so a cut along the path blocks the most."
+  :time_every_strip => "The better the conductor, the stronger the eddies and the slower the fall."
+  :outrun_brass     => "It’s still copper, and as good a conductor as ever. Its shape made the difference."
+  :tow_the_trolley  => "Towed with no rope. The metal always tries to keep up with the magnet."
+  :slip_through     => "A poor conductor makes thin syrup."
+  :swing_a_ring     => "Pushed without a touch, and with no magnetism of its own but its current’s."
+  :open_every_ring  => "With no way round, only little eddies are left, and the rings hardly stir."
+  :spin_the_wheel   => "You’ve made an induction motor. Now hold the magnet still on the wheel, and it’s a brake."
+}
+
 pub fn Goal.is_met(self, station: Station) -> Bool {
   if station.experiment != @experiment { return false }
   pieces = station.bench.pieces

@@ -95,11 +95,11 @@ pub fn cancel() {
   @station.let_go()
 }
 
-// The launch comes first, since it puts the pieces where the cuts expect them.
+// The first launch puts the pieces where the cuts expect them, and the second tries the result.
 pub fn saw_ready_cuts() {
-  @is_frozen = false
-  @station.launch_from(0)
+  launch()
   saw_along(experiments.ready_cuts(@station.experiment))
+  @station.launch_from(0)
 }
 
 fn saw_along(lines: [Line]) {

@@ -7,6 +7,7 @@ import ./picture/sawing
 import ./picture/scene
 import ./picture/scenery
 import ./picture/strokes { Pen }
+import ./progress
 
 // The pointer that's at work. Any other, such as a second finger, is ignored.
 var pointer: Int? = none
@@ -66,6 +67,7 @@ fn animate(canvas: HTMLCanvasElement) {
     // A hidden tab gets no frames, so a long gap counts as a short one.
     lab.advance(min(now - last_frame, 50.0) / 1000.0)
     last_frame = now
+    progress.check()
     _ = fit(canvas, pen)
     draw(pen)
   }

@@ -8,7 +8,7 @@ import ./strokes { Pen, block, dot, fill, gradient, halo, line, scatter, stroke 
 pub const size = vector(room.x, 390.0)
 
 const waterline = 366.0
-const moon = vector(452.0, 62.0)
+const moon = vector(384.0, 44.0)
 
 pub fn draw(pen: Pen) {
   draw_sky(pen)
