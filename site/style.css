@@ -14,7 +14,7 @@ html, body { background: #080e14 }
 
 /* The stage is as large as it can be with the tools still in the window. */
 .lab {
-  --stage-width: max(34rem, (100dvh - 9.5rem) * 4 / 3);
+  --stage-width: max(34rem, (100dvh - 9.75rem) * 4 / 3);
   --side-width: 22rem;
   box-sizing: content-box;
   max-width: calc(var(--stage-width) + 1.5rem + var(--side-width));
@@ -48,6 +48,20 @@ aside { gap: 1rem }
 #bench:active { cursor: grabbing }
 #bench.sawing { cursor: crosshair }
 
+.hint {
+  position: absolute;
+  inset: 0 0 auto;
+  width: fit-content;
+  max-width: 100%;
+  margin: 0;
+  padding: 0.2rem 0.8rem;
+  border-radius: 0.75rem 0;
+  background: #2a211a;
+  color: #f3dcc3;
+  font-size: max(0.7rem, 1.7cqw);
+  pointer-events: none;
+}
+
 .captions { position: absolute; inset: auto 0 0; height: 6.2%; margin: 0; padding: 0; list-style: none; pointer-events: none }
 .captions li {
   position: absolute;
@@ -64,6 +78,16 @@ aside { gap: 1rem }
 
 .switches { display: flex; gap: 0.25rem; margin-left: auto }
 .tools [aria-pressed=true] { color: var(--copper) }
+
+.key { display: flex; flex-wrap: wrap; align-items: baseline; gap: 0 1rem; color: var(--muted-foreground); font-size: 0.8rem }
+.key b { color: white }
+.key .clockwise { color: var(--clockwise) }
+.key .anticlockwise { color: var(--anticlockwise) }
+.key button { margin-left: auto; font-size: inherit }
+
+.explanation { width: 36rem }
+.explanation p { color: inherit }
+.explanation h2:focus { outline: none }
 
 .story { margin: 0; font: 1.1rem/1.4 var(--font-heading) }
 

@@ -4,12 +4,14 @@ import widgets/tooltips
 import ./chart { SpeedChart }
 import ./controls { Pieces, Tools }
 import ./experiments { Experiment }
+import ./help { Key }
+import ./keys
 import ./lab
 import ./progress { Goals }
 import ./stage { Stage }
 
 view Page() {
-  <div class="lab dark">
+  <div class="lab dark" on.keydown={keys.run_shortcut(event)}>
     <header>
       <h1>"A Magnet in " <em>"Invisible Syrup"</em></h1>
       <tabs.Tabs
@@ -26,6 +28,7 @@ view Page() {
       <main>
         <Stage/>
         <Tools/>
+        <Key/>
       </main>
       <aside>
         <p class="story">{experiments.story(lab.station.experiment)}</p>
@@ -48,7 +51,7 @@ view Meters() {
       unit="cm/s"
     />
     <Meter label="Strongest eddy" figure={lab.station.bench.strongest_eddy().to_fixed(0)} unit="A"/>
-    <Meter label="Drag" figure={lab.station.bench.force().length().to_fixed(1)} unit="N"/>
+    <Meter label="Braking force" figure={lab.station.bench.force().length().to_fixed(1)} unit="N"/>
     <Meter label="Heat made" figure={(lab.station.bench.heat * 1000.0).to_fixed(0)} unit="mJ"/>
   </dl>
 }

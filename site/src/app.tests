@@ -5,6 +5,7 @@ with test_tabs
 
 test "the copper catches the swinging magnet, and then all is still" {
   tab = open_lab()
+  tab.click("Swing it")
   wait(700ms)
   expect meters(tab)[1] > 20.0
   wait(10s)

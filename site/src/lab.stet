@@ -20,6 +20,8 @@ pub var tool = Tool.hand
 
 // The line that's being marked out for the saw.
 pub var marked: Line? = none
+pub live is_in_gesture = @station.is_held() or @marked is not none
+
 pub var debris: List<Debris> = []
 
 pub var is_slow = false

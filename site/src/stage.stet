@@ -1,6 +1,8 @@
 // The canvas that the bench is drawn on, and the pointer that works it.
 import browser
 import ./captions { Captions }
+import ./help { Hint }
+import ./keys
 import ./lab
 import ./physics/plane { Vector, vector }
 import ./picture/sawing
@@ -18,14 +20,18 @@ pub view Stage() {
     <canvas
       id="bench"
       class.sawing={lab.tool == :saw}
-      role="img"
-      aria-label="The bench"
+      tabindex="0"
+      role="application"
+      aria-label="The magnet and the metal. The arrow keys move a cursor, and Space presses or lets go."
+      on.keydown={keys.steer(event)}
+      on.blur={keys.put_cursor_away()}
       on.mount={await animate(element)}
       on.pointerdown={press(event)}
       on.pointermove={if event.id == @pointer { lab.move(place_of(event)) }}
       on.pointerup={if event.id == @pointer { release() }}
       on.pointercancel={if event.id == @pointer { cancel() }}
     ></canvas>
+    <Hint/>
     <Captions/>
   </div>
 }
@@ -33,6 +39,7 @@ pub view Stage() {
 fn press(event: PointerEvent) {
   if event.button != 0 or (@pointer is some(other) and other != event.id) { return }
   @pointer = event.id
+  keys.put_cursor_away()
   lab.press(place_of(event))
 }
 
@@ -78,6 +85,7 @@ fn draw(pen: Pen) {
   for mess in lab.debris { sawing.draw_debris(pen, mess) }
 
   if lab.marked is some(line) { sawing.draw_mark(pen, line) }
+  if keys.cursor is some(place) { scene.draw_cursor(pen, place) }
 }
 
 // The scenery never moves, so it has a canvas of its own, behind the bench's.

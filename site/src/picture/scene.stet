@@ -1,12 +1,13 @@
 // Draws one frame of the bench, from back to front.
 import browser
 import ../physics/piece { Piece }
+import ../physics/plane { Vector, vector }
 import ../station { Station }
 import ./currents
 import ./fittings
 import ./metalwork { draw_sheet, in_pose }
 import ./scenery
-import ./strokes { Pen }
+import ./strokes { Pen, line }
 import ./tackle
 import ./trail
 
@@ -29,4 +30,11 @@ fn draw_piece(pen: Pen, piece: Piece, clock: F64) {
   })
 
   fittings.draw_bolts(pen, piece)
+}
+
+pub fn draw_cursor(pen: Pen, place: Vector) {
+  for arm in [vector(6.0, 0.0), vector(0.0, 6.0)] {
+    line(pen, place - arm, place + arm, 2.6, "black")
+    line(pen, place - arm, place + arm, 1.2, "#8dffb8")
+  }
 }

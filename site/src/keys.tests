@@ -1,0 +1,64 @@
+import test_tabs { BrowserTab, css, role, wait }
+import ./helpers { bench, meters, open_lab, point, press_at, sawn }
+
+with test_tabs
+
+fn press_times(tab: BrowserTab, key: Str, count: Int) {
+  for _ in 0..count { tab.press(key) }
+}
+
+test "a slot can be sawn and undone with the keys alone" {
+  tab = open_lab()
+  tab.press("g")
+  wait(2s)
+  tab.press("s")
+  tab.focus(bench())
+  tab.press("space")
+  press_times(tab, "up", 3)
+  tab.press("shift+up")
+  tab.press("space")
+  expect sawn(tab) == ["5.6 cm sawn"]
+  tab.press("control+z")
+  expect sawn(tab) == ["Not sawn"]
+}
+
+test "the keys can lift the magnet, and it falls when the focus leaves" {
+  tab = open_lab()
+  tab.click("Wheel")
+  wait(2s)
+  tab.focus(bench())
+  tab.press("space")
+  press_times(tab, "shift+right", 6)
+  press_times(tab, "shift+up", 8)
+  wait(2s)
+  expect meters(tab)[0] == 0.0
+  tab.focus("Hand")
+  wait(200ms)
+  expect meters(tab)[0].is_near(98.0, 2.0)
+}
+
+test "a cut is given up by Escape, by another tool, or by freezing" {
+  key = each("escape", "h", "f")
+  tab = open_lab()
+  tab.click("Saw")
+  press_at(tab, 300.0, 100.0)
+  point(tab, 300.0, 260.0)
+  expect tab.is_visible("Let go to cut.")
+  tab.press(key)
+  point(tab, 300.0, 280.0)
+  tab.pointer_up()
+  expect sawn(tab) == ["Not sawn"] and not tab.is_visible("Let go to cut.")
+}
+
+test "the shortcuts freeze and slow time, but not from inside the explanation" {
+  tab = open_lab()
+  tab.press("m")
+  tab.press("f")
+  expect tab.is_visible("Shown at a tenth of real speed") and tab.has_text(css(".hint"), "frozen")
+  tab.click("How it works")
+  tab.press("m")
+  tab.press("escape")
+  expect tab.count(role(:dialog)) == 0 and tab.is_visible("Shown at a tenth of real speed")
+  tab.press("g")
+  expect tab.is_visible("Drag anywhere to pull the magnet.")
+}
