@@ -4,11 +4,12 @@ import ./helpers { bench, color_at, drag, meters, open_lab, point, press_at, saw
 with test_tabs
 
 test "the copper catches the swinging magnet, and then all is still" {
+  set_time_limit(120s)
   tab = open_lab()
   tab.click("Swing it")
   wait(700ms)
   expect meters(tab)[1] > 20.0
-  wait(10s)
+  wait(12s)
   expect tab.texts(css(".meters dd"))[..3] == ["0 cm/s", "0 A", "0.0 N"]
 }
 
@@ -16,35 +17,35 @@ test "a slot is sawn when the pointer is let go, and Undo and Mend take it back"
   tab = open_lab()
   expect tab.is_disabled("Undo") and tab.is_disabled("Mend")
   tab.click("Saw")
-  press_at(tab, 300.0, 100.0)
-  point(tab, 306.0, 264.0)
+  press_at(tab, 272.0, 100.0)
+  point(tab, 278.0, 264.0)
   expect sawn(tab) == ["Not sawn"]
   tab.pointer_up()
   expect sawn(tab) == ["10.0 cm sawn"]
-  drag(tab, (100.0, 200.0), (232.0, 200.0))
+  drag(tab, (100.0, 200.0), (204.0, 200.0))
   expect sawn(tab) == ["14.0 cm sawn"]
   tab.click("Undo")
   expect sawn(tab) == ["10.0 cm sawn"]
   wait(1s)
-  expect color_at(tab, 300.0, 200.0).r < 40 and color_at(tab, 300.0, 280.0).r > 60
+  expect color_at(tab, 272.0, 200.0).r < 40 and color_at(tab, 272.0, 280.0).r > 60
   tab.click("Mend")
   wait(100ms)
-  expect sawn(tab) == ["Not sawn"] and color_at(tab, 300.0, 200.0).r > 60
+  expect sawn(tab) == ["Not sawn"] and color_at(tab, 272.0, 200.0).r > 60
 }
 
 test "metal that's sawn right off falls away" {
   tab = open_lab()
   tab.click("Saw")
   wait(100ms)
-  expect color_at(tab, 300.0, 200.0).r > 60
+  expect color_at(tab, 272.0, 200.0).r > 60
   drag(tab, (100.0, 220.0), (400.0, 220.0))
   wait(1s)
-  expect color_at(tab, 300.0, 200.0).r < 40 and color_at(tab, 300.0, 240.0).r > 60
+  expect color_at(tab, 272.0, 200.0).r < 40 and color_at(tab, 272.0, 240.0).r > 60
 }
 
 test "the hand doesn't saw" {
   tab = open_lab()
-  drag(tab, (300.0, 100.0), (300.0, 264.0))
+  drag(tab, (272.0, 100.0), (272.0, 264.0))
   expect sawn(tab) == ["Not sawn"]
 }
 

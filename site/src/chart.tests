@@ -32,6 +32,7 @@ test "the chart shows this drop, the last one, and a free fall" {
 
 test "letting go by hand begins a new run" {
   tab = open_lab()
+  tab.click("Swing it")
   wait(3s)
   first = speeds(tab, "latest")
   drag(tab, (100.0, 100.0), (110.0, 100.0))

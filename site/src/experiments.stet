@@ -74,7 +74,7 @@ fn three_rings() -> List<Piece> {
 
 // The cuts that the page will make if it's asked, while the pieces are at home.
 pub table ready_cuts(experiment: Experiment) -> List<Line> {
-  :swing => comb(200.0, 150.0, 304.0, 11)
+  :swing => comb(172.0, 150.0, 304.0, 11)
   :drop  => comb(50.0, 50.0, 284.0, 5)
   :slide => comb(152.0, 300.0, 176.0, 11)
   :rings => [Line { from: on_rope(0.0), to: on_rope(0.0) + vector(0.0, 60.0) }]

@@ -57,7 +57,7 @@ fn has_launched_to_bell(station: Station) -> Bool {
 
 // A swing by hand counts too, if it began on the far side of the sheet.
 fn has_swung_to_bell(station: Station) -> Bool {
-  station.has_rung and station.flight != :disturbed and station.run.samples[0].place.x < 190.0
+  station.has_rung and station.flight != :disturbed and station.run.samples[0].place.x < 160.0
 }
 
 fn is_sparingly_sawn(station: Station) -> Bool {

@@ -32,18 +32,18 @@ test "no goal is met just by watching" {
 
 test "six slots ring the bell, and three don't" {
   var station = Station(:swing)
-  _ = station.saw([212.0, 252.0, 292.0].map(x => line(x, 150.0, x, 300.0)))
+  _ = station.saw([184.0, 224.0, 264.0].map(x => line(x, 150.0, x, 300.0)))
   expect by_launching(edit station).is_empty()
-  _ = station.saw([232.0, 272.0, 312.0].map(x => line(x, 150.0, x, 300.0)))
+  _ = station.saw([204.0, 244.0, 284.0].map(x => line(x, 150.0, x, 300.0)))
   expect by_launching(edit station) == [Goal.saw_slots]
 }
 
 test "two cuts along the magnet's path are sparing, and chopping the top off isn't" {
   var station = Station(:swing)
-  _ = station.saw([line(180.0, 240.0, 316.0, 240.0), line(180.0, 256.0, 316.0, 256.0)])
+  _ = station.saw([line(150.0, 240.0, 288.0, 240.0), line(150.0, 256.0, 288.0, 256.0)])
   expect by_launching(edit station) == [Goal.saw_slots, Goal.saw_sparingly]
   station.mend()
-  _ = station.saw([line(180.0, 280.0, 340.0, 280.0)])
+  _ = station.saw([line(150.0, 280.0, 340.0, 280.0)])
   expect by_launching(edit station) == [Goal.saw_slots]
 }
 
@@ -63,7 +63,7 @@ test "the drag is felt by pulling the magnet across the sheet, and not by holdin
   var station = Station(:swing)
   station.advance(2.0)
   expect goals_met(edit station, 0.5, _ => vector(260.0, 252.0)).is_empty()
-  expect goals_met(edit station, 0.5, t => vector(260.0 + 500.0 * t, 220.0)) == [Goal.feel_the_drag]
+  expect goals_met(edit station, 0.5, t => vector(260.0 - 500.0 * t, 220.0)) == [Goal.feel_the_drag]
 }
 
 test "the strips can all be timed, and sawn copper can beat brass" {

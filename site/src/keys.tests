@@ -41,11 +41,11 @@ test "a cut is given up by Escape, by another tool, or by freezing" {
   key = each("escape", "h", "f")
   tab = open_lab()
   tab.click("Saw")
-  press_at(tab, 300.0, 100.0)
-  point(tab, 300.0, 260.0)
+  press_at(tab, 272.0, 100.0)
+  point(tab, 272.0, 260.0)
   expect tab.is_visible("Let go to cut.")
   tab.press(key)
-  point(tab, 300.0, 280.0)
+  point(tab, 272.0, 280.0)
   tab.pointer_up()
   expect sawn(tab) == ["Not sawn"] and not tab.is_visible("Let go to cut.")
 }

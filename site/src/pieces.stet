@@ -8,9 +8,10 @@ import ./physics/sheet { Sheet }
 // Ropes and strings hang from this height.
 pub const beam_height = 12.0
 
+// It stands left of the bottom of the swing, so a magnet that it catches has some way left to ooze.
 pub fn clamped_sheet() -> Piece {
   grips = [vector(-54.0, 74.0), vector(54.0, 74.0)]
-  setup = Setup { name: "Sheet", home: vector(260.0, 244.0), mount: :clamp, grips }
+  setup = Setup { name: "Sheet", home: vector(232.0, 244.0), mount: :clamp, grips }
   Piece(setup, Stock { metal: :copper, sheet: scrap(136.0, 160.0) })
 }
 

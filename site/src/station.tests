@@ -10,7 +10,7 @@ test "undo takes back one change at a time, and skips those that changed nothing
   station.mend()
   station.set_metal(0, :copper)
   expect not station.can_undo()
-  _ = station.saw([slot_at(240.0), slot_at(280.0)])
+  _ = station.saw([slot_at(212.0), slot_at(252.0)])
   station.set_metal(0, :brass)
   station.mend()
   expect not station.is_sawn() and station.bench.pieces[0].metal == :brass
@@ -43,9 +43,9 @@ fn furthest_reach(take station: Station) -> F64 {
   furthest
 }
 
-test "whole copper stops the magnet in the middle, and slots let it swing out the far side" {
+test "whole copper stops the magnet before the bottom of its swing, and slots let it swing out the far side" {
   var station = Station(:swing)
-  expect 250.0 < furthest_reach(station) < 270.0
+  expect 230.0 < furthest_reach(station) < 255.0
   _ = station.saw(experiments.ready_cuts(:swing))
   expect furthest_reach(station) > 450.0
 }

@@ -57,8 +57,8 @@ pub data Hand { place: Vector, aim: Vector }
 
 // These are for each kilogram of magnet, apart from the hand's own quickness.
 const hand_quickness = 60.0
-const hand_stiffness = 400.0
-const hand_damping = 34.0
+const hand_stiffness = 250.0
+const hand_damping = 27.0
 
 pub data Magnet { tether: Tether, motion: Motion, hand: Hand? = none }
 
