@@ -121,3 +121,12 @@ test "time runs at half speed, or a tenth in slow motion" {
   wait(300ms)
   expect meters(tab)[0].is_near(29.0, 1.0)
 }
+
+test "the sound is off at first, and the hum, the saw and the bell play without trouble" {
+  tab = open_lab()
+  expect tab.attribute("Sound", "aria-pressed") == "false"
+  tab.click("Sound")
+  tab.click("Saw for me")
+  wait(1500ms)
+  expect tab.attribute("Sound", "aria-pressed") == "true" and tab.has_text(css(".toast"), "Ding!")
+}

@@ -2,6 +2,7 @@
 import icons { Icon }
 import ./lab
 import ./physics/metal { Metal }
+import ./sound
 
 pub view Tools() {
   <div class="tools">
@@ -29,6 +30,9 @@ pub view Tools() {
       </Switch>
       <Switch label="Slow motion" is_on={lab.is_slow} on.toggle={lab.toggle_slow()}>
         <Icon name={icons.snail}/>
+      </Switch>
+      <Switch label="Sound" is_on={sound.is_on} on.toggle={sound.toggle()}>
+        <Icon name={if sound.is_on { icons.volume_2 } else { icons.volume_x }}/>
       </Switch>
     </div>
   </div>

@@ -4,6 +4,7 @@ import ./experiments { Experiment }
 import ./physics/metal { Metal }
 import ./physics/plane { Vector }
 import ./physics/saw { Line }
+import ./sound
 import ./station { Station }
 
 // Real magnets are too quick to follow, so time always runs slower than life.
@@ -33,7 +34,8 @@ live pace = if @is_frozen { 0.0 } else if @is_slow { slow_pace } else { usual_pa
 pub var clock = 0.0
 
 pub fn advance(real_seconds: F64) {
-  @station.advance(real_seconds * @pace)
+  if @station.advance(real_seconds * @pace) { sound.ding() }
+  if not @is_frozen { sound.hum(@station.bench.strongest_eddy()) }
   @clock += real_seconds
   for edit mess in @debris { mess.age += real_seconds }
 
@@ -108,7 +110,10 @@ fn saw_along(lines: [Line]) {
   before = @station.bench.pieces
   offcuts = @station.saw(lines)
   for i, piece in @station.bench.pieces {
-    @debris.push(Debris.of(before[i], piece.circuit.sheet, offcuts[i]))
+    mess = Debris.of(before[i], piece.circuit.sheet, offcuts[i])
+    if mess.sparks.is_empty() { continue }
+    @debris.push(mess)
+    sound.rasp()
   }
 }
 

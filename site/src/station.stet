@@ -74,14 +74,22 @@ fn Station.begin_run(edit self, flight: Flight) {
   @stopwatch.abandon()
 }
 
-pub fn Station.advance(edit self, seconds: F64) {
+// It returns true if the bell was struck.
+pub fn Station.advance(edit self, seconds: F64) -> ignorable Bool {
   from = @bench.magnet.motion
   @bench.advance(seconds)
   to = @bench.magnet.motion
-  if edit @bell is some(bell) and bell.follow(from.place, to.place, seconds) { @has_rung = true }
-  if @is_held() { return }
-  @run.extend(from, to, seconds)
-  if @experiment == :drop { @stopwatch.follow(from.place, to.place, seconds) }
+  if not @is_held() {
+    @run.extend(from, to, seconds)
+    if @experiment == :drop { @stopwatch.follow(from.place, to.place, seconds) }
+  }
+
+  if edit @bell is some(bell) and bell.follow(from.place, to.place, seconds) {
+    @has_rung = true
+    return true
+  }
+
+  false
 }
 
 // Saws along the lines as one step. It returns what fell off each piece, in the pieces' order.

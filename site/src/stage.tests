@@ -1,0 +1,84 @@
+import test_tabs { BrowserTab, css, open_blank_tab, wait }
+import ./helpers { bench, drag, meters, open_lab, pixels_a_millimeter, point, press_at, sawn }
+
+with test_tabs
+
+fn open_phone() -> BrowserTab {
+  tab = open_blank_tab()
+  tab.add_touch_screen()
+  tab.resize(360, 740)
+  tab.set_frame_rate(20)
+  tab.visit("/")
+  tab
+}
+
+test "every experiment fits a phone" {
+  tab = open_phone()
+  for title in ["Swing", "Drop", "Slide", "Rings", "Wheel"] {
+    tab.tap(title)
+    expect not tab.overflows_horizontally(css("html"))
+  }
+}
+
+test "a finger saws, and a second finger doesn't bend or end its cut" {
+  tab = open_phone()
+  scale = pixels_a_millimeter(tab)
+  tab.tap("Saw")
+  tab.finger_down(bench(), 240.0 * scale, 100.0 * scale)
+  tab.finger_down(bench(), 100.0 * scale, 200.0 * scale, finger: 2)
+  tab.finger_move(bench(), 240.0 * scale, 224.0 * scale)
+  tab.finger_move(bench(), 280.0 * scale, 200.0 * scale, finger: 2)
+  tab.finger_up(finger: 2)
+  expect sawn(tab) == ["Not sawn"]
+  tab.finger_up()
+  expect sawn(tab) == ["6.0 cm sawn"]
+}
+
+test "a touch that the browser cancels cuts nothing, and the next one works" {
+  tab = open_phone()
+  scale = pixels_a_millimeter(tab)
+  tab.tap("Saw")
+  tab.finger_down(bench(), 240.0 * scale, 100.0 * scale)
+  tab.finger_move(bench(), 240.0 * scale, 300.0 * scale)
+  tab.cancel_touch()
+  expect sawn(tab) == ["Not sawn"]
+  tab.finger_down(bench(), 240.0 * scale, 100.0 * scale)
+  tab.finger_move(bench(), 240.0 * scale, 224.0 * scale)
+  tab.finger_up()
+  expect sawn(tab) == ["6.0 cm sawn"]
+}
+
+test "a cut that ends outside the picture is still made" {
+  tab = open_lab()
+  tab.click("Saw")
+  drag(tab, (260.0, 240.0), (600.0, 240.0))
+  expect sawn(tab) == ["4.0 cm sawn"]
+}
+
+test "a launch takes the magnet out of the hand, even though the pointer is still down" {
+  tab = open_lab()
+  press_at(tab, 400.0, 60.0)
+  wait(1s)
+  tab.press("g")
+  point(tab, 420.0, 60.0)
+  wait(1500ms)
+  tab.pointer_up()
+
+  // Falling 173 mm gives the magnet 373 mJ, and the copper has taken it all.
+  expect meters(tab)[3].is_near(373.0, 8.0)
+}
+
+test "a cut that's half marked doesn't follow the player to another experiment" {
+  tab = open_lab()
+  tab.click("Saw")
+  press_at(tab, 200.0, 100.0)
+  point(tab, 200.0, 260.0)
+  tab.press_in("Swing", "right")
+  tab.pointer_up()
+  expect sawn(tab) == ["Not sawn", "Not sawn", "Not sawn", "Not sawn"]
+}
+
+test "nothing goes wrong when the controls are used at random" {
+  set_time_limit(120s)
+  open_lab().run_random_steps(40)
+}
