@@ -1,5 +1,6 @@
 // A piece of metal on its mount, which a passing magnet stirs and drags along.
-import ./circuit { Circuit, Drag }
+import ./circuit { Circuit }
+import ./field
 import ./flow { Flow }
 import ./metal { Metal }
 import ./mount { Mount, Pose, friction, own_inertia }
@@ -84,13 +85,15 @@ pub fn Piece.send_home(edit self) {
   @force = zero
 }
 
-// The magnet's place on the sheet, and its velocity past the metal there.
+// The magnet's place on the sheet, and its velocity past the metal there. A magnet that's out of
+// reach counts as still.
 fn Piece.view_of(self, magnet: Motion) -> Motion {
   claim if magnet.velocity == zero and @speed == 0.0 { result.velocity == zero }
 
   pose = @pose()
   place = pose.to_sheet(magnet.place)
-  if magnet.velocity == zero and @speed == 0.0 { return Motion { place } }
+  is_still = magnet.velocity == zero and @speed == 0.0
+  if is_still or @circuit.sheet.distance_to(place) > field.reach { return Motion { place } }
   Motion {
     place,
     velocity: turned(magnet.velocity, -pose.angle) - @setup.mount.lever(place) * @speed,
@@ -100,12 +103,17 @@ fn Piece.view_of(self, magnet: Motion) -> Motion {
 // Works out the currents that the magnet's motion makes, and how they push back.
 pub fn Piece.stir(edit self, magnet: Motion) {
   claim identical(self, Piece { ..old self, flow: @flow, force: @force })
-  claim if magnet.velocity == zero and @speed == 0.0 { @flow.is_still() }
+  claim if magnet.velocity == zero and @speed == 0.0 { @flow.is_still() and @force == zero }
 
   seen = @view_of(magnet)
   @flow = @circuit.flow(seen.place, seen.velocity, @metal.conductance())
+  @force = @force_on(seen)
+}
+
+fn Piece.force_on(self, seen: Motion) -> Vector {
+  if seen.velocity == zero { return zero }
   drag = @circuit.drag(seen.place, @metal.conductance())
-  @force = turned(drag.force_against(seen.velocity / 1000.0), @pose().angle)
+  turned(drag.force_against(seen.velocity / 1000.0), @pose().angle)
 }
 
 // Lets the currents slow the magnet for a moment, and push the piece as hard the other way. It

@@ -89,3 +89,13 @@ test "sawing a piece that has turned cuts it where the line is now" {
   expect every cell in offcut.metal_cells() { offcut.middle_of(cell).y > 20.0 }
   expect piece.travel == 1.5708
 }
+
+test "a piece feels the magnet until it's out of reach, by when the drag is next to nothing" {
+  var piece = plate_on(:clamp)
+  piece.stir(passing_center())
+  full_force = piece.force.length()
+  piece.stir(Motion { ..passing_center(), place: vector(100.0, 211.0) })
+  expect 0.0 < piece.force.length() < full_force / 1000.0
+  piece.stir(Motion { ..passing_center(), place: vector(100.0, 213.0) })
+  expect piece.force == zero
+}

@@ -2,7 +2,7 @@
 //
 // Cells are numbered row by row, and a corner has the number of the cell to its lower right. There
 // is always a border of air round the metal, so that no row touches the next.
-import ./plane { Vector, vector }
+import ./plane { Vector, vector, zero }
 
 // The side of a cell, in millimeters.
 pub const cell_size = 4.0
@@ -101,6 +101,11 @@ pub fn Sheet.place_of(self, corner: Int) -> Vector {
   column = F64(corner % @columns) - F64(@columns) / 2.0
   row = F64(corner / @columns) - F64(@rows()) / 2.0
   vector(column, row) * cell_size
+}
+
+// How far a place is outside the rectangle that the metal was cut from.
+pub fn Sheet.distance_to(self, place: Vector) -> F64 {
+  (place.abs() + @place_of(@columns + 1)).max(zero).length()
 }
 
 pub fn Sheet.middle_of(self, cell: Int) -> Vector { @place_of(cell) + cell_size / 2.0 }
