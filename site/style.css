@@ -10,6 +10,8 @@
   --line: #22313d;
 }
 
+/* The words grow with the picture on a large screen. */
+html { font-size: max(100%, min(1.8dvh, 1.05vw)) }
 html, body { background: #080e14 }
 
 /* The stage is as large as it can be with the tools still in the window. */
@@ -58,7 +60,7 @@ aside { gap: 1rem }
   border-radius: 0.75rem 0;
   background: #2a211a;
   color: #f3dcc3;
-  font-size: max(0.7rem, 1.7cqw);
+  font-size: clamp(0.7rem, 1.7cqw, 0.9rem);
   pointer-events: none;
 }
 
@@ -69,7 +71,10 @@ aside { gap: 1rem }
   margin: 0;
   translate: -50% -50%;
   color: #a9bfca;
-  font-size: max(0.62rem, 1.75cqw);
+  font-size: clamp(0.62rem, 1.75cqw, 0.95rem);
+  background: #091b22;
+  box-shadow: 0 0 0.3em 0.2em #091b22;
+  line-height: 1;
   white-space: nowrap;
 }
 .captions b { color: white; font-variant-numeric: tabular-nums }

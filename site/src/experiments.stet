@@ -1,5 +1,4 @@
 // How each experiment is set up.
-import math { tau }
 import ./physics/bench { Bench }
 import ./physics/magnet { Tether }
 import ./physics/piece { Piece }
@@ -78,7 +77,7 @@ pub table ready_cuts(experiment: Experiment) -> List<Line> {
   :drop  => comb(50.0, 50.0, 284.0, 5)
   :slide => comb(152.0, 300.0, 176.0, 11)
   :rings => [Line { from: on_rope(0.0), to: on_rope(0.0) + vector(0.0, 60.0) }]
-  :wheel => spokes(32)
+  :wheel => combs_round_wheel()
 }
 
 // A row of upright slots, 12 mm apart.
@@ -89,9 +88,16 @@ fn comb(left: F64, from_height: F64, to_height: F64, count: Size) -> List<Line> 
   })
 }
 
-fn spokes(count: Size) -> List<Line> {
-  List.filled_by(count, i => {
-    outward = turned(vector(1.0, 0.0), tau * F64(i) / F64(count))
-    Line { from: wheel_center + outward * 60.0, to: wheel_center + outward * 125.0 }
-  })
+// Four combs that reach in from the rim. Their outer slots are shorter, so that no two meet.
+fn combs_round_wheel() -> List<Line> {
+  var slots = List<Line>()
+  for outward in [vector(1.0, 0.0), vector(0.0, 1.0), vector(-1.0, 0.0), vector(0.0, -1.0)] {
+    for offset in -72..=72 by 12 {
+      base = wheel_center + outward.perpendicular() * F64(offset)
+      inner_end = base + outward * F64(max(52, offset.abs() + 4))
+      slots.push(Line { from: inner_end, to: base + outward * 120.0 })
+    }
+  }
+
+  slots
 }

@@ -18,7 +18,7 @@ pub fn draw(pen: Pen, station: Station, clock: F64) {
   if station.bell is some(bell) { fittings.draw_bell(pen, bell) }
   for piece in bench.pieces { draw_piece(pen, piece, clock) }
 
-  if not station.is_held() { trail.draw(pen, station.run) }
+  if not station.is_held() { trail.draw(pen, station.run, bench.magnet.motion.place) }
   tackle.draw(pen, bench.magnet, bench.force())
 }
 
