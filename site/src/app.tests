@@ -1,4 +1,4 @@
-import test_tabs { BrowserTab, css, wait }
+import test_tabs { BrowserTab, TestColor, css, wait }
 import ./helpers { bench, color_at, drag, meters, open_lab, point, press_at, sawn }
 
 with test_tabs
@@ -129,4 +129,23 @@ test "the sound is off at first, and the hum, the saw and the bell play without 
   tab.click("Saw for me")
   wait(1500ms)
   expect tab.attribute("Sound", "aria-pressed") == "true" and tab.has_text(css(".toast"), "Ding!")
+}
+
+fn is_white(color: TestColor) -> Bool { min(color.r, min(color.g, color.b)) > 235 }
+
+// The magnet is about 183 mm down, and 2.2 N is an arrow that reaches 40 mm from its middle.
+test "the arrow points against the fall, and the trail lies behind the magnet" {
+  tab = freeze_a_drop()
+  expect is_white(color_at(tab, 74.0, 152.0)) and not is_white(color_at(tab, 74.0, 214.0))
+  expect not is_white(color_at(tab, 74.0, 136.0))
+  expect color_at(tab, 74.0, 40.0).r > color_at(tab, 84.0, 40.0).r + 50
+}
+
+test "the trolley is drawn where the magnet has dragged it" {
+  tab = open_lab()
+  tab.click("Slide")
+  wait(50ms)
+  expect color_at(tab, 170.0, 270.0).r > 60 and color_at(tab, 330.0, 270.0).r < 40
+  wait(1200ms)
+  expect color_at(tab, 170.0, 270.0).r < 40 and color_at(tab, 330.0, 270.0).r > 60
 }

@@ -1,5 +1,8 @@
 import test_tabs { BrowserTab, css, wait }
-import ./helpers { drag, open_lab, press_at }
+import ./experiments { Experiment }
+import ./helpers { drag, meters, open_lab, press_at }
+import ./physics/bench { Bench }
+import ./station { Station }
 
 with test_tabs
 
@@ -55,4 +58,39 @@ test "a drop by hand is timed too" {
   tab.pointer_up()
   wait(1s)
   expect captions(tab) == ["Copper –", "Aluminum –", "Brass 0.23 s", "Lead –"]
+}
+
+// The same experiment, without the page.
+fn bench_after(experiment: Experiment, seconds: F64) -> Bench {
+  var station = Station(experiment)
+  station.launch()
+  station.advance(seconds)
+  station.bench
+}
+
+fn figures(tab: BrowserTab, unit: Str) -> List<F64> {
+  tab.texts(css(".captions b")).map(text => {
+    text.strip_suffix(unit)?.to_float() else panic("a figure is a number and its unit")
+  })
+}
+
+test "each ring's swing is given in degrees, and the meters hear every ring" {
+  tab = open_lab()
+  tab.click("Rings")
+  wait(750ms)
+  bench = bench_after(:rings, 0.375)
+  for i, degrees in figures(tab, "°") {
+    expect degrees.is_near(bench.pieces[i].travel.abs() * 57.3, 1.0)
+  }
+
+  amps = bench.pieces[2].flow.strongest_eddy()
+  expect amps > 20.0 and meters(tab)[1].is_near(amps, 5.0)
+  expect meters(tab)[2].is_near(bench.pieces[2].force.length(), 0.1)
+}
+
+test "the wheel's speed is given in turns a minute" {
+  tab = open_lab()
+  tab.click("Wheel")
+  wait(1s)
+  expect figures(tab, " rpm")[0].is_near(bench_after(:wheel, 0.5).pieces[0].speed * 9.549, 1.0)
 }
