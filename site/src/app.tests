@@ -141,10 +141,11 @@ test "the arrow points against the fall, and the trail lies behind the magnet" {
   expect color_at(tab, 74.0, 40.0).r > color_at(tab, 84.0, 40.0).r + 50
 }
 
-test "the trolley is drawn where the magnet has dragged it" {
+test "the slide has its bell, and the trolley is drawn where the magnet has dragged it" {
   tab = open_lab()
   tab.click("Slide")
   wait(50ms)
+  expect color_at(tab, 486.0, 212.0).r > 180
   expect color_at(tab, 170.0, 270.0).r > 60 and color_at(tab, 330.0, 270.0).r < 40
   wait(1200ms)
   expect color_at(tab, 170.0, 270.0).r < 40 and color_at(tab, 330.0, 270.0).r > 60

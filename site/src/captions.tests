@@ -1,7 +1,8 @@
 import test_tabs { BrowserTab, css, wait }
 import ./experiments { Experiment }
-import ./helpers { drag, meters, open_lab, press_at }
+import ./helpers { color_at, drag, meters, open_lab, press_at }
 import ./physics/bench { Bench }
+import ./physics/plane { vector }
 import ./station { Station }
 
 with test_tabs
@@ -93,4 +94,14 @@ test "the wheel's speed is given in turns a minute" {
   tab.click("Wheel")
   wait(1s)
   expect figures(tab, " rpm")[0].is_near(bench_after(:wheel, 0.5).pieces[0].speed * 9.549, 1.0)
+}
+
+test "the wheel is drawn turned the way that it has gone" {
+  tab = open_lab()
+  tab.click("Wheel")
+  wait(700ms)
+  pose = bench_after(:wheel, 0.35).pieces[0].pose()
+  hole = pose.to_world(vector(0.0, -32.0))
+  expect color_at(tab, hole.x, hole.y).r < 35
+  expect color_at(tab, 2.0 * pose.center.x - hole.x, hole.y).r > 45
 }

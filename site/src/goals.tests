@@ -118,3 +118,11 @@ test "the wheel can be stirred up to speed" {
   )
   expect met == [Goal.spin_the_wheel]
 }
+
+test "a bell that one run rang doesn't count for the next" {
+  var station = Station(:slide)
+  station.set_metal(0, :lead)
+  expect by_launching(edit station) == [Goal.slip_through]
+  station.set_metal(0, :copper)
+  expect by_launching(edit station).is_empty()
+}

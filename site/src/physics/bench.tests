@@ -57,3 +57,13 @@ test "no time changes nothing" {
   bench.advance(0.0)
   expect bench.magnet.motion == Motion { place: vector(260.0, 80.0) } and bench.heat == 0.0
 }
+
+test "the heat is counted afresh when the magnet is picked up, but not while it's held" {
+  var bench = wall_of(:copper)
+  bench.advance(0.1)
+  bench.pull_toward(vector(300.0, 100.0))
+  expect bench.heat == 0.0
+  bench.advance(0.1)
+  bench.pull_toward(vector(200.0, 100.0))
+  expect bench.heat > 0.0
+}

@@ -99,3 +99,19 @@ test "a piece feels the magnet until it's out of reach, by when the drag is next
   piece.stir(Motion { ..passing_center(), place: vector(100.0, 213.0) })
   expect piece.force == zero
 }
+
+test "the force that's shown is the one that slows the magnet, even on a piece that has turned" {
+  var piece = Piece { ..plate_on(:axle), travel: 0.7 }
+  var magnet = Motion { ..passing_center(), place: vector(125.0, 110.0) }
+  piece.stir(magnet)
+  _ = piece.brake(edit magnet, mass, 1e-6)
+  newtons = (magnet.velocity - passing_center().velocity) / 1000.0 * mass / 1e-6
+  expect newtons.x < -1.0 and (newtons - piece.force).length() < 0.001
+}
+
+test "a trolley bounces back from its buffer" {
+  var piece = Piece { ..plate_on(:trolley(-50.0, 50.0)), speed: 1000.0 }
+  for _ in 0..10 { piece.coast(0.01) }
+
+  expect 30.0 < piece.travel < 50.0 and piece.speed < 0.0
+}

@@ -1,6 +1,6 @@
 // Turns a sheet and its currents into closed curves, by marching squares.
 import ../physics/flow { Flow }
-import ../physics/plane { Vector, vector }
+import ../physics/plane { Vector, turned, vector }
 import ../physics/sheet { Sheet, cell_size }
 
 // The last point joins the first.
@@ -10,6 +10,22 @@ pub type Curve = List<Vector>
 pub fn current_lines(flow: Flow, sheet: Sheet, milliamps: i32) -> List<Curve> {
   // The half keeps a line from passing exactly through a corner, such as the end of a cut.
   trace(sheet, corner => F64(flow.height(corner)) - F64(milliamps) - 0.5)
+}
+
+// The tip and the wings of an arrowhead that's a share of the way round a curve, and points along
+// it.
+pub fn arrowhead(curve: Curve, share: F64) -> [Vector; 3] {
+  position = share * F64(curve.size)
+  point = point_along(curve, position)
+  span = point_along(curve, position + 1.0) - point_along(curve, position - 1.0)
+  heading = span.normalize_or_zero() * 2.0
+  [point + heading, point + turned(heading, 2.2), point + turned(heading, -2.2)]
+}
+
+// `position` counts the curve's points, and may fall between two.
+fn point_along(curve: Curve, position: F64) -> Vector {
+  before = position.floor().to_int_clamped(-1, 1_000_000).floor_mod(curve.size)
+  curve[before].mix(curve[(before + 1) % curve.size], position.floor_mod(1.0))
 }
 
 // The edges of the metal, with the steps of the grid smoothed away.

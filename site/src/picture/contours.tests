@@ -22,6 +22,12 @@ test "a magnet that moves right has a clockwise line ahead of it, and the opposi
   expect behind.all(point => point.x < 0.0) and area(behind) < -500.0
 }
 
+test "an arrowhead points the way that its curve runs" {
+  square: Curve = [vector(0.0, 0.0), vector(10.0, 0.0), vector(10.0, 10.0), vector(0.0, 10.0)]
+  [tip, left, right] = arrowhead(square, 0.125)
+  expect tip == vector(7.0, 0.0) and left.x < 5.0 and right.x < 5.0
+}
+
 type Offset = Int where -28 <= it <= 28
 
 test "no line that's drawn crosses a slot, or leaves the plate" (

@@ -1,7 +1,6 @@
 // Draws the glowing loops of current on a sheet, in its own coordinates.
 import browser
 import ../physics/flow { Flow }
-import ../physics/plane { Vector, turned }
 import ../physics/sheet { Sheet }
 import ./contours { Curve }
 import ./strokes { Pen, add_curve, fill, stroke }
@@ -51,20 +50,9 @@ fn draw_lines(pen: Pen, lines: [Curve], glow: Glow, brightness: F64, phase: F64)
 fn add_arrowheads(pen: Pen, curve: Curve, phase: F64) {
   if curve.size < 12 { return }
   for offset in [0.0, 0.5] {
-    position = (phase + offset).floor_mod(1.0) * F64(curve.size)
-    point = point_along(curve, position)
-    heading =
-      (point_along(curve, position + 1.0) - point_along(curve, position - 1.0)).normalize_or_zero()
-    tip = point + heading * 2.2
+    [tip, left, right] = contours.arrowhead(curve, (phase + offset).floor_mod(1.0))
     pen.move_to(tip.x, tip.y)
-    for wing in [turned(heading, 2.2), turned(heading, -2.2)] {
-      pen.line_to(point.x + wing.x * 1.9, point.y + wing.y * 1.9)
-    }
+    pen.line_to(left.x, left.y)
+    pen.line_to(right.x, right.y)
   }
-}
-
-// `position` counts the curve's points, and may fall between two.
-fn point_along(curve: Curve, position: F64) -> Vector {
-  before = position.floor().to_int_clamped(-1, 1_000_000).floor_mod(curve.size)
-  curve[before].mix(curve[(before + 1) % curve.size], position.floor_mod(1.0))
 }
