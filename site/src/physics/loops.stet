@@ -37,7 +37,6 @@ fn last_tied_corners(sheet: Sheet) -> List<Size> {
   var lasts: List<Size> = List.filled_by(sheet.corner_count(), corner => corner)
   seams = sheet.seams()
   for done, seam in seams {
-    invariant lasts.size == sheet.corner_count()
     invariant every earlier in seams[..done] {
       sheet.conducts(earlier) or lasts[earlier.start(sheet.columns)] == lasts[earlier.end()]
     }

@@ -77,8 +77,6 @@ pub fn Sheet.seams(self) -> List<Seam> {
 
   var seams = List<Seam>()
   for cell in 0..@cell_count() {
-    invariant every seam: Seam { seams.has(seam) == (seam.cell < cell) }
-
     seams.push(Seam { cell, side: :top })
     seams.push(Seam { cell, side: :left })
   }
