@@ -9,11 +9,11 @@ import ./station { Station }
 pub table Goal     | experiment: Experiment | text: Str {
   feel_the_drag    | :swing                 | "Drag the magnet across the sheet, and feel it lag behind your hand."
   saw_slots        | :swing                 | "Saw slots in the copper until a swing rings the bell."
-  saw_sparingly    | :swing                 | "Ring it with no more than 30 cm of sawing, and no copper dropped. Where does the current crowd?"
+  saw_sparingly    | :swing                 | "Get “Swing it” to ring it with at most 30 cm sawn, and no copper dropped. Where does the current crowd?"
   time_every_strip | :drop                  | "Time a drop past all four strips."
   outrun_brass     | :drop                  | "Saw the copper until its time beats whole brass."
   tow_the_trolley  | :slide                 | "Tow the trolley to its left buffer, by hand."
-  slip_through     | :slide                 | "Find a metal that lets the slide ring the bell with no sawing."
+  slip_through     | :slide                 | "Find a metal that lets “Slide it” ring the bell with no sawing."
   swing_a_ring     | :rings                 | "Wave the magnet past a ring until it swings out by 20°. A light one is easiest."
   open_every_ring  | :rings                 | "Slit both whole rings, and swing past them."
   spin_the_wheel   | :wheel                 | "Stir the magnet round and round until the wheel reaches 120 rpm."
@@ -95,7 +95,8 @@ fn is_dragged_aside(ring: Piece) -> Bool {
 }
 
 fn has_swung_past_rings(station: Station) -> Bool {
-  station.flight != :disturbed and station.run.seconds >= 0.45
+  across = station.run.samples.map(sample => sample.place.x)
+  station.flight != :disturbed and across.any(x => x < 200.0) and across.any(x => x > 380.0)
 }
 
 fn is_open_ring(ring: Piece) -> Bool { not ring.circuit.can_circle(ring.circuit.sheet.center()) }

@@ -106,6 +106,11 @@ test "both whole rings have to be slit right through" {
   station.launch()
   _ = station.saw([line(399.0, 207.0, 399.0, 280.0)])
   expect by_launching(edit station) == [Goal.open_every_ring]
+
+  // Letting go of a magnet that hangs still isn't a swing.
+  _ = goals_met(edit station, 1.0, _ => vector(260.0, 252.0))
+  station.let_go()
+  expect goals_met(edit station, 1.0, _ => none).is_empty()
 }
 
 // That's less than one and a half circles a second for the player, since time runs at half speed.
