@@ -15,7 +15,7 @@ It's written in Stet, whose pages are experimental. It has been tried only in Ch
 - Any piece can be copper, aluminum, brass, lead or stainless steel.
 - Time runs at half speed, or a tenth in slow motion. Freeze it and saw, and the loops reroute before your eyes.
 - Ten goals suggest things to try. The browser remembers those that you've met, but not your cuts.
-- **How it works** explains the physics and lists the keys. Everything can be done from the keyboard.
+- **How it works** explains the physics and lists the keys. The hand and the saw work from the keyboard too.
 
 ## The rules, and how they're checked
 
