@@ -46,6 +46,65 @@ test "a cut at any slant leaves no bridge" (left: Height, right: Height, is_back
   }
 }
 
+// The places where the seams that are cut begin and end.
+fn cut_ends(sheet: Sheet) -> List<Vector> {
+  sheet.seams().filter(seam => sheet.cuts.has(seam)).flat_map(seam => {
+    [sheet.place_of(seam.start(sheet.columns)), sheet.place_of(seam.end())]
+  })
+}
+
+fn distance_from(stroke: Line, place: Vector) -> F64 {
+  span = stroke.to - stroke.from
+  if span.length() == 0.0 { return distance(stroke.from, place) }
+  share = (place - stroke.from).dot(span) / span.length_squared()
+  distance(stroke.from.mix(stroke.to, share.clamp(0.0, 1.0)), place)
+}
+
+test "a slanting cut is a staircase, and is measured along its steps" {
+  var sheet = plate()
+  cut_along(edit sheet, line(-8.0, -4.0, 8.0, 4.0))
+  steps = [(-8, -4), (-4, -4), (-4, 0), (0, 0), (4, 0), (4, 4), (8, 4)]
+  corners = steps.map(((x, y)) => vector(F64(x), F64(y)))
+  expect cut_ends(sheet).all(end => corners.has(end)) and sheet.sawn_length() == 24.0
+}
+
+test "each end of a cut goes to the nearest corner" {
+  var sheet = plate()
+  cut_along(edit sheet, line(-5.9, 2.1, 2.1, 5.9))
+  expect cut_ends(sheet)
+    == [vector(-4.0, 4.0), vector(0.0, 4.0), vector(0.0, 4.0), vector(4.0, 4.0)]
+}
+
+// A pointer that's down is followed out of the window, and across other screens.
+test "a cut keeps its slant, however far off it ends" {
+  var near = plate(), far = plate()
+  cut_along(edit near, line(0.0, 0.0, 80.0, 20.0))
+  cut_along(edit far, line(0.0, 0.0, 16_000.0, 4000.0))
+  expect cut_ends(far) == cut_ends(near)
+}
+
+// In tenths of a millimeter, so that it may be on the plate or off it.
+type Tenths = Int where -300 <= it <= 300
+
+fn place_at(tenths: (Tenths, Tenths)) -> Vector { vector(F64(tenths.0), F64(tenths.1)) / 10.0 }
+
+// An end can move by half a cell's diagonal to reach a corner, and a step can stray by as much.
+test "the saw cuts all along any line, and nowhere else" (
+  from: (Tenths, Tenths),
+  to: (Tenths, Tenths),
+) {
+  var sheet = plate()
+  stroke = Line { from: place_at(from), to: place_at(to) }
+  cut_along(edit sheet, stroke)
+  ends = cut_ends(sheet)
+  expect ends.all(end => distance_from(stroke, end) < 5.66)
+  if distance(stroke.from, stroke.to) < 5.66 { return }
+  for tenth in 0..=10 {
+    place = stroke.from.mix(stroke.to, F64(tenth) / 10.0)
+    if place.max_abs_component() < 14.0 { expect ends.any(end => distance(end, place) < 5.66) }
+  }
+}
+
 test "a line that's nearly upright or level is straightened, and a slanting one isn't" {
   expect line(0.0, 0.0, 9.0, 100.0).straightened() == line(0.0, 0.0, 0.0, 100.0)
   expect line(0.0, 0.0, -100.0, 9.0).straightened() == line(0.0, 0.0, -100.0, 0.0)
