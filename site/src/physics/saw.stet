@@ -131,12 +131,58 @@ fn seam_between(sheet: Sheet, a: Corner, b: Corner) -> Seam? {
 
 // Takes out whatever is no longer joined to a grip, and returns it.
 pub fn drop_loose_metal(edit sheet: Sheet, grips: [Vector]) -> Sheet {
-  var is_held = List.filled(sheet.cell_count(), false)
-  var waiting = sheet.metal_cells().filter(cell => {
-    grips.any(grip => distance(grip, sheet.middle_of(cell)) <= grip_radius)
-  })
+  spec is_held = held_cells(old sheet, grips)
+  claim every cell in 0..(old sheet).cell_count() {
+    sheet.is_metal(cell) == ((old sheet).is_metal(cell) and is_held[cell])
+      and result.is_metal(cell) == ((old sheet).is_metal(cell) and not is_held[cell])
+  }
 
+  sheet.split_off(held_cells(sheet, grips))
+}
+
+fn is_gripped(sheet: Sheet, cell: Int, grips: [Vector]) -> Bool {
+  sheet.is_metal(cell) and grips.any(grip => distance(grip, sheet.middle_of(cell)) <= grip_radius)
+}
+
+// Whether these cells could stay while the rest fell, with no grip letting go and no metal tearing.
+spec fn could_stay(stays: [Bool], sheet: Sheet, grips: [Vector]) -> Bool {
+  stays.size == sheet.cell_count()
+    and every cell in 0..stays.size { stays[cell] or not is_gripped(sheet, cell, grips) }
+    and every seam: Seam {
+      if sheet.conducts(seam) { stays[seam.cell] == stays[seam.neighbor(sheet.columns)] }
+    }
+}
+
+fn held_cells(sheet: Sheet, grips: [Vector]) -> List<Bool> {
+  claim could_stay(result, sheet, grips)
+
+  // No cell stays that could have fallen.
+  claim every stays: List<Bool> {
+    if could_stay(stays, sheet, grips) {
+      every cell, is_held in result { stays[cell] or not is_held }
+    }
+  }
+
+  var is_held = List.filled(sheet.cell_count(), false)
+  var waiting = sheet.metal_cells().filter(cell => is_gripped(sheet, cell, grips))
   while waiting.pop() is some(cell) {
+    invariant every cell in 0..is_held.size {
+      if is_gripped(sheet, cell, grips) { is_held[cell] or waiting.has(cell) }
+    }
+
+    invariant every seam: Seam {
+      if sheet.conducts(seam) {
+        (a, b) = (seam.cell, seam.neighbor(sheet.columns))
+        is_held[a] == is_held[b] or waiting.has(if is_held[a] { b } else { a })
+      }
+    }
+
+    invariant every stays: List<Bool> {
+      if could_stay(stays, sheet, grips) {
+        every cell in 0..is_held.size { stays[cell] or not (is_held[cell] or waiting.has(cell)) }
+      }
+    }
+
     if is_held[cell] { continue }
     is_held[cell] = true
     for (seam, beyond) in sheet.sides_of(cell) {
@@ -144,5 +190,5 @@ pub fn drop_loose_metal(edit sheet: Sheet, grips: [Vector]) -> Sheet {
     }
   }
 
-  sheet.split_off(is_held)
+  is_held
 }
