@@ -94,6 +94,8 @@ pub fn Station.advance(edit self, seconds: F64) -> ignorable Bool {
 
 // Saws along the lines as one step. It returns what fell off each piece, in the pieces' order.
 pub fn Station.saw(edit self, lines: [Line]) -> List<Sheet> {
+  claim @bench.moves_like(old @bench)
+
   before = @bench.stocks()
   offcuts = @bench.saw(lines)
   @record(before)
@@ -101,6 +103,8 @@ pub fn Station.saw(edit self, lines: [Line]) -> List<Sheet> {
 }
 
 pub fn Station.set_metal(edit self, piece: Size, metal: Metal) {
+  claim @bench.moves_like(old @bench)
+
   var stocks = @bench.stocks()
   stocks[piece].metal = metal
   @restock(stocks)
@@ -108,6 +112,8 @@ pub fn Station.set_metal(edit self, piece: Size, metal: Metal) {
 
 // Makes every piece whole again, and leaves it the metal that it is.
 pub fn Station.mend(edit self) {
+  claim @bench.moves_like(old @bench)
+
   var stocks = @bench.stocks()
   for i, edit stock in stocks { stock.sheet = @blanks[i] }
 
@@ -119,6 +125,8 @@ pub fn Station.is_sawn(self) -> Bool { @bench.pieces.any(piece => piece.is_sawn(
 pub fn Station.can_undo(self) -> Bool { @history.can_undo() }
 
 pub fn Station.undo(edit self) {
+  claim @bench.moves_like(old @bench)
+
   var stocks = @bench.stocks()
   before = stocks
   if not @history.undo(edit stocks) { return }

@@ -100,3 +100,13 @@ test "a whole ring swings much further than a broken one, until it's slit too" {
 test "a magnet that falls past the right of the wheel turns it clockwise" {
   expect after_launch(Station(:wheel), 1.0).bench.pieces[0].speed > 3.0
 }
+
+// The magnet has dropped past the wheel and set it turning.
+test "a magnet that's held on the turning wheel is a brake" {
+  var left_alone = after_launch(Station(:wheel), 1.0)
+  var braked = copy left_alone
+  braked.pull_toward(vector(260.0, 270.0))
+  braked.advance(1.0)
+  left_alone.advance(1.0)
+  expect left_alone.bench.pieces[0].speed > 3.0 and braked.bench.pieces[0].speed.abs() < 0.1
+}

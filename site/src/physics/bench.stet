@@ -63,8 +63,17 @@ pub fn Bench.pull_toward(edit self, place: Vector) {
 
 pub fn Bench.let_go(edit self) { @magnet.hand = none }
 
+// Whether the magnet and every piece are where they are on the other bench, and going as fast.
+pub spec fn Bench.moves_like(self, other: Bench) -> Bool {
+  identical(@magnet, other.magnet)
+    and @pieces.size == other.pieces.size
+    and every i, piece in @pieces { piece.moves_like(other.pieces[i]) }
+}
+
 // Saws every piece that the lines cross. It returns what fell off each, in the pieces' order.
 pub fn Bench.saw(edit self, lines: [Line]) -> List<Sheet> {
+  claim @moves_like(old self)
+
   var offcuts = List<Sheet>()
   for edit piece in @pieces { offcuts.push(piece.saw(lines)) }
 
@@ -75,6 +84,9 @@ pub fn Bench.stocks(self) -> List<Stock> { @pieces.map(piece => piece.stock()) }
 
 pub fn Bench.restock(edit self, stocks: [Stock]) {
   require stocks.size == @pieces.size
+
+  claim @moves_like(old self)
+  claim every i, piece in @pieces { piece.stock() == stocks[i] }
 
   for i, edit piece in @pieces {
     if piece.stock() != stocks[i] { piece.restock(stocks[i]) }

@@ -27,16 +27,18 @@ pub type Piece {
 }
   // Current never crosses a cut, even one that has only just been made.
   claim @flow.keeps_to(@circuit.sheet)
+  // It's as heavy as the metal that it has now.
+  claim identical(@weight, Weight.of(@circuit.sheet, @metal, @setup.mount))
 
 // How hard a piece is to set moving, and the sum of its cells' levers, each times its mass.
 type Weight { inertia: F64, leverage: Vector }
 
-fn Weight.of(stock: Stock, mount: Mount) -> Weight {
+fn Weight.of(sheet: Sheet, metal: Metal, mount: Mount) -> Weight {
   var weight = Weight { inertia: own_inertia(mount), leverage: zero }
-  for cell in stock.sheet.metal_cells() {
-    lever = mount.lever(stock.sheet.middle_of(cell))
-    weight.inertia += lever.length_squared() * stock.metal.cell_mass()
-    weight.leverage += lever * stock.metal.cell_mass()
+  for cell in sheet.metal_cells() {
+    lever = mount.lever(sheet.middle_of(cell))
+    weight.inertia += lever.length_squared() * metal.cell_mass()
+    weight.leverage += lever * metal.cell_mass()
   }
 
   weight
@@ -50,7 +52,7 @@ pub fn Piece.new(take setup: Setup, stock: Stock) -> Piece {
     metal: stock.metal,
     circuit: Frozen.of(Circuit(stock.sheet)),
     flow: Flow.still(stock.sheet.columns),
-    weight: Weight.of(stock, setup.mount),
+    weight: Weight.of(stock.sheet, stock.metal, setup.mount),
   }
 }
 
@@ -58,15 +60,25 @@ pub fn Piece.stock(self) -> Stock { Stock { metal: @metal, sheet: @circuit.sheet
 pub fn Piece.is_sawn(self) -> Bool { @circuit.sheet.sawn_length() > 0.0 }
 pub fn Piece.pose(self) -> Pose { @setup.mount.pose(@setup.home, @travel) }
 
+// Whether it's on the same mount as the other, in the same place, and going as fast.
+pub spec fn Piece.moves_like(self, other: Piece) -> Bool {
+  identical(@setup, other.setup)
+    and identical(@travel, other.travel)
+    and identical(@speed, other.speed)
+}
+
 // Changes the piece's metal or its shape, and lets it go on moving.
 pub fn Piece.restock(edit self, stock: Stock) {
-  claim identical(@circuit.sheet, stock.sheet)
+  claim identical(@circuit.sheet, stock.sheet) and @metal == stock.metal
+  claim @moves_like(old self)
 
   self = Piece { ..Piece(@setup, stock), travel: @travel, speed: @speed }
 }
 
 // Saws along lines in the world, and returns the part of the sheet that falls off.
 pub fn Piece.saw(edit self, lines: [Line]) -> Sheet {
+  claim @moves_like(old self) and @metal == old @metal
+
   var stock = @stock()
   for line in lines {
     on_sheet = Line { from: @pose().to_sheet(line.from), to: @pose().to_sheet(line.to) }
@@ -89,6 +101,15 @@ pub fn Piece.send_home(edit self) {
 // reach counts as still.
 fn Piece.view_of(self, magnet: Motion) -> Motion {
   claim if magnet.velocity == zero and @speed == 0.0 { result.velocity == zero }
+
+  // If either of them is moving, and it's within reach, all that counts is the slip between them.
+  claim if (magnet.velocity != zero or @speed != 0.0)
+      and @circuit.sheet.distance_to(result.place) <= field.reach {
+    identical(
+      result.velocity,
+      turned(magnet.velocity, -@pose().angle) - @setup.mount.lever(result.place) * @speed,
+    )
+  }
 
   pose = @pose()
   place = pose.to_sheet(magnet.place)

@@ -25,6 +25,47 @@ test "a trolley gains the momentum that the magnet loses, until they move as one
   expect piece.flow.strongest_eddy() == 0.0
 }
 
+fn upright_at(x: F64) -> Line { Line { from: vector(x, 0.0), to: vector(x, 200.0) } }
+
+// How fast a trolley goes once it has caught up with the magnet.
+fn speed_in_tow(take piece: Piece) -> F64 {
+  var magnet = passing_center()
+  for _ in 0..100 { _ = piece.brake(edit magnet, mass, 0.1) }
+
+  piece.speed
+}
+
+// Three quarters of the plate is 172 grams of copper, or 52 of aluminum.
+test "a trolley is easier to tow once it has lost metal, or is a lighter one" {
+  var piece = plate_on(:trolley(-500.0, 500.0))
+  _ = piece.saw([upright_at(120.0)])
+  expect speed_in_tow(piece).is_near(1000.0 * mass / (mass + 0.172_032 + 0.03), 0.01)
+  piece.restock(Stock { ..piece.stock(), metal: :aluminum })
+  expect speed_in_tow(piece).is_near(1000.0 * mass / (mass + 0.051_84 + 0.03), 0.01)
+}
+
+test "a hanging piece that loses one side settles with the middle of the rest under its pivot" {
+  var piece = plate_on(:strings(vector(0.0, -120.0)))
+  _ = piece.saw([upright_at(100.0)])
+  for _ in 0..3000 { piece.coast(0.01) }
+
+  expect piece.pose().to_world(vector(-20.0, 0.0)).x.is_near(100.0, 0.01)
+}
+
+// A square's moment of inertia is m a² / 6, and the cells' own, which is left out, is 1/400 of it.
+test "a wheel's inertia is that of its metal" {
+  expect (plate_on(:axle).weight.inertia - 50.0).is_near(0.229_376 * 6400.0 / 6.0 * 0.9975, 1e-6)
+}
+
+test "a piece goes on moving when it's sawn" {
+  var whole = Piece { ..plate_on(:trolley(-500.0, 500.0)), travel: 10.0, speed: 300.0 }
+  var sawn = copy whole
+  expect not sawn.saw([upright_at(120.0)]).metal_cells().is_empty()
+  whole.coast(0.1)
+  sawn.coast(0.1)
+  expect sawn.travel > 30.0 and sawn.travel == whole.travel and sawn.speed == whole.speed
+}
+
 type Offset = Int where -60 <= it <= 60
 
 const mounts: List<Mount> = [:clamp, :trolley(-99.0, 99.0), :strings(vector(0.0, -120.0)), :axle]
@@ -51,6 +92,42 @@ test "braking never adds energy, and all that it takes is heat" (
     before = kinetic_energy(piece, magnet)
     heat = piece.brake(edit magnet, mass, 0.5)
     expect heat >= 0.0 and (before - heat).is_near(kinetic_energy(piece, magnet), 1e-9)
+  }
+}
+
+test "a still magnet brakes a trolley, until they move as one" {
+  var piece = Piece { ..plate_on(:trolley(-500.0, 500.0)), speed: 1000.0 }
+  var magnet = Motion { place: vector(100.0, 100.0) }
+  for _ in 0..100 { _ = piece.brake(edit magnet, mass, 0.01) }
+
+  shared_speed = 1000.0 * 0.259_376 / (mass + 0.259_376)
+  expect piece.speed.is_near(shared_speed, 0.01) and magnet.velocity.x.is_near(shared_speed, 0.01)
+}
+
+// The velocity of the metal that's at a place in the world, found by watching it move.
+fn velocity_at(piece: Piece, place: Vector) -> Vector {
+  later = Piece { ..piece, travel: piece.travel + piece.speed * 1e-7 }
+  (later.pose().to_world(piece.pose().to_sheet(place)) - place) / 1e-7
+}
+
+test "metal that passes a still magnet has the currents that it would if the magnet passed it" (
+  x: Offset,
+  y: Offset,
+  turn: Offset,
+) {
+  (mount, speed) = each(
+    (Mount.trolley(-99.0, 99.0), 700.0),
+    (Mount.strings(vector(0.0, -120.0)), -5.0),
+    (Mount.axle, 12.0),
+  )
+  var still = Piece { ..plate_on(mount), travel: F64(turn) / 200.0 }
+  var moving = Piece { ..still, speed }
+  place = still.pose().center + vector(F64(x), F64(y)) / 2.0 + 0.25
+  moving.stir(Motion { place })
+  still.stir(Motion { place, velocity: -velocity_at(moving, place) })
+  expect moving.flow.strongest_eddy() > 0.0 and (moving.force - still.force).length() < 1e-4
+  expect every corner in 0..still.circuit.sheet.corner_count() {
+    (moving.flow.height(corner) - still.flow.height(corner)).abs() <= 1
   }
 }
 
