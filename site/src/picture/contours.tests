@@ -1,5 +1,6 @@
 import ../physics/circuit { Circuit }
-import ../physics/saw { Line, cut_along }
+import ../physics/saw { Line, cut_along, drop_loose_metal }
+import ../physics/sheet { Seam }
 
 // It's positive if the curve runs clockwise on the screen.
 fn area(curve: Curve) -> F64 {
@@ -50,4 +51,104 @@ test "no line that's drawn crosses a slot, or leaves the plate" (
       }
     }
   }
+}
+
+// How many times the curves go anticlockwise round a place, less the times that they go clockwise.
+fn windings(curves: [Curve], place: Vector) -> Int {
+  var count = 0
+  for curve in curves {
+    for i, point in curve {
+      (a, b) = (point - place, curve[(i + 1) % curve.size] - place)
+      if a.y <= 0.0 < b.y and a.cross(b) > 0.0 { count -= 1 }
+      if b.y <= 0.0 < a.y and a.cross(b) < 0.0 { count += 1 }
+    }
+  }
+
+  count
+}
+
+type Blank = plate | ring | broken_ring | pierced
+
+// Each is 48 mm across, and has metal at its top.
+table sheet_of(blank: Blank) -> Sheet {
+  :plate       => Sheet.plate(48.0, 48.0)
+  :ring        => Sheet.ring(10.0, 24.0)
+  :broken_ring => Sheet.shaped(48.0, 48.0, place => 10.0 <= place.length() <= 24.0 and (place.y < 0.0 or place.x.abs() > 4.0))
+  :pierced     => Sheet.shaped(48.0, 48.0, place => (place.abs() - 10.0).length() > 6.0)
+}
+
+// A hole is sawn round a block of cells.
+type Span = Int where 1 <= it <= 3
+type Stroke = slot(Offset, Offset, Offset, Offset) | hole(Offset, Offset, Span, Span)
+
+fn Stroke.lines(self) -> List<Line> {
+  match self {
+    :slot(x1, y1, x2, y2) => [Line { from: vector(F64(x1), F64(y1)), to: vector(F64(x2), F64(y2)) }]
+    :hole(x, y, columns, rows) => {
+      size = vector(F64(columns), F64(rows)) * cell_size
+      corners = corner_offsets.map(offset => vector(F64(x), F64(y)) * 0.7 + offset * size)
+      List.filled_by(4, i => Line { from: corners[i], to: corners[(i + 1) % 4] })
+    }
+  }
+}
+
+data Scrap { blank: Blank, strokes: List<Stroke> } where strokes.size <= 5
+
+fn Scrap.sheet(self) -> Sheet {
+  var sheet = sheet_of(@blank)
+  for line in @strokes.flat_map(stroke => stroke.lines()) { cut_along(edit sheet, line) }
+
+  _ = drop_loose_metal(edit sheet, [vector(0.0, -20.0), vector(-16.0, 8.0)])
+  sheet
+}
+
+// The cell that a place is in. For a place on a seam, it's either of the two.
+fn cell_at(sheet: Sheet, place: Vector) -> Int {
+  cells = (place - sheet.place_of(0)) / cell_size
+  cells.y.floor().to_int_clamped() * sheet.columns + cells.x.floor().to_int_clamped()
+}
+
+// Each piece of a line has to run through one cell of metal, from a seam that carries current into
+// that cell to one that carries current out.
+fn expect_to_follow_current(curve: Curve, flow: Flow, sheet: Sheet) {
+  cells =
+    List.filled_by(curve.size, i => cell_at(sheet, curve[i].mix(curve[(i + 1) % curve.size], 0.5)))
+  for i, cell in cells {
+    before = cells[(i + cells.size - 1) % cells.size]
+    (seam, _) = sheet.sides_of(cell).first_where(((_, beyond)) => beyond == before)
+      else panic("a line goes from a cell to its neighbor")
+    expect sheet.conducts(seam)
+    expect if seam.cell == cell { flow.through(seam) > 0 } else { flow.through(seam) < 0 }
+    middle = sheet.middle_of(before).mix(sheet.middle_of(cell), 0.5)
+    expect (curve[i] - middle).length() < cell_size / 2.0
+  }
+}
+
+test "the lines follow the current and keep to the metal, round slanting cuts, holes and rings" (
+  scrap: Scrap,
+  x: Offset,
+  y: Offset,
+) {
+  sheet = scrap.sheet()
+  flow = Circuit(sheet).flow(vector(F64(x), F64(y)), vector(900.0, 300.0), 238_400.0)
+  for level in [-22_000, -2000, 2000, 22_000] {
+    lines = current_lines(flow, sheet, i32(level))
+    for curve in lines { expect_to_follow_current(curve, flow, sheet) }
+
+    // No line is missing, or drawn twice: they go once round just the corners that are beyond it.
+    for corner in 0..sheet.cell_count() {
+      is_above = flow.height(corner) > level
+      expect windings(lines, sheet.place_of(corner)) == Int(is_above) - Int(level < 0)
+    }
+  }
+}
+
+test "a line goes right round the hole of a ring, until the ring is slit at a slant" {
+  var ring = Sheet.ring(28.0, 44.0)
+  (magnet, velocity, hole) = (vector(-30.0, 0.0), vector(1000.0, 0.0), vector(0.0, 0.0))
+  whole = current_lines(Circuit(ring).flow(magnet, velocity, 238_400.0), ring, -2000)
+  expect windings(whole, hole) == -1
+  cut_along(edit ring, Line { from: hole, to: vector(40.0, 30.0) })
+  slit = current_lines(Circuit(ring).flow(magnet, velocity, 238_400.0), ring, -2000)
+  expect not slit.is_empty() and windings(slit, hole) == 0
 }
