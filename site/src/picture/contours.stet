@@ -28,16 +28,49 @@ fn point_along(curve: Curve, position: F64) -> Vector {
   curve[before].mix(curve[(before + 1) % curve.size], position.floor_mod(1.0))
 }
 
-// The edges of the metal, with the steps of the grid smoothed away.
+// The edges of the metal. The steps of the grid are smoothed away, except where the saw has been,
+// since smoothing would close up a small hole or a notch.
 pub fn outlines(sheet: Sheet) -> List<Curve> {
+  var is_sawn = List.filled(sheet.corner_count(), false)
+  for seam in sheet.cuts {
+    is_sawn[seam.start(sheet.columns)] = true
+    is_sawn[seam.end()] = true
+  }
+
   // Each cell stands in for its top left corner, so the curves have to be moved to the middles.
   edges = trace(sheet, cell => if sheet.is_metal(cell) { 1.0 } else { -1.0 })
-  edges.map(edge => smoothed(smoothed(smoothed(edge))).map(point => point + cell_size / 2.0))
+  edges.map(edge => {
+    points = pin_corners(edge.map(point => point + cell_size / 2.0), sheet, is_sawn)
+    smoothed(smoothed(smoothed(points))).map(point => point.place)
+  })
 }
 
-fn smoothed(curve: Curve) -> Curve {
-  List.filled_by(curve.size, i => {
-    (curve[(i + curve.size - 1) % curve.size] + curve[i] + curve[(i + 1) % curve.size]) / 3.0
+data EdgePoint { place: Vector, is_pinned: Bool = false }
+
+// An edge goes from the middle of one seam to the next. This adds the sawn corners between them.
+fn pin_corners(edge: Curve, sheet: Sheet, is_sawn: [Bool]) -> List<EdgePoint> {
+  var points = List<EdgePoint>()
+  for i, middle in edge {
+    points.push(EdgePoint { place: middle })
+    corner = corner_near(sheet, middle.mix(edge[(i + 1) % edge.size], 0.5))
+    if is_sawn[corner] {
+      points.push(EdgePoint { place: sheet.place_of(corner), is_pinned: true })
+    }
+  }
+
+  points
+}
+
+fn corner_near(sheet: Sheet, place: Vector) -> Int {
+  cells = ((place - sheet.place_of(0)) / cell_size).map(count => count.round())
+  cells.y.to_int_clamped() * sheet.columns + cells.x.to_int_clamped()
+}
+
+fn smoothed(points: [EdgePoint]) -> List<EdgePoint> {
+  List.filled_by(points.size, i => {
+    if points[i].is_pinned { return points[i] }
+    (before, after) = (points[(i + points.size - 1) % points.size], points[(i + 1) % points.size])
+    EdgePoint { place: (before.place + points[i].place + after.place) / 3.0 }
   })
 }
 

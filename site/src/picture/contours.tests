@@ -1,6 +1,7 @@
 import ../physics/circuit { Circuit }
 import ../physics/saw { Line, cut_along, drop_loose_metal }
 import ../physics/sheet { Seam }
+import ../pieces
 
 // It's positive if the curve runs clockwise on the screen.
 fn area(curve: Curve) -> F64 {
@@ -92,7 +93,9 @@ fn Stroke.lines(self) -> List<Line> {
   }
 }
 
-data Scrap { blank: Blank, strokes: List<Stroke> } where strokes.size <= 5
+type Strokes = List<Stroke> where it.size <= 5
+
+data Scrap { blank: Blank, strokes: Strokes }
 
 fn Scrap.sheet(self) -> Sheet {
   var sheet = sheet_of(@blank)
@@ -151,4 +154,50 @@ test "a line goes right round the hole of a ring, until the ring is slit at a sl
   cut_along(edit ring, Line { from: hole, to: vector(40.0, 30.0) })
   slit = current_lines(Circuit(ring).flow(magnet, velocity, 238_400.0), ring, -2000)
   expect not slit.is_empty() and windings(slit, hole) == 0
+}
+
+test "a hole that's sawn out is drawn at its full size, however small it is" {
+  var sheet = Sheet.plate(48.0, 48.0)
+  for line in Stroke.hole(0, 0, 1, 1).lines() { cut_along(edit sheet, line) }
+
+  _ = drop_loose_metal(edit sheet, [vector(0.0, -20.0)])
+  [_, hole] = outlines(sheet) else panic("a plate with a hole has two edges")
+  expect area(hole).is_near(16.0, 1e-9)
+}
+
+// Only what's inside the outlines is painted, so they decide what can be seen of cuts and currents.
+test "on any of the page's pieces, the outlines leave out the air and hide no cut" (
+  strokes: Strokes,
+  spot: u8,
+) {
+  piece = each(
+    pieces.clamped_sheet(),
+    pieces.strip(0, :copper),
+    pieces.sheet_on_trolley(),
+    pieces.hanging_ring("Whole", vector(0.0, 0.0), :copper),
+    pieces.hanging_ring("Broken", vector(0.0, 0.0), :copper, is_broken: true),
+    pieces.wheel(),
+  )
+
+  // The sawing is all round one spot on an edge.
+  var sheet = copy piece.circuit.sheet
+  rim = outlines(sheet).flat_map(edge => edge)
+  center = rim[rim.size * spot / 256]
+  for line in strokes.flat_map(stroke => stroke.lines()) {
+    cut_along(edit sheet, Line { from: center + line.from, to: center + line.to })
+  }
+
+  _ = drop_loose_metal(edit sheet, piece.setup.grips)
+  edges = outlines(sheet)
+  for cell in 0..sheet.cell_count() {
+    if not sheet.is_metal(cell) { expect windings(edges, sheet.middle_of(cell)) == 0 }
+  }
+
+  // Just beside each cut, the picture has metal wherever the sheet does.
+  for seam in sheet.cuts {
+    middle = sheet.place_of(seam.start(sheet.columns)).mix(sheet.place_of(seam.end()), 0.5)
+    for cell in [seam.cell, seam.neighbor(sheet.columns)] {
+      expect windings(edges, middle.mix(sheet.middle_of(cell), 0.1)) == Int(sheet.is_metal(cell))
+    }
+  }
 }
