@@ -1,5 +1,5 @@
-import test_tabs { BrowserTab, TestColor, css, wait }
-import ./helpers { bench, color_at, drag, meters, open_lab, point, press_at, sawn }
+import test_tabs { TestColor, css, wait }
+import ./helpers { bench, color_at, drag, freeze_a_drop, meters, open_lab, point, press_at, sawn }
 
 with test_tabs
 
@@ -63,16 +63,6 @@ test "each experiment keeps its own cuts and its own Undo" {
   expect sawn(tab) == ["Not sawn"]
   tab.click("Rings")
   expect sawn(tab)[1] == "1.6 cm sawn" and tab.value("Metal of Left ring") == "lead"
-}
-
-// In the middle of the copper strip, where the magnet sinks steadily at 36 cm/s.
-fn freeze_a_drop() -> BrowserTab {
-  tab = open_lab()
-  tab.click("Drop")
-  wait(700ms)
-  tab.click("Freeze")
-  wait(100ms)
-  tab
 }
 
 // The magnet weighs 2.16 N. It has fallen about 145 mm, and 14 mJ of that is still in its speed.

@@ -1,5 +1,5 @@
 // What the page tests share. They give places in the picture's millimeters.
-import test_tabs { BrowserTab, TestColor, css, open_tab }
+import test_tabs { BrowserTab, TestColor, css, open_tab, wait }
 
 // Frames are slow to paint in a test, and this is as few as keep the page's clock true.
 pub fn open_lab() -> BrowserTab {
@@ -39,3 +39,13 @@ pub fn meters(tab: BrowserTab) -> List<F64> {
 }
 
 pub fn sawn(tab: BrowserTab) -> List<Text> { tab.texts(css(".pieces small")) }
+
+// In the middle of the copper strip, where the magnet sinks steadily at 36 cm/s.
+pub fn freeze_a_drop() -> BrowserTab {
+  tab = open_lab()
+  tab.click("Drop")
+  wait(700ms)
+  tab.click("Freeze")
+  wait(100ms)
+  tab
+}

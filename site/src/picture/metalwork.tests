@@ -1,0 +1,65 @@
+import test_tabs { TestColor, wait }
+import ../helpers { color_at, drag, freeze_a_drop, open_lab }
+
+with test_tabs
+
+// Any glow that was painted over a cut would change its color.
+const bare_cut = TestColor { r: 7, g: 16, b: 26, a: 255 }
+const nothing = TestColor {}
+
+// Copper that has no current is never this blue, or this bright.
+fn is_aglow(color: TestColor) -> Bool { color.b > 70 or color.r > 150 }
+
+// The copper strip's corners are at 74 + 4i mm across and 4j mm down, and its eddies are centered
+// at about 166 and 200 mm down. These cuts don't reach an edge, so the glow goes right round them.
+test "level, upright and slanting cuts all show, with current beside them and none in them" {
+  set_time_limit(120s)
+  tab = freeze_a_drop()
+  tab.click("Saw")
+  drag(tab, (78.0, 208.0), (94.0, 208.0))
+  drag(tab, (62.0, 200.0), (62.0, 216.0))
+  drag(tab, (82.0, 156.0), (98.0, 164.0))
+  wait(1s)
+  level = [(80.0, 208.0), (84.0, 208.0), (88.0, 208.0), (92.0, 208.0)]
+  upright = [(62.0, 202.0), (62.0, 206.0), (62.0, 210.0), (62.0, 214.0)]
+  slanting = [
+    (84.0, 156.0), (86.0, 158.0), (88.0, 160.0), (92.0, 160.0), (94.0, 162.0), (96.0, 164.0),
+  ]
+  for (x, y) in level[..] + upright + slanting { expect color_at(tab, x, y) == bare_cut }
+
+  for (x, y) in [
+    (84.0, 206.0), (84.0, 210.0), (60.0, 206.0), (64.0, 206.0), (90.0, 158.0), (88.0, 162.0),
+  ] {
+    expect is_aglow(color_at(tab, x, y))
+  }
+}
+
+test "nothing is painted in a hole that the current goes round, even a hole of one cell" {
+  set_time_limit(120s)
+  tab = freeze_a_drop()
+  tab.click("Saw")
+  expect is_aglow(color_at(tab, 84.0, 206.0))
+  corners = [(82.0, 204.0), (86.0, 204.0), (86.0, 208.0), (82.0, 208.0)]
+  for i, corner in corners { drag(tab, corner, corners[(i + 1) % 4]) }
+
+  wait(1s)
+  expect color_at(tab, 84.0, 206.0) == nothing
+  expect is_aglow(color_at(tab, 80.0, 206.0)) and is_aglow(color_at(tab, 88.0, 206.0))
+}
+
+// The magnet has just reached the left side of the middle ring, whose center is at (260, 252).
+test "a ring glows all the way round, but the air inside it and outside it doesn't" {
+  set_time_limit(120s)
+  tab = open_lab()
+  tab.click("Rings")
+  wait(500ms)
+  tab.click("Freeze")
+  wait(100ms)
+  for (x, y) in [(293.0, 252.0), (260.0, 285.0), (240.0, 225.0)] {
+    expect is_aglow(color_at(tab, x, y))
+  }
+
+  for (x, y) in [(270.0, 240.0), (270.0, 270.0), (312.0, 252.0), (260.0, 304.0)] {
+    expect color_at(tab, x, y) == nothing
+  }
+}
