@@ -1,4 +1,5 @@
 import ./physics/plane { vector }
+import ./physics/saw
 
 fn slot_at(x: F64) -> Line { Line { from: vector(x, 0.0), to: vector(x, 264.0) } }
 
@@ -109,4 +110,71 @@ test "a magnet that's held on the turning wheel is a brake" {
   braked.advance(1.0)
   left_alone.advance(1.0)
   expect left_alone.bench.pieces[0].speed > 3.0 and braked.bench.pieces[0].speed.abs() < 0.1
+}
+
+// A place in the picture, in steps of 13 mm across and 9 mm down.
+type Spot = Int where 0 <= it <= 40
+
+fn place_at(x: Spot, y: Spot) -> Vector { vector(13.0 * F64(x), 9.0 * F64(y)) }
+
+type Move =
+  | saw(Spot, Spot, Spot, Spot)
+  | set_metal(u8, Metal)
+  | mend
+  | undo
+  | launch
+  | pull(Spot, Spot)
+  | let_go
+
+type Moves = List<Move> where it.size <= 10
+
+// It keeps every set of stocks that the bench has had, with the present one last.
+fn play(edit station: Station, edit model: List<List<Stock>>, move: Move) {
+  var stocks = copy model[model.size - 1]
+  match move {
+    :saw(x1, y1, x2, y2) => {
+      (from, to) = (place_at(x1, y1), place_at(x2, y2))
+      for i, piece in station.bench.pieces {
+        line = Line { from: piece.pose().to_sheet(from), to: piece.pose().to_sheet(to) }
+        saw.cut_along(edit stocks[i].sheet, line)
+        _ = saw.drop_loose_metal(edit stocks[i].sheet, piece.setup.grips)
+      }
+
+      _ = station.saw([Line { from, to }])
+    }
+    :set_metal(number, metal) => {
+      stocks[number % stocks.size].metal = metal
+      station.set_metal(number % stocks.size, metal)
+    }
+    :mend => {
+      for i, edit stock in stocks { stock.sheet = model[0][i].sheet }
+
+      station.mend()
+    }
+    :undo => {
+      if model.size > 1 { _ = model.pop() }
+      station.undo()
+      return
+    }
+    :launch => station.launch()
+    :pull(x, y) => station.pull_toward(place_at(x, y))
+    :let_go => station.let_go()
+  }
+
+  if stocks != model[model.size - 1] { model.push(stocks) }
+}
+
+test "however it's played, each piece is what the changes that stand have made it" (
+  experiment: Experiment,
+  moves: Moves,
+) {
+  var station = after_launch(Station(experiment), 0.2)
+  var model: List<List<Stock>> = [station.bench.stocks()]
+  for move in moves {
+    play(edit station, edit model, move)
+    expect station.bench.stocks() == model[model.size - 1]
+    expect station.can_undo() == (model.size > 1)
+    station.advance(0.03)
+    expect station.bench.heat >= 0.0 and station.bench.force().length() < 1000.0
+  }
 }
