@@ -44,6 +44,47 @@ test "a magnet that's held still over copper stirs nothing, and doesn't cling wh
   expect bench.magnet.motion.place.y == 336.0
 }
 
+// The plate hangs from one side, so it begins to swing by its own weight.
+fn lopsided_plate_behind(place: Vector) -> Bench {
+  setup = Setup {
+    name: "Plate",
+    home: vector(100.0, 200.0),
+    mount: :strings(vector(20.0, -120.0)),
+    grips: [zero],
+  }
+
+  var bench =
+    Bench(:free, place, [Piece(setup, Stock { metal: :copper, sheet: Sheet.plate(80.0, 80.0) })])
+  bench.pull_toward(place)
+  bench
+}
+
+test "a magnet that's held still brakes a plate that swings past it" {
+  var near = lopsided_plate_behind(vector(100.0, 200.0))
+  var far = lopsided_plate_behind(vector(400.0, 200.0))
+  near.advance(0.1)
+  far.advance(0.1)
+  expect near.heat > 0.0 and far.heat == 0.0
+  expect near.pieces[0].speed.abs() < 0.8 * far.pieces[0].speed.abs()
+}
+
+test "a plate that swings past a magnet at true rest carries current, and pulls it along" {
+  var bench = lopsided_plate_behind(vector(100.0, 200.0))
+  bench.pieces[0].coast(0.05)
+  bench.advance(0.0)
+  expect bench.magnet.speed() == 0.0 and bench.strongest_eddy() > 10.0 and bench.force().x > 0.1
+}
+
+test "a launch finds every piece at home and at rest" {
+  var bench = lopsided_plate_behind(vector(100.0, 200.0))
+  bench.advance(0.1)
+  bench.launch(Motion { place: vector(100.0, 200.0) })
+  bench.advance(0.0)
+  expect bench.pieces[0].travel == 0.0
+    and bench.pieces[0].speed == 0.0
+    and bench.strongest_eddy() == 0.0
+}
+
 test "sawing under a moving magnet frees it at once" {
   var bench = wall_of(:copper)
   bench.advance(0.1)

@@ -21,3 +21,16 @@ pub fn Metal.cell_mass(self) -> F64 { @density * cell_size * cell_size * thickne
 
 expect Metal.copper.conductance().is_near(238_400.0, 1e-6)
 expect Metal.aluminum.cell_mass().is_near(0.000_172_8, 1e-12)
+
+// The usual figures, in nano-ohm meters and in kilograms a cubic meter.
+test "the metals conduct and weigh about what the real ones do" {
+  (metal, resistivity, density) = each(
+    (Metal.copper, 16.8, 8940.0),
+    (Metal.aluminum, 26.5, 2700.0),
+    (Metal.brass, 62.0, 8530.0),
+    (Metal.lead, 208.0, 11_340.0),
+    (Metal.steel, 740.0, 8000.0),
+  )
+  expect (metal.conductivity * resistivity / 1000.0).is_near(1.0, 0.02)
+  expect (metal.density * 1000.0 / density).is_near(1.0, 0.02)
+}

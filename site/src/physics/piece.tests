@@ -150,11 +150,12 @@ test "a hanging piece swings with a pendulum's period" {
   expect 0.634 < seconds < 0.645
 }
 
-test "the currents go with the metal's conductivity" {
+test "the currents and the force go with the metal's conductivity" {
   var copper = plate_on(:clamp), lead = plate_on(:clamp, metal: :lead)
   copper.stir(passing_center())
   lead.stir(passing_center())
   expect (copper.flow.strongest_eddy() / lead.flow.strongest_eddy()).is_near(59.6 / 4.8, 0.01)
+  expect (copper.force.x / lead.force.x).is_near(59.6 / 4.8, 1e-9)
 }
 
 test "sawing a piece that has turned cuts it where the line is now" {
@@ -174,6 +175,21 @@ test "a piece feels the magnet until it's out of reach, by when the drag is next
   piece.stir(Motion { ..passing_center(), place: vector(100.0, 211.0) })
   expect 0.0 < piece.force.length() < full_force / 1000.0
   piece.stir(Motion { ..passing_center(), place: vector(100.0, 213.0) })
+  expect piece.force == zero
+}
+
+test "a long piece's reach is 72 mm from each of its four edges" {
+  (outward, edge) = each(
+    (vector(1.0, 0.0), 20.0),
+    (vector(-1.0, 0.0), 20.0),
+    (vector(0.0, 1.0), 60.0),
+    (vector(0.0, -1.0), 60.0),
+  )
+  var piece = plate_on(:clamp)
+  piece.restock(Stock { metal: :copper, sheet: Sheet.plate(40.0, 120.0) })
+  piece.stir(Motion { place: piece.setup.home + outward * (edge + 71.0), velocity: outward })
+  expect piece.force != zero
+  piece.stir(Motion { place: piece.setup.home + outward * (edge + 73.0), velocity: outward })
   expect piece.force == zero
 }
 
