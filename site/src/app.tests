@@ -39,6 +39,8 @@ test "metal that's sawn right off falls away" {
   wait(100ms)
   expect color_at(tab, 272.0, 200.0).r > 60
   drag(tab, (100.0, 220.0), (400.0, 220.0))
+  wait(100ms)
+  expect color_at(tab, 272.0, 200.0).r > 60
   wait(1s)
   expect color_at(tab, 272.0, 200.0).r < 40 and color_at(tab, 272.0, 240.0).r > 60
 }

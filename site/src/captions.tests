@@ -1,6 +1,6 @@
 import test_tabs { BrowserTab, css, wait }
 import ./experiments { Experiment }
-import ./helpers { color_at, drag, meters, open_lab, press_at }
+import ./helpers { color_at, drag, meters, open_lab, press_at, sawn }
 import ./physics/bench { Bench }
 import ./physics/plane { vector }
 import ./station { Station }
@@ -104,4 +104,18 @@ test "the wheel is drawn turned the way that it has gone" {
   hole = pose.to_world(vector(0.0, -32.0))
   expect color_at(tab, hole.x, hole.y).r < 35
   expect color_at(tab, 2.0 * pose.center.x - hole.x, hole.y).r > 45
+}
+
+test "the wheel goes on turning as fast when it's sawn, or made of another metal" {
+  set_time_limit(120s)
+  tab = open_lab()
+  tab.click("Wheel")
+  tab.click("Saw")
+  wait(1s)
+  before = figures(tab, " rpm")[0]
+  drag(tab, (260.0, 60.0), (260.0, 130.0))
+  tab.type("Metal of Wheel", "Lead")
+  wait(50ms)
+  expect sawn(tab) != ["Not sawn"] and before > 30.0
+  expect figures(tab, " rpm")[0].is_near(before, 1.0)
 }

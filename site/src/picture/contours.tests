@@ -112,8 +112,8 @@ fn cell_at(sheet: Sheet, place: Vector) -> Int {
 }
 
 // Each piece of a line has to run through one cell of metal, from a seam that carries current into
-// that cell to one that carries current out.
-fn expect_to_follow_current(curve: Curve, flow: Flow, sheet: Sheet) {
+// that cell to one that carries current out. It crosses each where the flow is at its level.
+fn expect_to_follow_current(curve: Curve, flow: Flow, sheet: Sheet, level: Int) {
   cells =
     List.filled_by(curve.size, i => cell_at(sheet, curve[i].mix(curve[(i + 1) % curve.size], 0.5)))
   for i, cell in cells {
@@ -122,8 +122,10 @@ fn expect_to_follow_current(curve: Curve, flow: Flow, sheet: Sheet) {
       else panic("a line goes from a cell to its neighbor")
     expect sheet.conducts(seam)
     expect if seam.cell == cell { flow.through(seam) > 0 } else { flow.through(seam) < 0 }
-    middle = sheet.middle_of(before).mix(sheet.middle_of(cell), 0.5)
-    expect (curve[i] - middle).length() < cell_size / 2.0
+    start = seam.start(sheet.columns)
+    share = (F64(level - flow.height(start)) + 0.5) / F64(flow.through(seam))
+    crossing = sheet.place_of(start).mix(sheet.place_of(seam.end()), share)
+    expect 0.0 < share < 1.0 and (curve[i] - crossing).length() < 1e-9
   }
 }
 
@@ -136,7 +138,7 @@ test "the lines follow the current and keep to the metal, round slanting cuts, h
   flow = Circuit(sheet).flow(vector(F64(x), F64(y)), vector(900.0, 300.0), 238_400.0)
   for level in [-22_000, -2000, 2000, 22_000] {
     lines = current_lines(flow, sheet, i32(level))
-    for curve in lines { expect_to_follow_current(curve, flow, sheet) }
+    for curve in lines { expect_to_follow_current(curve, flow, sheet, level) }
 
     // No line is missing, or drawn twice: they go once round just the corners that are beyond it.
     for corner in 0..sheet.cell_count() {

@@ -63,3 +63,27 @@ test "a ring glows all the way round, but the air inside it and outside it doesn
     expect color_at(tab, x, y) == nothing
   }
 }
+
+test "each of the ready cuts shows from end to end" {
+  set_time_limit(120s)
+  tab = open_lab()
+  tab.click("Saw for me")
+  tab.click("Freeze")
+  wait(1s)
+  for x in 172..=292 by 12 {
+    for y in [186.0, 302.0] { expect color_at(tab, F64(x), y) == bare_cut }
+
+    expect color_at(tab, F64(x), 308.0).r > 60
+  }
+}
+
+test "a piece is painted as the metal that it now is" {
+  tab = open_lab()
+  tab.click("Freeze")
+  wait(100ms)
+  copper = color_at(tab, 272.0, 200.0)
+  tab.type("Metal of Sheet", "Lead")
+  wait(100ms)
+  lead = color_at(tab, 272.0, 200.0)
+  expect copper.r > copper.b + 30 and lead.b > lead.r
+}
