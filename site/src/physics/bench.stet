@@ -32,7 +32,13 @@ pub fn Bench.advance(edit self, seconds: F64) {
     @heat += step(edit @magnet, edit @pieces, seconds / F64(steps))
   }
 
-  for edit piece in @pieces { piece.stir(@magnet.motion) }
+  for done, edit piece in @pieces {
+    invariant if @magnet.motion.velocity == zero {
+      every i in 0..done { @pieces[i].speed != 0.0 or @pieces[i].flow.is_still() }
+    }
+
+    piece.stir(@magnet.motion)
+  }
 }
 
 // It returns the heat that was made.
