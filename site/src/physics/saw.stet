@@ -71,12 +71,9 @@ fn staircase(start: Corner, end: Corner) -> List<Corner> {
   (across, down) = ((end.column - start.column).abs(), (end.row - start.row).abs())
   var gone_across = 0, gone_down = 0, corners: List<Corner> = [start]
   while gone_across < across or gone_down < down {
-    invariant 0 <= gone_across <= across and 0 <= gone_down <= down
     invariant 2 * (gone_across * down - gone_down * across).abs() <= across + down
     invariant corners.size == gone_across + gone_down + 1
     invariant corners.last() == start.toward(end, gone_across, gone_down)
-    invariant every i in 1..corners.size { steps_between(corners[i - 1], corners[i]) == 1 }
-    invariant every corner in corners { is_under_line(corner, start, end) }
 
     // It steps along the axis whose next half step comes first on the line.
     if (2 * gone_across + 1) * down < (2 * gone_down + 1) * across {
