@@ -23,14 +23,21 @@ Each piece is a grid of 4 mm cells, and a cut runs along the seams between them.
 
 | Rule | Proved | Only tested |
 |-|-|-|
-| Current never crosses a cut. | No piece ever has current through a seam that's cut, or that has air on either side, even just after sawing. | That the saw cuts the seams under your line, and that the lines that are drawn follow the current and keep off the cuts. |
+| Current never crosses a cut. | No piece ever has current through a seam that's cut, or that has air on either side, even just after sawing. | That the lines that are drawn follow the current and keep to the metal, on generated plates and rings with slanting cuts and holes. |
 | What flows into a cell equals what flows out. | It's exact for every cell. Currents are whole milliamps, and are kept in a form that can't leak. | |
-| Braking is worked out from the remaining shape. | The equations that a piece brakes by are always those made from its present shape. | That those equations and their answers are right. |
+| Braking is worked out from the remaining shape. | A piece's equations are always those made from its present shape, and its weight is always the one worked out from that shape and its present metal. | That those equations, their answers and that weight are right, and that the braking and the motion use them rightly. |
 | A magnet at rest starts no new current. | While the magnet is at rest, no piece that's also at rest has any current. That holds because the code checks for rest before it solves. | That current also fades to nothing as the magnet slows, or as it and the metal come to move together. |
+| Metal that moves past a still magnet carries current, and is braked. | Only that the check for rest doesn't hide it: if either is moving and the magnet is in reach, the piece is given the slip between them. | That the slip is right on every mount, that it makes the currents that a moving magnet would, and that they brake the metal. |
+| The saw cuts the seams under your line. | On a sheet, it cuts one unbroken staircase between two corners of the grid, and nothing else. No corner of it is more than half a cell across and half a cell down from the straight line between those two. | That those two are the corners nearest to your line's ends, even on a piece that has moved or turned, and that the piece keeps the sheet as it was cut. |
+| Whatever is sawn right off falls away. | A cell of a sheet stays if uncut metal joins it to a cell that's gripped, and otherwise goes to the offcut. | Which cells a grip holds, and that this is done after each cut. |
+| A piece goes on moving when it's sawn. | Sawing, mending, undoing or changing a metal leaves the magnet and every piece where they were, and going as fast. | That the page does nothing more when you saw or change a metal. **Saw for me** does, since it launches afresh. |
+| The picture shows every cut, and no current in a cut or in the air. | | On each of the page's pieces, with generated cuts and holes, the outline leaves out the middle of every cell of air and hides no cut. The canvas's pixels are read in and beside level, upright and slanting cuts, a hole of one cell and a ring. |
 
-The proofs would be just as true of a page that had no current at all, so the tests check that the currents are the right ones. On generated scraps, the currents and the force match a plain model that knows only voltages. A wide plate brakes within 2% of the textbook formula. Braking never adds energy, momentum passes from the magnet to the trolley, and one more cut never brakes harder.
+Each proof is about calls that return, and none rules out a panic. That every current is a finite number is checked as the page runs.
 
-Motion, timing, the goals and all that's drawn are only tested. The page tests read back the meters, the chart, the captions and some of the canvas's pixels. The sound is run by a test, but nobody has listened to it.
+The proofs would be just as true of a page that had no current at all, so the tests check that the currents are the right ones. On generated scraps, the currents and the force match a plain model that knows only voltages. A wide plate brakes within 2% of the textbook formula. Braking never adds energy, momentum passes between the magnet and the trolley, and one more cut never brakes harder.
+
+The rest of the motion, the timing, the goals and all that's drawn are only tested. So is what Undo and Mend bring back, which is compared with a plain list of changes in random play. The page tests read back the meters, the chart, the captions and some of the canvas's pixels. The sound is run by a test, but nobody has listened to it.
 
 ## What I decided
 
@@ -38,6 +45,7 @@ Motion, timing, the goals and all that's drawn are only tested. The page tests r
 - **Currents settle at once.** Their own magnetic field is left out, which is fair at a meter or two a second, and overstates the braking of a very hard throw.
 - **The magnet is a dipole** that passes 24 mm in front of the metal, so nothing collides. Only forces in the plane of the picture count. A piece that's more than 72 mm to the side feels nothing, and neither does an offcut as it falls.
 - **A cut has no width,** and a slanting one is a staircase, which is measured along its steps.
+- **A sawn edge is drawn where the saw went,** steps and all, so that even a hole of one cell shows. Edges that the saw hasn't touched are smoothed, and can be drawn a millimeter or two from the true ones. A bolt or the magnet may cover a cut.
 - **A drop is timed** from the top of a strip to its bottom, unless the magnet is caught or the strip is changed on the way. Changing a strip clears its time.
 
 The page uses Stet's look, icons, tabs, dialog, toasts, tooltips, shortcuts and extra/undo. It leaves out extra/data_table, since the list of pieces is a form of at most four rows, and extra/zoomable, since a drag on the picture already pulls or saws.
