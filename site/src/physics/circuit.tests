@@ -82,27 +82,24 @@ fn settled_currents(sheet: Sheet, magnet: Vector, velocity: Vector) -> List<(Sea
   })
 
   var volts = List.filled(sheet.cell_count(), 0.0), amps = List.filled(seams.size, 0.0)
-  for _ in 0..3000 {
+  loop {
+    var gains = List.filled(sheet.cell_count(), 0.0)
     for i, seam in seams {
-      drop = pushes[i] + volts[seam.neighbor(sheet.columns)] - volts[seam.cell]
-      amps[i] = drop * copper
+      beyond = seam.neighbor(sheet.columns)
+      amps[i] = (pushes[i] + volts[beyond] - volts[seam.cell]) * copper
+      gains[seam.cell] += amps[i]
+      gains[beyond] -= amps[i]
     }
 
-    for i, seam in seams {
-      volts[seam.cell] += 0.2 * amps[i] / copper
-      volts[seam.neighbor(sheet.columns)] -= 0.2 * amps[i] / copper
-    }
+    if gains.all(gain => gain.abs() < 1e-9) { break }
+    for cell, gain in gains { volts[cell] += 0.2 * gain / copper }
   }
 
   List.filled_by(seams.size, i => (seams[i], amps[i]))
 }
 
-test "the currents and the braking match a plain model, on any scrap" (
-  scrap: Scrap,
-  x: Offset,
-  y: Offset,
-) {
-  (sheet, magnet, velocity) = (scrap.sheet(), vector(F64(x), F64(y)), vector(800.0, -600.0))
+fn expect_to_match_model(sheet: Sheet, magnet: Vector) {
+  velocity = vector(800.0, -600.0)
   circuit = Circuit(sheet)
   flow = circuit.flow(magnet, velocity, copper)
   var force_on_metal = zero
@@ -115,6 +112,19 @@ test "the currents and the braking match a plain model, on any scrap" (
   force_on_magnet = circuit.drag(magnet, copper).force_against(velocity / 1000.0)
   expect (force_on_magnet + force_on_metal).length() < 1e-6
   expect force_on_magnet.dot(velocity) <= 1e-9
+}
+
+test "the currents and the braking match a plain model, on any scrap" (
+  scrap: Scrap,
+  x: Offset,
+  y: Offset,
+) {
+  expect_to_match_model(scrap.sheet(), vector(F64(x), F64(y)))
+}
+
+test "they match on a zigzag too, along which charge is slow to spread" {
+  zigzag = Scrap { holes: [], top_cuts: [], left_cuts: [52, 29, 28, 20, 13, 11, 19, 21, 36, 44] }
+  expect_to_match_model(zigzag.sheet(), zero)
 }
 
 test "one more cut never makes the braking stronger" (scrap: Scrap, cell: Cell, x: Offset) {
