@@ -167,6 +167,25 @@ test "a hole that's sawn out is drawn at its full size, however small it is" {
   expect area(hole).is_near(16.0, 1e-9)
 }
 
+// Places on the edge as it's painted, which is rounded off at each point of the outline.
+fn painted_edge(sheet: Sheet) -> List<Vector> {
+  outlines(sheet).flat_map(edge => {
+    List.filled_by(2 * edge.size, half => {
+      (point, next) = (edge[half / 2], edge[(half / 2 + 1) % edge.size])
+      before = edge[(half / 2 + edge.size - 1) % edge.size]
+      if half % 2 == 0 { point.mix(before.mix(next, 0.5), 0.25) } else { point.mix(next, 0.5) }
+    })
+  })
+}
+
+test "a cut from the corner that's painted to the far side takes the top off a strip" {
+  strip = pieces.strip(0, :copper)
+  var sheet = copy strip.circuit.sheet
+  corner = painted_edge(sheet).min_by(place => place.x + place.y) else panic("a strip has an edge")
+  cut_along(edit sheet, Line { from: corner, to: vector(60.0, -20.0) })
+  expect not drop_loose_metal(edit sheet, strip.setup.grips).metal_cells().is_empty()
+}
+
 // Only what's inside the outlines is painted, so they decide what can be seen of cuts and currents.
 test "on any of the page's pieces, the outlines leave out the air and hide no cut" (
   strokes: Strokes,
