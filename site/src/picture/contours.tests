@@ -187,7 +187,29 @@ test "a cut from the corner that's painted to the far side takes the top off a s
 }
 
 // Only what's inside the outlines is painted, so they decide what can be seen of cuts and currents.
-test "on any of the page's pieces, the outlines leave out the air and hide no cut" (
+fn expect_true_outlines(sheet: Sheet) {
+  edges = outlines(sheet)
+  for cell in 0..sheet.cell_count() {
+    expect windings(edges, sheet.middle_of(cell)) == Int(sheet.is_metal(cell))
+  }
+
+  // Just beside each cut, the picture has metal wherever the sheet does.
+  for seam in sheet.cuts {
+    middle = sheet.place_of(seam.start(sheet.columns)).mix(sheet.place_of(seam.end()), 0.5)
+    for cell in [seam.cell, seam.neighbor(sheet.columns)] {
+      expect windings(edges, middle.mix(sheet.middle_of(cell), 0.1)) == Int(sheet.is_metal(cell))
+    }
+  }
+
+  // A cut ends at the nearest corner, so one that's drawn to a painted edge reaches the air.
+  for place in painted_edge(sheet) {
+    corner = cell_at(sheet, place + cell_size / 2.0)
+    cells = [corner, corner - 1, corner - sheet.columns, corner - sheet.columns - 1]
+    expect 0 < cells.count(cell => sheet.is_metal(cell)) < 4
+  }
+}
+
+test "on any of the page's pieces, the outlines show the metal, the air and the cuts" (
   strokes: Strokes,
   spot: u8,
 ) {
@@ -209,16 +231,20 @@ test "on any of the page's pieces, the outlines leave out the air and hide no cu
   }
 
   _ = drop_loose_metal(edit sheet, piece.setup.grips)
-  edges = outlines(sheet)
-  for cell in 0..sheet.cell_count() {
-    if not sheet.is_metal(cell) { expect windings(edges, sheet.middle_of(cell)) == 0 }
-  }
+  expect_true_outlines(sheet)
+}
 
-  // Just beside each cut, the picture has metal wherever the sheet does.
-  for seam in sheet.cuts {
-    middle = sheet.place_of(seam.start(sheet.columns)).mix(sheet.place_of(seam.end()), 0.5)
-    for cell in [seam.cell, seam.neighbor(sheet.columns)] {
-      expect windings(edges, middle.mix(sheet.middle_of(cell), 0.1)) == Int(sheet.is_metal(cell))
-    }
-  }
+// A cell of a sheet that's 6 cells square, and has 8 columns with its border.
+type Cell = Int where 0 <= it < 64
+
+test "the outlines are true to any other shape too, however ragged" (
+  cells: List<Cell>,
+  are_holes: Bool,
+  strokes: Strokes,
+) {
+  whole = Sheet.plate(24.0, 24.0)
+  var sheet = Sheet.shaped(24.0, 24.0, place => cells.has(cell_at(whole, place)) != are_holes)
+  for line in strokes.flat_map(stroke => stroke.lines()) { cut_along(edit sheet, line) }
+
+  expect_true_outlines(sheet)
 }
