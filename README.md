@@ -31,7 +31,7 @@ Each piece is a grid of 4 mm cells, and a cut runs along the seams between them.
 | The saw cuts the seams under your line. | On a sheet, it cuts one unbroken staircase between two corners of the grid, and nothing else. No corner of it is more than half a cell across and half a cell down from the straight line between those two. | That those two are the corners nearest to your line's ends, even on a piece that has moved or turned, and that the piece keeps the sheet as it was cut. |
 | Whatever is sawn right off falls away. | A cell of a sheet stays if uncut metal joins it to a cell that's gripped, and otherwise goes to the offcut. | Which cells a grip holds, and that this is done after each cut. |
 | A piece goes on moving when it's sawn. | Sawing, mending, undoing or changing a metal leaves the magnet and every piece where they were, and going as fast. | That the page does nothing more when you saw or change a metal. **Saw for me** does, since it launches afresh. |
-| The picture shows every cut, and no current in a cut or in the air. | | On each of the page's pieces, with generated cuts and holes, the outline leaves out the middle of every cell of air and hides no cut. The canvas's pixels are read in and beside level, upright and slanting cuts, a hole of one cell and a ring. |
+| The picture shows every cut, and no current in a cut or in the air. | | On the page's pieces and on generated shapes, with generated cuts and holes, the outline takes in the middle of every cell of metal and of no cell of air, and hides no cut. The canvas's pixels are read in and beside level, upright and slanting cuts, a hole of one cell and a ring. |
 
 Each proof is about calls that return, and none rules out a panic. That every current is a finite number is checked as the page runs.
 
@@ -45,7 +45,7 @@ The rest of the motion, the timing, the goals and all that's drawn are only test
 - **Currents settle at once.** Their own magnetic field is left out, which is fair at a meter or two a second, and overstates the braking of a very hard throw.
 - **The magnet is a dipole** that passes 24 mm in front of the metal, so nothing collides. Only forces in the plane of the picture count. A piece that's more than 72 mm to the side feels nothing, and neither does an offcut as it falls.
 - **A cut has no width,** and a slanting one is a staircase, which is measured along its steps.
-- **A sawn edge is drawn where the saw went,** steps and all, so that even a hole of one cell shows. Edges that the saw hasn't touched are smoothed, and can be drawn a millimeter or two from the true ones. A bolt or the magnet may cover a cut.
+- **A sawn edge is drawn where the saw went,** steps and all, so that even a hole of one cell shows. Edges that the saw hasn't touched are smoothed, but only so far that a cut to a painted edge still reaches the true one. The faintest line of current can dip under a smoothed edge. A bolt or the magnet may cover a cut.
 - **A drop is timed** from the top of a strip to its bottom, unless the magnet is caught or the strip is changed on the way. Changing a strip clears its time.
 
 The page uses Stet's look, icons, tabs, dialog, toasts, tooltips, shortcuts and extra/undo. It leaves out extra/data_table, since the list of pieces is a form of at most four rows, and extra/zoomable, since a drag on the picture already pulls or saws.

@@ -28,6 +28,10 @@ fn point_along(curve: Curve, position: F64) -> Vector {
   curve[before].mix(curve[(before + 1) % curve.size], position.floor_mod(1.0))
 }
 
+// In millimeters. An edge that moved much further could pass the middle of a cell, and then a cut
+// that was drawn to it would stop short of the air.
+const most_smoothing = cell_size / 4.0
+
 // The edges of the metal. The steps of the grid are smoothed away, except where the saw has been,
 // since smoothing would close up a small hole or a notch.
 pub fn outlines(sheet: Sheet) -> List<Curve> {
@@ -41,7 +45,11 @@ pub fn outlines(sheet: Sheet) -> List<Curve> {
   edges = trace(sheet, cell => if sheet.is_metal(cell) { 1.0 } else { -1.0 })
   edges.map(edge => {
     points = pin_corners(edge.map(point => point + cell_size / 2.0), sheet, is_sawn)
-    smoothed(smoothed(smoothed(points))).map(point => point.place)
+    smooth = smoothed(smoothed(smoothed(points)))
+    List.filled_by(points.size, i => {
+      shift = smooth[i].place - points[i].place
+      points[i].place + shift.normalize_or_zero() * min(shift.length(), most_smoothing)
+    })
   })
 }
 
