@@ -20,6 +20,18 @@ test "every experiment fits a phone" {
   }
 }
 
+test "a phone that's held sideways shows the whole picture, and a finger can scroll to the tools" {
+  tab = open_phone()
+  tab.resize(844, 390)
+  picture = tab.bounding_box(bench())
+  expect picture.y + picture.height <= 390.0
+  tab.finger_down(css("body"), 100.0, 350.0)
+  tab.finger_move(css("body"), 100.0, 200.0)
+  tab.finger_up()
+  tools = tab.bounding_box(css(".tools"))
+  expect tools.y + tools.height <= 390.0
+}
+
 test "a finger saws, and a second finger doesn't bend or end its cut" {
   tab = open_phone()
   scale = pixels_a_millimeter(tab)
