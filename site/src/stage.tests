@@ -32,6 +32,22 @@ test "a phone that's held sideways shows the whole picture, and a finger can scr
   expect tools.y + tools.height <= 390.0
 }
 
+// The layout changes between 864 and 865 pixels wide. A pointer's place is scaled by the picture's
+// width alone, so the picture has to keep its shape.
+test "the whole picture is on the first screen, in a window of any shape" {
+  set_time_limit(120s)
+  tab = if each(true, false) { open_phone() } else { open_lab() }
+  for width in [320, 480, 667, 864, 865, 1280, 2560] {
+    for height in [320, 430, 600, 1000, 1440] {
+      tab.resize(width, height)
+      picture = tab.bounding_box(bench())
+      expect picture.x >= 0.0 and picture.x + picture.width <= F64(width)
+      expect picture.y >= 0.0 and picture.y + picture.height <= F64(height)
+      expect picture.height.is_near(picture.width * 0.75, 0.1) and picture.width > 280.0
+    }
+  }
+}
+
 test "a finger saws, and a second finger doesn't bend or end its cut" {
   tab = open_phone()
   scale = pixels_a_millimeter(tab)
