@@ -44,7 +44,17 @@ h1 em { color: var(--copper) }
 main, aside { display: flex; flex-direction: column; gap: 0.75rem; min-width: 0 }
 aside { gap: 1rem }
 
-.stage { container-type: inline-size; position: relative; aspect-ratio: 4 / 3; border-radius: 0.75rem; box-shadow: 0 0 0 1px var(--line) }
+/* A finger on the picture can't scroll, so even in a low window it has to fit under the header. */
+.stage {
+  container-type: inline-size;
+  position: relative;
+  width: min(100%, max(18rem, (100svh - 6.25rem) * 4 / 3));
+  margin-inline: auto;
+  aspect-ratio: 4 / 3;
+  border-radius: 0.75rem;
+  box-shadow: 0 0 0 1px var(--line);
+}
+
 .stage canvas { position: absolute; inset: 0; width: 100%; height: 100%; border-radius: inherit }
 #bench { touch-action: none; cursor: grab }
 #bench:active { cursor: grabbing }
