@@ -62,3 +62,10 @@ test "the shortcuts freeze and slow time, but not from inside the explanation" {
   tab.press("g")
   expect tab.is_visible("Drag anywhere to pull the magnet.")
 }
+
+test "time stays frozen while F is held down" {
+  tab = open_lab()
+  tab.key_down("f")
+  tab.key_repeat("f")
+  expect tab.attribute("Freeze", "aria-pressed") == "true"
+}
