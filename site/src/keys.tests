@@ -69,3 +69,23 @@ test "time stays frozen while F is held down" {
   tab.key_repeat("f")
   expect tab.attribute("Freeze", "aria-pressed") == "true"
 }
+
+// There's a drop under way and two changes to undo, so that a second go would show.
+test "a shortcut acts once, however long it's held" {
+  set_time_limit(120s)
+  tab = open_lab()
+  tab.click("Drop")
+  for command in commands {
+    for metal in ["Lead", "Brass"] { tab.type("Metal of Strip 1", metal) }
+
+    tab.focus("Hand")
+    held = command.keys.replace("mod", "control").split('+').list()
+    for key in held { tab.key_down(key) }
+
+    wait(100ms)
+    before = tab.screen()
+    tab.key_repeat(held[held.size - 1])
+    expect tab.screen() == before
+    for key in held { tab.key_up(key) }
+  }
+}
