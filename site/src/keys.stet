@@ -23,6 +23,7 @@ pub var cursor: Vector? = none
 
 pub fn run_shortcut(event: KeyEvent) {
   action = @listener.press(event, commands) else return
+  if event.repeat { return }
   match action {
     :launch => lab.launch()
     :hand => lab.choose_tool(:hand)
