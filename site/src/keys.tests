@@ -89,3 +89,21 @@ test "a shortcut acts once, however long it's held" {
     for key in held { tab.key_up(key) }
   }
 }
+
+// The cursor starts at the magnet, which the copper has caught near its middle.
+fn open_saw_by_keys() -> BrowserTab {
+  tab = open_lab()
+  tab.press("g")
+  wait(700ms)
+  tab.press("f")
+  tab.press("s")
+  tab.focus(bench())
+  tab
+}
+
+test "the keys can saw a single seam, as a pointer can" {
+  tab = open_saw_by_keys()
+  for key in ["space", "up", "space"] { tab.press(key) }
+
+  expect sawn(tab) == ["0.4 cm sawn"]
+}
