@@ -1,5 +1,6 @@
 import test_tabs { BrowserTab, css, role, wait }
 import ./helpers { bench, meters, open_lab, point, press_at, sawn }
+import ./physics/sheet { cell_size }
 
 with test_tabs
 
@@ -106,4 +107,18 @@ test "the keys can saw a single seam, as a pointer can" {
   for key in ["space", "up", "space"] { tab.press(key) }
 
   expect sawn(tab) == ["0.4 cm sawn"]
+}
+
+test "the saw's cursor can stop at every corner, whichever way it goes" {
+  set_time_limit(120s)
+  tab = open_saw_by_keys()
+  for arrow in ["up", "left", "down", "right"] {
+    for cells in 1..=4 {
+      tab.press("space")
+      press_times(tab, arrow, cells)
+      tab.press("space")
+      expect sawn(tab) == ["{(F64(cells) * cell_size / 10.0).to_fixed(1)} cm sawn"]
+      tab.press("control+z")
+    }
+  }
 }
