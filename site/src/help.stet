@@ -46,7 +46,7 @@ view Explanation(on.close) {
     </p>
     <h3>"Keys"</h3>
     <p>
-      "While the picture has the focus, the arrow keys move a cursor, and Space presses or lets go."
+      "While the picture has the focus, the arrow keys move a cursor, and Space presses or lets go. Hold Shift for longer steps."
     </p>
     <shortcuts.Sheet commands={keys.commands}/>
     <footer><button on.click={on.close()}>"Close"</button></footer>

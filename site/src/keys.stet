@@ -1,8 +1,9 @@
 // Working the page from the keyboard.
 import widgets/shortcuts { Command }
-import ./lab
+import ./lab { Tool }
 import ./physics/magnet { room }
 import ./physics/plane { Vector, vector, zero }
+import ./physics/sheet { cell_size }
 
 pub type Action = launch | hand | saw | undo | freeze | slow | cancel
 
@@ -39,7 +40,7 @@ pub fn run_shortcut(event: KeyEvent) {
 pub fn steer(event: KeyEvent) {
   place = @cursor else lab.station.bench.magnet.motion.place
   if direction_of(event.key) is some(direction) {
-    moved = (place + direction * if event.shift { 32.0 } else { 8.0 }).max(zero).min(room)
+    moved = (place + direction * stride(lab.tool, event.shift)).max(zero).min(room)
     @cursor = moved
     lab.move(moved)
   } else if event.key is " " | "Enter" {
@@ -50,6 +51,13 @@ pub fn steer(event: KeyEvent) {
   }
 
   event.prevent_default()
+}
+
+// In millimeters. The saw has to be able to stop at every seam, and the hand to go fast.
+table stride(tool: Tool, has_shift: Bool) -> F64 {
+  _     | true  => 32.0
+  :hand | false => 8.0
+  :saw  | false => cell_size
 }
 
 table direction_of(key: Str) -> Vector? {

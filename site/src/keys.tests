@@ -15,7 +15,7 @@ test "a slot can be sawn and undone with the keys alone" {
   tab.press("s")
   tab.focus(bench())
   tab.press("space")
-  press_times(tab, "up", 3)
+  press_times(tab, "up", 6)
   tab.press("shift+up")
   tab.press("space")
   expect sawn(tab) == ["5.6 cm sawn"]
