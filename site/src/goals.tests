@@ -131,3 +131,35 @@ test "a bell that one run rang doesn't count for the next" {
   station.set_metal(0, :copper)
   expect by_launching(edit station).is_empty()
 }
+
+// One seam is cut at the top of the copper, which makes next to no difference. The strips have all
+// been timed.
+fn nicked(experiment: Experiment) -> Station {
+  var station = Station(experiment)
+  sheet = station.blanks[0]
+  top = station.bench.pieces[0].pose().to_world(sheet.place_of(sheet.columns / 2))
+  _ = station.saw([Line { from: top, to: top + vector(0.0, 8.0) }])
+  for _ in experiments.starts(experiment) { _ = by_launching(edit station) }
+
+  station
+}
+
+// The hand takes the magnet to a place, moves off with it for a tenth of a second, and lets go.
+fn by_throwing(edit station: Station, place: Vector, velocity: Vector) -> List<Goal> {
+  _ = goals_met(edit station, 1.0, _ => place)
+  _ = goals_met(edit station, 0.1, t => place + velocity * t)
+  station.let_go()
+  goals_met(edit station, 1.2, _ => none)
+}
+
+test "throwing the magnet over the copper to the bell isn't sawing slots" {
+  var station = nicked(:swing)
+  expect by_throwing(edit station, vector(30.0, 40.0), vector(1500.0, 0.0)).is_empty()
+  expect station.has_rung
+}
+
+test "dropping the magnet down the copper's edge isn't sawing it until it beats brass" {
+  var station = nicked(:drop)
+  met = by_throwing(edit station, vector(110.0, 40.0), vector(0.0, 0.0))
+  expect met == [Goal.time_every_strip]
+}
