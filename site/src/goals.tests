@@ -163,3 +163,22 @@ test "dropping the magnet down the copper's edge isn't sawing it until it beats 
   met = by_throwing(edit station, vector(110.0, 40.0), vector(0.0, 0.0))
   expect met == [Goal.time_every_strip]
 }
+
+// In tens of millimeters, and in half meters a second.
+type Across = Int where 2 <= it <= 16
+type Down = Int where 2 <= it <= 8
+type Pace = Int where -2 <= it <= 6
+
+test "no way of letting go meets a goal for sawing, if the saw has made no difference" (
+  place: (Across, Down),
+  velocity: (Pace, Pace),
+) {
+  set_time_limit(120s)
+  var station = nicked(each(Experiment.swing, Experiment.drop))
+  met = by_throwing(
+    edit station,
+    vector(F64(place.0), F64(place.1)) * 10.0,
+    vector(F64(velocity.0), F64(velocity.1)) * 500.0,
+  )
+  expect met.all(goal => goal == :time_every_strip)
+}
