@@ -4,6 +4,7 @@ import ./experiments { Experiment }
 import ./physics/metal { Metal }
 import ./physics/piece { Piece }
 import ./station { Station }
+import ./stopwatch { Timing }
 
 // The names are saved in the browser, so they mustn't change.
 pub table Goal     | experiment: Experiment | text: Str {
@@ -11,7 +12,7 @@ pub table Goal     | experiment: Experiment | text: Str {
   saw_slots        | :swing                 | "Saw slots in the copper until a swing rings the bell."
   saw_sparingly    | :swing                 | "Get “Swing it” to ring it with at most 30 cm sawn, and no copper dropped. Where does the current crowd?"
   time_every_strip | :drop                  | "Time a drop past all four strips."
-  outrun_brass     | :drop                  | "Saw the copper until its time beats whole brass."
+  outrun_brass     | :drop                  | "Saw the copper until its time with “Drop it” beats whole brass."
   tow_the_trolley  | :slide                 | "Tow the trolley to its left buffer, by hand."
   slip_through     | :slide                 | "Find a metal that lets “Slide it” ring the bell with no sawing."
   swing_a_ring     | :rings                 | "Wave the magnet past a ring until it swings out by 20°. A light one is easiest."
@@ -55,9 +56,17 @@ fn has_launched_to_bell(station: Station) -> Bool {
   station.flight == :launched and station.has_rung
 }
 
-// A swing by hand counts too, if it began on the far side of the sheet.
+// In millimeters a second. A magnet that's let go any faster has been thrown, and might fly right
+// over the sheet.
+const gentle_speed = 500.0
+
+// A swing by hand counts too, if it began gently, on the far side of the sheet.
 fn has_swung_to_bell(station: Station) -> Bool {
-  station.has_rung and station.flight != :disturbed and station.run.samples[0].place.x < 160.0
+  start = station.run.samples[0]
+  station.has_rung
+    and station.flight != :disturbed
+    and start.place.x < 160.0
+    and start.speed <= gentle_speed
 }
 
 fn is_sparingly_sawn(station: Station) -> Bool {
@@ -68,11 +77,13 @@ fn is_sparingly_sawn(station: Station) -> Bool {
 
 fn has_outrun_brass(station: Station) -> Bool {
   brass = times_for(station, :brass, is_sawn: false)
-  times_for(station, :copper, is_sawn: true).any(copper => brass.any(time => copper < time))
+  times_for(station, :copper, is_sawn: true).any(copper => {
+    copper.was_launched and brass.any(time => copper.seconds < time.seconds)
+  })
 }
 
-fn times_for(station: Station, metal: Metal, is_sawn: Bool = false) -> List<F64> {
-  var times = List<F64>()
+fn times_for(station: Station, metal: Metal, is_sawn: Bool = false) -> List<Timing> {
+  var times = List<Timing>()
   for lane, strip in station.bench.pieces {
     if strip.metal == metal
         and strip.is_sawn() == is_sawn

@@ -158,6 +158,12 @@ test "throwing the magnet over the copper to the bell isn't sawing slots" {
   expect station.has_rung
 }
 
+test "a swing by hand through the ready cuts counts, even if the hand was still moving" {
+  var station = Station(:swing)
+  _ = station.saw(experiments.ready_cuts(:swing))
+  expect by_throwing(edit station, vector(40.0, 80.0), vector(200.0, 200.0)) == [Goal.saw_slots]
+}
+
 test "dropping the magnet down the copper's edge isn't sawing it until it beats brass" {
   var station = nicked(:drop)
   met = by_throwing(edit station, vector(110.0, 40.0), vector(0.0, 0.0))

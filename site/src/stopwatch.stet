@@ -5,15 +5,18 @@ import ./pieces { strip_bottom, strip_count, strip_middle, strip_top, strip_widt
 // A fall that's under way, and the seconds since it passed the top.
 data Fall { lane: Size, seconds: F64 }
 
+// Only launched drops are all alike. By hand, the magnet can be thrown, or dropped down an edge.
+pub data Timing { seconds: F64, was_launched: Bool }
+
 pub type Stopwatch {
-  pub readonly times: List<F64?> = List.filled(strip_count, none),
+  pub readonly times: List<Timing?> = List.filled(strip_count, none),
   fall: Fall? = none,
 }
 
 pub fn Stopwatch.new() -> Stopwatch { Stopwatch {} }
 
 // Follows the loose magnet from one place to the next.
-pub fn Stopwatch.follow(edit self, from: Vector, to: Vector, seconds: F64) {
+pub fn Stopwatch.follow(edit self, from: Vector, to: Vector, seconds: F64, was_launched: Bool) {
   lane = lane_at(to.x)
   if @fall?.lane != lane { @fall = none }
   if edit @fall is some(fall) { fall.seconds += seconds }
@@ -22,7 +25,7 @@ pub fn Stopwatch.follow(edit self, from: Vector, to: Vector, seconds: F64) {
   }
 
   if @fall is some(fall) and share_below(strip_bottom, from, to) is some(share) {
-    @times[fall.lane] = fall.seconds - seconds * share
+    @times[fall.lane] = Timing { seconds: fall.seconds - seconds * share, was_launched }
     @fall = none
   }
 }

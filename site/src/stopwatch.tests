@@ -5,10 +5,10 @@ fn timed(places: [(F64, F64)]) -> List<F64?> {
   var stopwatch = Stopwatch()
   for i in 1..places.size {
     (from, to) = (places[i - 1], places[i])
-    stopwatch.follow(vector(from.0, from.1), vector(to.0, to.1), 1.0)
+    stopwatch.follow(vector(from.0, from.1), vector(to.0, to.1), 1.0, true)
   }
 
-  stopwatch.times
+  stopwatch.times.map(time => time?.seconds)
 }
 
 test "a fall is timed from 64 mm down to 304, even between frames" {
