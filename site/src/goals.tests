@@ -188,3 +188,10 @@ test "no way of letting go meets a goal for sawing, if the saw has made no diffe
   )
   expect met.all(goal => goal == :time_every_strip)
 }
+
+test "a wheel that's sawn lopsided, and turns by its own weight, hasn't been stirred" {
+  var station = Station(:wheel)
+  _ = goals_met(edit station, 1.0, _ => vector(30.0, 330.0))
+  _ = station.saw([line(100.0, 150.0, 420.0, 270.0)])
+  expect goals_met(edit station, 3.0, _ => vector(30.0, 330.0)).is_empty()
+}
