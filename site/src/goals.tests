@@ -195,3 +195,26 @@ test "a wheel that's sawn lopsided, and turns by its own weight, hasn't been sti
   _ = station.saw([line(100.0, 150.0, 420.0, 270.0)])
   expect goals_met(edit station, 3.0, _ => vector(30.0, 330.0)).is_empty()
 }
+
+// In tens of millimeters. These cover the middle of the picture, where the metal is.
+type Column = Int where 16 <= it <= 42
+type Row = Int where 12 <= it <= 28
+
+// A piece that's sawn lopsided moves by itself, and goes on moving if it's mended.
+test "no goal is met by holding the magnet still, however the metal is sawn and mended" (
+  hand: (Column, Row),
+  cut: (Row, Row),
+) {
+  set_time_limit(120s)
+  var station = Station(each(Experiment.wheel, Experiment.rings))
+  place = vector(F64(hand.0), F64(hand.1)) * 10.0
+  station.pull_toward(place)
+  station.advance(1.0)
+  _ = station.saw([line(100.0, 10.0 * F64(cut.0), 420.0, 10.0 * F64(cut.1))])
+  for _ in 0..6 {
+    var mended = copy station
+    mended.mend()
+    expect goals_met(edit mended, 0.02, _ => place).is_empty()
+    expect goals_met(edit station, 0.2, _ => place).is_empty()
+  }
+}
