@@ -17,7 +17,7 @@ pub table Goal     | experiment: Experiment | text: Str {
   slip_through     | :slide                 | "Find a metal that lets “Slide it” ring the bell with no sawing."
   swing_a_ring     | :rings                 | "Wave the magnet past a ring until it swings out by 20°. A light one is easiest."
   open_every_ring  | :rings                 | "Slit both whole rings, and swing past them."
-  spin_the_wheel   | :wheel                 | "Stir the magnet round and round until the wheel reaches 120 rpm."
+  spin_the_wheel   | :wheel                 | "Stir the magnet round and round until the wheel reaches 120 rpm, with no metal dropped."
 }
 
 // What the player is told on meeting a goal.
@@ -48,7 +48,7 @@ pub fn Goal.is_met(self, station: Station) -> Bool {
     :slip_through => has_launched_to_bell(station) and not station.is_sawn()
     :swing_a_ring => station.is_held() and pieces.any(is_dragged_aside)
     :open_every_ring => has_swung_past_rings(station) and pieces.all(is_open_ring)
-    :spin_the_wheel => station.is_held() and first.speed.abs() >= 2.0 * tau
+    :spin_the_wheel => is_driving_wheel(station) and first.speed.abs() >= 2.0 * tau
   }
 }
 
@@ -71,8 +71,13 @@ fn has_swung_to_bell(station: Station) -> Bool {
 
 fn is_sparingly_sawn(station: Station) -> Bool {
   piece = station.bench.pieces[0]
-  sheet = piece.circuit.sheet
-  piece.metal == :copper and sheet.sawn_length() <= 300.0 and sheet.metal == station.blanks[0].metal
+  piece.metal == :copper
+    and piece.circuit.sheet.sawn_length() <= 300.0
+    and has_dropped_nothing(station)
+}
+
+fn has_dropped_nothing(station: Station) -> Bool {
+  station.bench.pieces[0].circuit.sheet.metal == station.blanks[0].metal
 }
 
 fn has_outrun_brass(station: Station) -> Bool {
@@ -108,6 +113,14 @@ fn is_dragged_aside(ring: Piece) -> Bool {
 fn has_swung_past_rings(station: Station) -> Bool {
   across = station.run.samples.map(sample => sample.place.x)
   station.flight != :disturbed and across.any(x => x < 200.0) and across.any(x => x > 380.0)
+}
+
+// A lopsided wheel turns by its own weight, and keeps that speed if it's mended. So the wheel has
+// to have all its metal, and the magnet has to be pushing it on.
+fn is_driving_wheel(station: Station) -> Bool {
+  wheel = station.bench.pieces[0]
+  torque = (station.bench.magnet.motion.place - wheel.setup.home).cross(-wheel.force)
+  station.is_held() and has_dropped_nothing(station) and torque * wheel.speed > 0.0
 }
 
 fn is_open_ring(ring: Piece) -> Bool { not ring.circuit.can_circle(ring.circuit.sheet.center()) }

@@ -114,12 +114,13 @@ test "both whole rings have to be slit right through" {
 }
 
 // That's less than one and a half circles a second for the player, since time runs at half speed.
-test "the wheel can be stirred up to speed" {
+test "the wheel can be stirred up to speed, either way round" {
+  pace = each(16.0, -16.0)
   var station = Station(:wheel)
   met = goals_met(
     edit station,
     2.5,
-    t => vector(260.0, 196.0) + turned(vector(80.0, 0.0), 16.0 * t),
+    t => vector(260.0, 196.0) + turned(vector(80.0, 0.0), pace * t),
   )
   expect met == [Goal.spin_the_wheel]
 }
