@@ -81,7 +81,9 @@ pub fn Station.advance(edit self, seconds: F64) -> ignorable Bool {
   to = @bench.magnet.motion
   if not @is_held() {
     @run.extend(from, to, seconds)
-    if @experiment == :drop { @stopwatch.follow(from.place, to.place, seconds, @flight == :launched) }
+    if @experiment == :drop {
+      @stopwatch.follow(from.place, to.place, seconds, @flight == :launched)
+    }
   }
 
   if edit @bell is some(bell) and bell.follow(from.place, to.place, seconds) {

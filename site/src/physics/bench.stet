@@ -27,6 +27,8 @@ pub fn Bench.new(tether: Tether, place: Vector, take pieces: List<Piece>) -> Ben
 
 // Even if no time passes, this brings the currents up to date.
 pub fn Bench.advance(edit self, seconds: F64) {
+  claim every piece in @pieces { piece.is_stirred_by(@magnet.motion) }
+
   steps = (seconds / longest_step).ceil().to_int_clamped(low: 0)
   for _ in 0..steps {
     @heat += step(edit @magnet, edit @pieces, seconds / F64(steps))

@@ -121,9 +121,16 @@ fn Piece.view_of(self, magnet: Motion) -> Motion {
   }
 }
 
+// Whether its currents are those that its circuit gives for the slip between it and the magnet.
+pub spec fn Piece.is_stirred_by(self, magnet: Motion) -> Bool {
+  seen = @view_of(magnet)
+  identical(@flow, @circuit.flow(seen.place, seen.velocity, @metal.conductance()))
+}
+
 // Works out the currents that the magnet's motion makes, and how they push back.
 pub fn Piece.stir(edit self, magnet: Motion) {
   claim identical(self, Piece { ..old self, flow: @flow, force: @force })
+  claim @is_stirred_by(magnet)
   claim if magnet.velocity == zero and @speed == 0.0 { @flow.is_still() and @force == zero }
 
   seen = @view_of(magnet)
@@ -140,6 +147,11 @@ fn Piece.force_on(self, seen: Motion) -> Vector {
 // Lets the currents slow the magnet for a moment, and push the piece as hard the other way. It
 // returns the joules that they turned into heat.
 pub fn Piece.brake(edit self, edit magnet: Motion, mass: F64, seconds: F64) -> F64 {
+  // The magnet never clings: while both are at rest, neither is pushed and no heat is made.
+  claim if (old magnet).velocity == zero and old @speed == 0.0 {
+    identical(magnet, old magnet) and identical(self, old self) and result == 0.0
+  }
+
   seen = @view_of(magnet)
   if seen.velocity == zero { return 0.0 }
   drag = @circuit.drag(seen.place, @metal.conductance())
