@@ -6,7 +6,7 @@ import ./metal { Metal }
 import ./mount { Mount, Pose, friction, own_inertia }
 import ./plane { Motion, Vector, gravity, turned, vector, zero }
 import ./saw { Line }
-import ./sheet { Sheet }
+import ./sheet { Seam, Sheet }
 
 // How a piece is set up. The mount holds it at its `grips`, which are places on the sheet.
 pub data Setup { name: Text, home: Vector, mount: Mount, grips: List<Vector> }
@@ -78,6 +78,11 @@ pub fn Piece.restock(edit self, stock: Stock) {
 // Saws along lines in the world, and returns the part of the sheet that falls off.
 pub fn Piece.saw(edit self, lines: [Line]) -> Sheet {
   claim @moves_like(old self) and @metal == old @metal
+
+  // The saw never mends an earlier cut, even when metal falls away.
+  claim every seam: Seam {
+    if @circuit.sheet.conducts(seam) { (old self).circuit.sheet.conducts(seam) }
+  }
 
   var stock = @stock()
   for line in lines {
