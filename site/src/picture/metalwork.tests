@@ -1,5 +1,6 @@
 import test_tabs { TestColor, wait }
 import ../helpers { color_at, drag, freeze_a_drop, open_lab }
+import ../station { Station }
 
 with test_tabs
 
@@ -86,4 +87,30 @@ test "a piece is painted as the metal that it now is" {
   wait(100ms)
   lead = color_at(tab, 272.0, 200.0)
   expect copper.r > copper.b + 30 and lead.b > lead.r
+}
+
+// Steel at this speed has eddies of under 4 A, so only the faintest line is drawn. The column of
+// corners that's read is 16 mm to the right of the magnet, which just clears it.
+test "the glow reaches as far as the line of 2 A, and no further" {
+  set_time_limit(120s)
+  var station = Station(:drop)
+  station.launch()
+  station.advance(0.35)
+  station.set_metal(0, :steel)
+  station.advance(0.0)
+  strip = station.bench.pieces[0]
+  corners = List.filled_by(40, row => (row + 11) * strip.circuit.sheet.columns + 16)
+  places = corners.map(corner => strip.pose().to_world(strip.circuit.sheet.place_of(corner)))
+  tab = freeze_a_drop()
+  tab.type("Metal of Strip 1", "Stainless steel")
+  wait(100ms)
+  stirred = places.map(place => color_at(tab, place.x, place.y))
+  tab.click("Freeze")
+  wait(2s)
+  for i, place in places {
+    milliamps = strip.flow.height(corners[i]).abs()
+    is_lit = stirred[i] != color_at(tab, place.x, place.y)
+    if milliamps > 2000 { expect is_lit }
+    if milliamps < 1400 { expect not is_lit }
+  }
 }
