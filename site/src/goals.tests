@@ -77,7 +77,7 @@ test "the strips can all be timed, and sawn copper can beat brass" {
   expect by_launching(edit station) == [Goal.time_every_strip, Goal.outrun_brass]
 }
 
-test "the trolley can be towed, and lead lets the magnet through where brass doesn't" {
+test "the trolley can be towed, and lead lets the magnet through within a second, unlike brass" {
   var station = Station(:slide)
   station.launch()
   station.advance(2.0)
@@ -195,6 +195,17 @@ test "a wheel that's sawn lopsided, and turns by its own weight, hasn't been sti
   _ = goals_met(edit station, 1.0, _ => vector(30.0, 330.0))
   _ = station.saw([line(100.0, 150.0, 420.0, 270.0)])
   expect goals_met(edit station, 3.0, _ => vector(30.0, 330.0)).is_empty()
+}
+
+test "a lopsided wheel that's given one shove as it topples hasn't been stirred" {
+  var station = Station(:wheel)
+  _ = goals_met(edit station, 1.0, _ => vector(338.0, 336.0))
+  _ = station.saw([line(100.0, 150.0, 420.0, 270.0)])
+  for _ in 0..20 {
+    station.advance(0.05)
+    var shoved = copy station
+    expect goals_met(edit shoved, 0.2, _ => vector(260.0, 60.0)).is_empty()
+  }
 }
 
 // In tens of millimeters. These cover the middle of the picture, where the metal is.
