@@ -8,14 +8,23 @@ A magnet won't stick to copper, and yet copper can stop it dead. On this page yo
 
 It's written in Stet, whose pages are experimental. It has been tried only in Chromium, and needs Node 22.15 or later to build.
 
+## Open questions
+
+The spec doesn't settle these.
+
+- **Should cuts outlast a reload?** Today a reload or a closed tab loses every cut and choice of metal, with no warning. They could be saved in the browser, as the goals are, but then a returning player wouldn't find whole copper.
+- **Should there be a Redo?** Today an Undo is final, and only the last 200 changes in each experiment can be undone.
+- **Should metal that's falling away feel the magnet?** Today an offcut has no current, and drops past the magnet unbraked as it fades. Braking it would need a piece that can move every way.
+- **Should the glow fade in from further off?** Today it starts when the magnet comes within reach, so a ring jumps from nothing to about 4 A. The braking there is under a thousandth of its most. A longer reach would take more work at each frame.
+
 ## Using it
 
 - There are five experiments: a pendulum, four strips to drop past, a sheet on a trolley, hanging rings and a wheel. The orange button launches the magnet. Until you do something, the page plays by itself.
-- With **Hand**, drag anywhere to pull the magnet, and let go to drop or throw it. With **Saw**, drag a straight line. Whatever is sawn right off falls away. **Saw for me** makes a ready set of cuts, and **Undo** and **Mend** take cuts back.
+- With **Hand**, drag anywhere to pull the magnet, and let go to drop or throw it. With **Saw**, drag a straight line, which snaps to level or upright if it's within about 8°. Whatever is sawn right off falls away. **Saw for me** makes a ready set of cuts, and **Undo** and **Mend** take cuts back.
 - Any piece can be copper, aluminum, brass, lead or stainless steel.
 - Time runs at half speed, or a tenth in slow motion. Freeze it and saw, and the loops reroute before your eyes.
 - Ten goals suggest things to try. The browser remembers those that you've met, but not your cuts.
-- **How it works** explains the physics and lists the keys. The hand and the saw work from the keyboard too.
+- **How it works** explains the physics and lists the keys. The hand and the saw work from the keyboard too, and the saw's cursor can stop at every seam. A shortcut that's held down acts once.
 
 ## The rules, and how they're checked
 
@@ -23,15 +32,15 @@ Each piece is a grid of 4 mm cells, and a cut runs along the seams between them.
 
 | Rule | Proved | Only tested |
 |-|-|-|
-| Current never crosses a cut. | No piece ever has current through a seam that's cut, or that has air on either side, even just after sawing. | That the lines that are drawn follow the current and keep to the metal, on generated plates and rings with slanting cuts and holes. |
+| Current never crosses a cut. | No piece ever has current through a seam that's cut, or that has air on either side, even just after sawing. Sawing a piece never mends an earlier cut. | That the lines that are drawn follow the current and keep to the metal, on generated plates and rings with slanting cuts and holes. |
 | What flows into a cell equals what flows out. | It's exact for every cell. Currents are whole milliamps, and are kept in a form that can't leak. | |
 | Braking is worked out from the remaining shape. | A piece's equations are always those made from its present shape, and its weight is always the one worked out from that shape and its present metal. | That those equations, their answers and that weight are right, and that the braking and the motion use them rightly. |
-| A magnet at rest starts no new current. | While the magnet is at rest, no piece that's also at rest has any current. That holds because the code checks for rest before it solves. | That current also fades to nothing as the magnet slows, or as it and the metal come to move together. |
-| Metal that moves past a still magnet carries current, and is braked. | Only that the check for rest doesn't hide it: if either is moving and the magnet is in reach, the piece is given the slip between them. | That the slip is right on every mount, that it makes the currents that a moving magnet would, and that they brake the metal. |
+| A magnet at rest starts no new current. | While the magnet is at rest, no piece that's also at rest has any current, brakes it or makes heat. That holds because the code checks for rest before it solves, and it's only about a speed of exactly zero, as when a hand holds the magnet over clamped metal. | That current also fades to nothing as the magnet slows, or as it and the metal come to move together. A loose magnet, or a piece that has been set moving, mostly comes to rest in that way. |
+| Metal that moves past a still magnet carries current, and is braked. | Only that the check for rest doesn't hide it: each time the bench moves on, every piece in reach gets the currents that its equations give for the slip between it and the magnet. | That the slip is right on every mount, that it makes the currents that a moving magnet would, and that they brake the metal. |
 | The saw cuts the seams under your line. | On a sheet, it cuts one unbroken staircase between two corners of the grid, and nothing else. No corner of it is more than half a cell across and half a cell down from the straight line between those two. | That those two are the corners nearest to your line's ends, even on a piece that has moved or turned, and that the piece keeps the sheet as it was cut. |
 | Whatever is sawn right off falls away. | A cell of a sheet stays if uncut metal joins it to a cell that's gripped, and otherwise goes to the offcut. | Which cells a grip holds, and that this is done after each cut. |
 | A piece goes on moving when it's sawn. | Sawing, mending, undoing or changing a metal leaves the magnet and every piece where they were, and going as fast. | That the page does nothing more when you saw or change a metal. **Saw for me** does, since it launches afresh. |
-| The picture shows every cut, and no current in a cut or in the air. | | On the page's pieces and on generated shapes, with generated cuts and holes, the outline takes in the middle of every cell of metal and of no cell of air, and hides no cut. The canvas's pixels are read in and beside level, upright and slanting cuts, a hole of one cell and a ring. |
+| The picture shows every cut, and no current in a cut or in the air. | | On the page's pieces and on generated shapes, with generated cuts and holes, the outline takes in the middle of every cell of metal and of no cell of air, and hides no cut. The canvas's pixels are read in and beside level, upright and slanting cuts, a hole of one cell and a ring, and where the glow ends, at the line of 2 A. |
 
 Each proof is about calls that return, and none rules out a panic. That every current is a finite number is checked as the page runs.
 
@@ -43,9 +52,10 @@ The rest of the motion, the timing, the goals and all that's drawn are only test
 
 - **"At rest" means at rest beside the metal.** A ring that swings past a still magnet does carry current, as a real one would. It's the ring's motion that starts it.
 - **Currents settle at once.** Their own magnetic field is left out, which is fair at a meter or two a second, and overstates the braking of a very hard throw.
-- **The magnet is a dipole** that passes 24 mm in front of the metal, so nothing collides. Only forces in the plane of the picture count. A piece that's more than 72 mm to the side feels nothing, and neither does an offcut as it falls.
+- **The magnet is a dipole** that passes 24 mm in front of the metal, so nothing collides. Only forces in the plane of the picture count. A piece feels nothing if the magnet is more than 72 mm outside the rectangle that it was cut from.
 - **A cut has no width,** and a slanting one is a staircase, which is measured along its steps.
 - **A sawn edge is drawn where the saw went,** steps and all, so that even a hole of one cell shows. Edges that the saw hasn't touched are smoothed, but only so far that a cut to a painted edge still reaches the true one. The faintest line of current can dip under a smoothed edge. A bolt or the magnet may cover a cut.
-- **A drop is timed** from the top of a strip to its bottom, unless the magnet is caught or the strip is changed on the way. Changing a strip clears its time.
+- **A drop is timed** from the top of a strip to its bottom, unless the magnet is caught or the strip is changed on the way. Changing a strip clears its time. A drop by hand is timed too, so a throw or a drop down an edge can give a time that doesn't compare with the others.
+- **A goal has to be met in the way that its lesson says.** A swing by hand can ring the bell for the slots' goal, but not if it's thrown at over 50 cm/s. The magnet has to be pushing the wheel on while it turns at 120 rpm.
 
 The page uses Stet's look, icons, tabs, dialog, toasts, tooltips, shortcuts and extra/undo. It leaves out extra/data_table, since the list of pieces is a form of at most four rows, and extra/zoomable, since a drag on the picture already pulls or saws.
