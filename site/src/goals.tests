@@ -133,24 +133,29 @@ test "a bell that one run rang doesn't count for the next" {
   expect by_launching(edit station).is_empty()
 }
 
-// One seam is cut at the top of the copper, which makes next to no difference. The strips have all
-// been timed.
+// One seam is cut at the top of the copper, which makes next to no difference. Among the strips,
+// the brass has been timed.
 fn nicked(experiment: Experiment) -> Station {
   var station = Station(experiment)
   sheet = station.blanks[0]
   top = station.bench.pieces[0].pose().to_world(sheet.place_of(sheet.columns / 2))
   _ = station.saw([Line { from: top, to: top + vector(0.0, 8.0) }])
-  for _ in experiments.starts(experiment) { _ = by_launching(edit station) }
+  if experiment == :drop {
+    station.launch_from(2)
+    _ = goals_met(edit station, 0.35, _ => none)
+    expect station.stopwatch.times[2] is not none
+  }
 
   station
 }
 
 // The hand takes the magnet to a place, moves off with it for a tenth of a second, and lets go.
 fn by_throwing(edit station: Station, place: Vector, velocity: Vector) -> List<Goal> {
-  _ = goals_met(edit station, 1.0, _ => place)
+  station.pull_toward(place)
+  station.advance(0.6)
   _ = goals_met(edit station, 0.1, t => place + velocity * t)
   station.let_go()
-  goals_met(edit station, 1.2, _ => none)
+  goals_met(edit station, 0.8, _ => none)
 }
 
 test "throwing the magnet over the copper to the bell isn't sawing slots" {
@@ -167,8 +172,8 @@ test "a swing by hand through the ready cuts counts, even if the hand was still 
 
 test "dropping the magnet down the copper's edge isn't sawing it until it beats brass" {
   var station = nicked(:drop)
-  met = by_throwing(edit station, vector(110.0, 40.0), vector(0.0, 0.0))
-  expect met == [Goal.time_every_strip]
+  expect by_throwing(edit station, vector(110.0, 40.0), vector(0.0, 0.0)).is_empty()
+  expect station.stopwatch.times[0] is some(time) and time.seconds < 0.22
 }
 
 // In tens of millimeters, and in half meters a second.
@@ -187,7 +192,7 @@ test "no way of letting go meets a goal for sawing, if the saw has made no diffe
     vector(F64(place.0), F64(place.1)) * 10.0,
     vector(F64(velocity.0), F64(velocity.1)) * 500.0,
   )
-  expect met.all(goal => goal == :time_every_strip)
+  expect met.is_empty()
 }
 
 test "a wheel that's sawn lopsided, and turns by its own weight, hasn't been stirred" {
