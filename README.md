@@ -10,12 +10,10 @@ It's written in Stet, whose pages are experimental. It has been tried only in Ch
 
 ## Open questions
 
-The spec doesn't settle these.
+The spec and the ticket don't settle these.
 
-- **Should cuts outlast a reload?** Today a reload or a closed tab loses every cut and choice of metal, with no warning. They could be saved in the browser, as the goals are, but then a returning player wouldn't find whole copper.
-- **Should there be a Redo?** Today an Undo is final, and only the last 200 changes in each experiment can be undone.
-- **Should metal that's falling away feel the magnet?** Today an offcut has no current, and drops past the magnet unbraked as it fades. Braking it would need a piece that can move every way.
-- **Should the glow fade in from further off?** Today it starts when the magnet comes within reach, so a ring jumps from nothing to about 4 A. The braking there is under a thousandth of its most. A longer reach would take more work at each frame.
+- **Do cuts that fell away with an offcut make a trial new?** Today they don't. Two strokes can saw different lengths in one order and in the other, if one of them drops metal that the other crosses, and the order isn't meant to matter. So an entry stands for the shape that's left, and keeps the centimeters of its first trial, even if the shape is later made with less sawing.
+- **Should a launched drop feel the next strip?** Today it doesn't until its time is taken, since an entry holds one strip and must always give the same time. It only matters if slanting cuts steer the magnet more than 8 mm aside. The next strip may then glow without braking it.
 
 ## Using it
 
@@ -25,6 +23,24 @@ The spec doesn't settle these.
 - Time runs at half speed, or a tenth in slow motion. Freeze it and saw, and the loops reroute before your eyes.
 - Ten goals suggest things to try. The browser remembers those that you've met, but not your cuts.
 - **How it works** explains the physics and lists the keys. The hand and the saw work from the keyboard too, and the saw's cursor can stop at every seam. A shortcut that's held down acts once.
+
+## The notebook
+
+Each experiment has its own.
+
+- **A trial** is the 1.2 s after you launch by the orange button, its key or Saw for me. In Drop it ends when the time is taken, and there's no entry if the magnet leaves the strip's side first. Catching the magnet, launching again, or changing any metal or cut spoils it. Freeze and visiting another experiment pause it. Throws and the page's own launches aren't trials.
+- **An entry** has a number that's never reused, a picture of each piece, the metals, the centimeters sawn and a figure. That's the rope's furthest angle past straight down, the drop's time, the trolley's or the wheel's top speed, or each ring's widest swing. The same metals and cuts highlight their entry, and write no other.
+- Entries are listed newest first, by greatest figure (the middle ring's) or by least sawn. Figures are compared as they're shown, and ties go newest first.
+- **Put back** gives the pieces an entry's metals and cuts, as one step for Undo, and launches nothing. In Drop it changes one strip, which gets the next drop.
+- **Pin** draws an entry's speeds on the chart, and a fourth pin is refused. **Delete** is final. A notebook holds 40 entries, and then the oldest that isn't pinned makes room.
+- Entries and pins are saved in the browser, and shared by its tabs. If it won't save them, they last the visit, and the page says so.
+- **Copy link** gives an address of at most 2,000 characters. It opens the experiment with the entry's pieces, and launches past them once, which writes no entry and meets no goal. A link that can't be read opens the ordinary page, with a message.
+
+Three rules must always hold:
+
+1. The same metals and cuts always give exactly the same figure.
+2. Whatever a link or a saved entry holds, the bench only gets pieces that sawing could have left, and no current crosses their cuts.
+3. No entry is lost or changed, except by Delete or to make room.
 
 ## The rules, and how they're checked
 
@@ -48,10 +64,17 @@ The proofs would be just as true of a page that had no current at all, so the te
 
 The rest of the motion, the timing, the goals and all that's drawn are only tested. So is what Undo and Mend bring back, which is compared with a plain list of changes in random play. The page tests read back the meters, the chart, the captions and some of the canvas's pixels. The sound is run by a test, but nobody has listened to it.
 
-## What I decided
+## What the owner has settled
 
+- **An ordinary visit begins with whole metal.** Cuts outlast a reload only in the notebook.
+- **There's no Redo.** The last 200 changes in each experiment can be undone.
+- **An offcut falls unbraked,** and has no current.
+- **The glow starts when the magnet comes within reach,** so a ring jumps from nothing to about 4 A.
 - **"At rest" means at rest beside the metal.** A ring that swings past a still magnet does carry current, as a real one would. It's the ring's motion that starts it.
 - **Currents settle at once.** Their own magnetic field is left out, which is fair at a meter or two a second, and overstates the braking of a very hard throw.
+
+## What I decided
+
 - **The magnet is a dipole** that passes 24 mm in front of the metal, so nothing collides. Only forces in the plane of the picture count. A piece feels nothing if the magnet is more than 72 mm outside the rectangle that it was cut from.
 - **A cut has no width,** and a slanting one is a staircase, which is measured along its steps.
 - **A sawn edge is drawn where the saw went,** steps and all, so that even a hole of one cell shows. Edges that the saw hasn't touched are smoothed, but only so far that a cut to a painted edge still reaches the true one. The faintest line of current can dip under a smoothed edge. A bolt or the magnet may cover a cut.
