@@ -77,7 +77,7 @@ The rest of the motion, the timing, the goals and all that's drawn are only test
 
 - **The magnet is a dipole** that passes 24 mm in front of the metal, so nothing collides. Only forces in the plane of the picture count. A piece feels nothing if the magnet is more than 72 mm outside the rectangle that it was cut from.
 - **A cut has no width,** and a slanting one is a staircase, which is measured along its steps.
-- **A sawn edge is drawn where the saw went,** steps and all, so that even a hole of one cell shows. Edges that the saw hasn't touched are smoothed, but only so far that a cut to a painted edge still reaches the true one. The faintest line of current can dip under a smoothed edge. A bolt or the magnet may cover a cut.
+- **A sawn edge is drawn where the saw went,** steps and all, so that even a hole of one cell shows. The rims of the rings and the wheel, and the wheel's holes, are drawn as true circles, though the current keeps to the cells. Other edges that the saw hasn't touched are smoothed, but only so far that a cut to a painted edge still reaches the true one. The faintest line of current can dip under a smoothed edge. A bolt or the magnet may cover a cut.
 - **A drop is timed** from the top of a strip to its bottom, unless the magnet is caught or the strip is changed on the way. Changing a strip clears its time. A drop by hand is timed too, so a throw or a drop down an edge can give a time that doesn't compare with the others.
 - **A goal has to be met in the way that its lesson says.** A swing by hand can ring the bell for the slots' goal, but not if it's thrown at over 50 cm/s. The magnet has to be pushing the wheel on while it turns at 120 rpm.
 

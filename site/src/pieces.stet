@@ -2,7 +2,7 @@
 import math { tau }
 import ./physics/metal { Metal }
 import ./physics/piece { Piece, Setup, Stock }
-import ./physics/plane { Vector, distance, turned, vector, zero }
+import ./physics/plane { Circle, Vector, turned, vector, zero }
 import ./physics/sheet { Sheet }
 
 // Ropes and strings hang from this height.
@@ -46,15 +46,16 @@ pub fn sheet_on_trolley() -> Piece {
 
 // These radii come out nearly round on the grid.
 pub fn hanging_ring(name: Str, home: Vector, metal: Metal, is_broken: Bool = false) -> Piece {
+  (inner, outer) = (Circle { radius: 30.5 }, Circle { radius: 48.0 })
   sheet = Sheet.shaped(96.0, 96.0, place => {
     is_in_gap = is_broken and place.y > 0.0 and place.x.abs() < 4.0
-    30.5 <= place.length() <= 48.0 and not is_in_gap
+    inner.radius <= place.length() <= outer.radius and not is_in_gap
   })
 
   pivot = vector(0.0, beam_height - home.y)
   Piece(
     Setup { name, home, mount: :strings(pivot), grips: [vector(0.0, -41.0)] },
-    Stock { metal, sheet },
+    Stock { metal, sheet: sheet.with_rims([inner, outer]) },
   )
 }
 
@@ -62,11 +63,12 @@ pub const wheel_center = vector(260.0, 196.0)
 
 // The holes round its hub show how it turns.
 pub fn wheel() -> Piece {
-  holes = List.filled_by(4, i => turned(vector(0.0, 32.0), tau * F64(i) / 4.0))
+  rim = Circle { radius: 112.0 }
+  holes = List.filled_by(4, i => Circle { center: turned(vector(0.0, 32.0), tau * F64(i) / 4.0), radius: 12.0 })
   sheet = Sheet.shaped(224.0, 224.0, place => {
-    place.length() <= 112.0 and holes.all(hole => distance(hole, place) > 12.0)
+    rim.distance_to(place) <= 0.0 and holes.all(hole => hole.distance_to(place) > 0.0)
   })
 
   setup = Setup { name: "Wheel", home: wheel_center, mount: :axle, grips: [zero] }
-  Piece(setup, Stock { metal: :aluminum, sheet })
+  Piece(setup, Stock { metal: :aluminum, sheet: sheet.with_rims(holes + [rim]) })
 }

@@ -17,6 +17,15 @@ pub fn turned(arrow: Vector, angle: F64) -> Vector {
 
 pub fn distance(a: Vector, b: Vector) -> F64 { (a - b).length() }
 
+pub data Circle { center: Vector = zero, radius: F64 }
+
+// How far a place is outside the circle, which is negative if it's inside.
+pub fn Circle.distance_to(self, place: Vector) -> F64 { distance(@center, place) - @radius }
+
+pub fn Circle.nearest(self, place: Vector) -> Vector {
+  @center + (place - @center).normalize_or_zero() * @radius
+}
+
 // Where something is, and its velocity in millimeters a second.
 pub data Motion { place: Vector, velocity: Vector = zero }
 

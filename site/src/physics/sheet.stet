@@ -2,7 +2,7 @@
 //
 // Cells are numbered row by row, and a corner has the number of the cell to its lower right. There
 // is always a border of air round the metal, so that no row touches the next.
-import ./plane { Vector, vector, zero }
+import ./plane { Circle, Vector, vector, zero }
 
 // The side of a cell, in millimeters.
 pub const cell_size = 4.0
@@ -31,6 +31,8 @@ pub type Sheet {
   pub readonly columns: Columns,
   pub readonly metal: List<Bool>,
   pub readonly cuts: Set<Seam> = Set(),
+  // The circles that its round edges follow. Only the picture uses them.
+  pub readonly rims: List<Circle> = [],
 }
 
 // Makes a sheet of the cells whose middles `covers` accepts. Places on a sheet are measured from
@@ -57,6 +59,8 @@ pub fn Sheet.ring(inner_radius: F64, outer_radius: F64) -> Sheet {
   width = 2.0 * outer_radius
   Sheet.shaped(width, width, place => inner_radius <= place.length() <= outer_radius)
 }
+
+pub fn Sheet.with_rims(take self, take rims: List<Circle>) -> Sheet { Sheet { ..self, rims } }
 
 pub fn Sheet.cell_count(self) -> Size { @metal.size }
 pub fn Sheet.corner_count(self) -> Int { @metal.size + @columns }

@@ -1,6 +1,6 @@
 // Turns a sheet and its currents into closed curves, by marching squares.
 import ../physics/flow { Flow }
-import ../physics/plane { Vector, turned, vector }
+import ../physics/plane { Circle, Vector, turned, vector }
 import ../physics/sheet { Sheet, cell_size }
 
 // The last point joins the first.
@@ -33,7 +33,7 @@ fn point_along(curve: Curve, position: F64) -> Vector {
 const most_smoothing = cell_size / 4.0
 
 // The edges of the metal. The steps of the grid are smoothed away, except where the saw has been,
-// since smoothing would close up a small hole or a notch.
+// since smoothing would close up a small hole or a notch. A round edge follows its true circle.
 pub fn outlines(sheet: Sheet) -> List<Curve> {
   var is_sawn = List.filled(sheet.corner_count(), false)
   for seam in sheet.cuts {
@@ -44,7 +44,7 @@ pub fn outlines(sheet: Sheet) -> List<Curve> {
   // Each cell stands in for its top left corner, so the curves have to be moved to the middles.
   edges = trace(sheet, cell => if sheet.is_metal(cell) { 1.0 } else { -1.0 })
   edges.map(edge => {
-    points = pin_corners(edge.map(point => point + cell_size / 2.0), sheet, is_sawn)
+    points = pin_points(edge.map(point => point + cell_size / 2.0), sheet, is_sawn)
     smooth = smoothed(smoothed(smoothed(points)))
     List.filled_by(points.size, i => {
       shift = smooth[i].place - points[i].place
@@ -55,18 +55,49 @@ pub fn outlines(sheet: Sheet) -> List<Curve> {
 
 data EdgePoint { place: Vector, is_pinned: Bool = false }
 
-// An edge goes from the middle of one seam to the next. This adds the sawn corners between them.
-fn pin_corners(edge: Curve, sheet: Sheet, is_sawn: [Bool]) -> List<EdgePoint> {
+// An edge goes from the middle of one seam to the next. This moves those that are on a rim to the
+// rim itself, and adds a point between them, or else the sawn corner that's there.
+fn pin_points(edge: Curve, sheet: Sheet, is_sawn: [Bool]) -> List<EdgePoint> {
+  crossings = edge.map(middle => rim_crossing(sheet, middle))
   var points = List<EdgePoint>()
   for i, middle in edge {
-    points.push(EdgePoint { place: middle })
-    corner = corner_near(sheet, middle.mix(edge[(i + 1) % edge.size], 0.5))
+    next = (i + 1) % edge.size
+    points.push(EdgePoint {
+      place: crossings[i]?.place else middle,
+      is_pinned: crossings[i] is not none,
+    })
+
+    corner = corner_near(sheet, middle.mix(edge[next], 0.5))
     if is_sawn[corner] {
       points.push(EdgePoint { place: sheet.place_of(corner), is_pinned: true })
+    } else if crossings[i] is some(from) and crossings[next] is some(to) and from.rim == to.rim {
+      points.push(EdgePoint {
+        place: from.rim.nearest(from.place.mix(to.place, 0.5)),
+        is_pinned: true,
+      })
     }
   }
 
   points
+}
+
+data Crossing { rim: Circle, place: Vector }
+
+// Where a rim passes between the middles of the cells on each side of a seam, if one does. An edge
+// through there still parts the metal from the air.
+fn rim_crossing(sheet: Sheet, seam_middle: Vector) -> Crossing? {
+  // This rounds back to the corner that the seam runs right or down from.
+  corner = sheet.place_of(corner_near(sheet, seam_middle - cell_size / 4.0))
+  across = (seam_middle - corner).perpendicular()
+  (first, second) = (seam_middle - across, seam_middle + across)
+  for rim in sheet.rims {
+    (from, to) = (rim.distance_to(first), rim.distance_to(second))
+    if from * to < 0.0 {
+      return Crossing { rim, place: first.mix(second, from / (from - to)) }
+    }
+  }
+
+  none
 }
 
 fn corner_near(sheet: Sheet, place: Vector) -> Int {

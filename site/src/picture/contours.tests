@@ -178,6 +178,27 @@ fn painted_edge(sheet: Sheet) -> List<Vector> {
   })
 }
 
+fn is_round(sheet: Sheet, distance_from_round: fn(Vector) -> F64) -> Bool {
+  painted_edge(sheet).all(place => distance_from_round(place) < 0.2)
+}
+
+test "the unsawn rings are painted round, apart from the broken one's gap and its corners" {
+  is_broken = each(false, true)
+  ring = pieces.hanging_ring("Ring", vector(0.0, 0.0), :copper, is_broken: is_broken)
+  expect is_round(ring.circuit.sheet, place => {
+    if is_broken and place.y > 0.0 and place.x.abs() < 8.0 { return 0.0 }
+    min((place.length() - 30.5).abs(), (place.length() - 48.0).abs())
+  })
+}
+
+test "the unsawn wheel and its holes are painted round" {
+  holes = [vector(32.0, 0.0), vector(0.0, 32.0)]
+  expect is_round(pieces.wheel().circuit.sheet, place => {
+    from_holes = holes.map(hole => ((place.abs() - hole).length() - 12.0).abs())
+    min((place.length() - 112.0).abs(), min(from_holes[0], from_holes[1]))
+  })
+}
+
 test "a cut from the corner that's painted to the far side takes the top off a strip" {
   strip = pieces.strip(0, :copper)
   var sheet = copy strip.circuit.sheet
