@@ -30,7 +30,7 @@ pub table lesson(goal: Goal) -> Str {
   :tow_the_trolley  => "Towed with no rope. The metal always tries to keep up with the magnet."
   :slip_through     => "A poor conductor makes thin syrup."
   :swing_a_ring     => "Pushed without a touch, and with no magnetism of its own but its current’s."
-  :open_every_ring  => "With no way round, only little eddies are left, and the rings hardly stir."
+  :open_every_ring  => "With no way round, only little eddies are left, and the rings swing only about half as far."
   :spin_the_wheel   => "You’ve made an induction motor. Now hold the magnet still on the wheel, and it’s a brake."
 }
 

@@ -1,3 +1,4 @@
+import ./goals
 import ./physics/plane { vector }
 import ./physics/saw
 
@@ -79,10 +80,10 @@ test "a sliding magnet carries the trolley along with it" {
 }
 
 // In radians, for each piece.
-fn widest_swings(take station: Station) -> List<F64> {
+fn widest_swings(take station: Station, hundredths: Int = 55) -> List<F64> {
   var widest = [0.0, 0.0, 0.0]
   station.launch()
-  for _ in 0..55 {
+  for _ in 0..hundredths {
     station.advance(0.01)
     for i, piece in station.bench.pieces { widest[i] = max(widest[i], piece.travel.abs()) }
   }
@@ -96,6 +97,19 @@ test "a whole ring swings much further than a broken one, until it's slit too" {
   expect before[1] > 2.0 * before[0]
   _ = station.saw(experiments.ready_cuts(:rings))
   expect widest_swings(station)[1] < before[1] / 2.0
+}
+
+test "slit rings swing about half as far as whole ones, as the lesson says" {
+  var station = Station(:rings)
+  whole = widest_swings(station, hundredths: 120)
+  _ = station.saw(station.bench.pieces.map(ring => {
+    Line { from: ring.setup.home, to: ring.setup.home + vector(0.0, 60.0) }
+  }))
+
+  slit = widest_swings(station, hundredths: 120)
+  for ring in [1, 2] { expect 0.4 < slit[ring] / whole[ring] < 0.62 }
+
+  expect goals.lesson(:open_every_ring).contains("about half as far")
 }
 
 test "a magnet that falls past the right of the wheel turns it clockwise" {
