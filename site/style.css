@@ -16,7 +16,7 @@ html, body { background: #080e14 }
 
 /* The stage is as large as it can be with the tools still in the window. */
 .lab {
-  --stage-width: max(34rem, (100dvh - 9.75rem) * 4 / 3);
+  --stage-width: max(34rem, (100dvh - 11.25rem) * 4 / 3);
   --side-width: 22rem;
   box-sizing: content-box;
   max-width: calc(var(--stage-width) + 1.5rem + var(--side-width));
@@ -60,19 +60,9 @@ aside { gap: 1rem }
 #bench:active { cursor: grabbing }
 #bench.sawing { cursor: crosshair }
 
-.hint {
-  position: absolute;
-  inset: 0 0 auto;
-  width: fit-content;
-  max-width: 100%;
-  margin: 0;
-  padding: 0.2rem 0.8rem;
-  border-radius: 0.75rem 0;
-  background: #2a211a;
-  color: #f3dcc3;
-  font-size: clamp(0.7rem, 1.7cqw, 0.9rem);
-  pointer-events: none;
-}
+/* These have room for their longest words, so that the tools under them never move. */
+.remarks { display: flex; align-items: center; gap: 0.75rem; height: 2.4em; margin-block: -0.6rem; font-size: 0.85rem; line-height: 1.15 }
+.hint { flex: 1; margin: 0; color: #f3dcc3 }
 
 .captions { position: absolute; inset: auto 0 0; height: 6.2%; margin: 0; padding: 0; list-style: none; pointer-events: none }
 .captions li {
@@ -141,4 +131,5 @@ aside { gap: 1rem }
   .lab { --side-width: 100%; padding: 0.5rem 0.5rem 2rem }
   .experiment { grid-template-columns: minmax(0, 1fr) }
   h1 { font-size: 1.35rem }
+  .remarks { font-size: 0.75rem }
 }

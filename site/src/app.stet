@@ -4,7 +4,7 @@ import widgets/tooltips
 import ./chart { SpeedChart }
 import ./controls { Pieces, Tools }
 import ./experiments { Experiment }
-import ./help { Key }
+import ./help { Hint, Key }
 import ./keys
 import ./lab
 import ./progress { Goals }
@@ -27,6 +27,7 @@ view Page() {
     <tabs.Panel id="experiments" class="experiment">
       <main>
         <Stage/>
+        <div class="remarks"><Hint/></div>
         <Tools/>
         <Key/>
       </main>

@@ -2,7 +2,6 @@
 import browser
 import ./captions { Captions }
 import ./demo
-import ./help { Hint }
 import ./keys
 import ./lab
 import ./physics/plane { Vector, vector }
@@ -32,7 +31,6 @@ pub view Stage() {
       on.pointerup={if event.id == @pointer { release() }}
       on.pointercancel={if event.id == @pointer { cancel() }}
     ></canvas>
-    <Hint/>
     <Captions/>
   </div>
 }

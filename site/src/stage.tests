@@ -48,6 +48,18 @@ test "the whole picture is on the first screen, in a window of any shape" {
   }
 }
 
+test "no hint covers any of the picture, or moves the tools" {
+  tab = if each(true, false) { open_phone() } else { open_lab() }
+  tab.click("Rings")
+  tools = tab.bounding_box(css(".tools"))
+  for control in ["Hand", "Freeze", "Saw", "Freeze"] {
+    tab.click(control)
+    hint = tab.bounding_box(css(".hint"))
+    expect not hint.overlaps(tab.bounding_box(bench())) and not hint.overlaps(tools)
+    expect tab.bounding_box(css(".tools")) == tools
+  }
+}
+
 test "a finger saws, and a second finger doesn't bend or end its cut" {
   tab = open_phone()
   scale = pixels_a_millimeter(tab)
