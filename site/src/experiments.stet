@@ -44,6 +44,12 @@ pub table starts(experiment: Experiment) -> List<Motion> {
   :wheel           => [Motion { place: vector(338.0, 40.0) }]
 }
 
+// How many pieces a launch goes past. They begin at the piece that has the number of its start.
+pub table pieces_passed(experiment: Experiment) -> Size {
+  :rings => 3
+  else   => 1
+}
+
 pub table bell_place(experiment: Experiment) -> Vector? {
   :swing => on_rope(-0.72)
   :slide => vector(486.0, rail_height - 16.0)

@@ -1,6 +1,7 @@
 // An experiment as the player has left it: its bench, and the changes that can be undone.
 import extra/undo
 import ./bell { Bell }
+import ./course { Course, Progress }
 import ./experiments { Experiment }
 import ./physics/bench { Bench }
 import ./physics/metal { Metal }
@@ -9,7 +10,7 @@ import ./physics/plane { Vector }
 import ./physics/saw { Line }
 import ./physics/sheet { Sheet }
 import ./run { Run, Sample }
-import ./stopwatch { Stopwatch }
+import ./stopwatch { Stopwatch, Timing }
 
 // How the magnet was set off. A flight is disturbed once the magnet is caught or the metal is
 // changed.
@@ -28,6 +29,8 @@ pub type Station {
   pub readonly blanks: List<Sheet>,
   history: undo.History<List<Stock>>,
   next_start: Size = 0,
+  // The bench follows this from a launch, until it's over or the flight is disturbed.
+  course: Course? = none,
 }
 
 pub fn Station.new(experiment: Experiment) -> Station {
@@ -50,13 +53,19 @@ pub fn Station.launch_from(edit self, start: Size) {
   @bench.launch(starts[start])
   @next_start = (start + 1) % starts.size
   @begin_run(:launched)
+  @course = Course(@experiment, start, @bench)
 }
 
 pub fn Station.is_held(self) -> Bool { @bench.magnet.hand is not none }
 
 pub fn Station.pull_toward(edit self, place: Vector) {
   @bench.pull_toward(place)
+  @disturb()
+}
+
+fn Station.disturb(edit self) {
   @flight = :disturbed
+  @course = none
 }
 
 pub fn Station.let_go(edit self) {
@@ -77,7 +86,13 @@ fn Station.begin_run(edit self, flight: Flight) {
 // It returns true if the bell was struck.
 pub fn Station.advance(edit self, seconds: F64) -> ignorable Bool {
   from = @bench.magnet.motion
-  @bench.advance(seconds)
+  if edit @course is some(course) {
+    course.advance(seconds)
+    @bench = course.bench_now()
+  } else {
+    @bench.advance(seconds)
+  }
+
   to = @bench.magnet.motion
   if not @is_held() {
     @run.extend(from, to, seconds)
@@ -86,12 +101,20 @@ pub fn Station.advance(edit self, seconds: F64) -> ignorable Bool {
     }
   }
 
+  if @course is some(course) and course.progress.is_over() { @finish(course.progress) }
   if edit @bell is some(bell) and bell.follow(from.place, to.place, seconds) {
     @has_rung = true
     return true
   }
 
   false
+}
+
+fn Station.finish(edit self, take end: Progress) {
+  @course = none
+  if end.time() is some(seconds) {
+    @stopwatch.correct(end.start, Timing { seconds, was_launched: true })
+  }
 }
 
 // Saws along the lines as one step. It returns what fell off each piece, in the pieces' order.
@@ -151,7 +174,7 @@ fn Station.record(edit self, take before: List<Stock>) {
 
 // A piece that has changed has to be tried again, so it's where the next launch goes.
 fn Station.forget_results(edit self, before: [Stock]) {
-  @flight = :disturbed
+  @disturb()
   for i, stock in reverse @bench.stocks() {
     if stock != before[i] {
       @stopwatch.forget(i)

@@ -30,7 +30,7 @@ pub fn Stopwatch.follow(edit self, from: Vector, to: Vector, seconds: F64, was_l
   }
 }
 
-fn lane_at(x: F64) -> Size? {
+pub fn lane_at(x: F64) -> Size? {
   for lane in 0..strip_count {
     if (x - strip_middle(lane)).abs() <= strip_width / 2.0 { return lane }
   }
@@ -42,6 +42,9 @@ fn lane_at(x: F64) -> Size? {
 fn share_below(height: F64, from: Vector, to: Vector) -> F64? {
   if from.y <= height < to.y { (to.y - height) / (to.y - from.y) } else { none }
 }
+
+// Puts an exact time in the place of the one that was taken between frames.
+pub fn Stopwatch.correct(edit self, lane: Size, timing: Timing) { @times[lane] = timing }
 
 // A fall that has been meddled with gets no time.
 pub fn Stopwatch.abandon(edit self) { @fall = none }

@@ -43,6 +43,13 @@ pub fn Bench.advance(edit self, seconds: F64) {
   }
 }
 
+// Takes a single step, in which only `count` of the pieces play a part. It leaves no currents to
+// show, since the motion doesn't need them.
+pub fn Bench.take_step(edit self, seconds: F64, first: Size, count: Size) {
+  @heat += step(edit @magnet, edit @pieces[first..first + count], seconds)
+  for edit piece in @pieces { piece.calm() }
+}
+
 // It returns the heat that was made.
 fn step(edit moving: Magnet, edit pieces: [Piece], seconds: F64) -> F64 {
   var heat = 0.0

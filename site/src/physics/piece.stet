@@ -98,6 +98,11 @@ pub fn Piece.saw(edit self, lines: [Line]) -> Sheet {
 pub fn Piece.send_home(edit self) {
   @travel = 0.0
   @speed = 0.0
+  @calm()
+}
+
+// Forgets the currents, until it's next stirred.
+pub fn Piece.calm(edit self) {
   @flow = Flow.still(@circuit.sheet.columns)
   @force = zero
 }
