@@ -4,7 +4,7 @@ import ./physics/magnet { Tether }
 import ./physics/piece { Piece }
 import ./physics/plane { Motion, Vector, turned, vector }
 import ./physics/saw { Line }
-import ./pieces { beam_height, hanging_ring, strip, strip_count, strip_middle, wheel_center }
+import ./pieces { Blank, beam_height, hanging_ring, strip, strip_count, strip_middle, wheel_center }
 
 pub table Experiment | title: Str | launch_label: Str {
   swing              | "Swing"    | "Swing it"
@@ -58,10 +58,11 @@ pub table bell_place(experiment: Experiment) -> Vector? {
 
 // The experiment as it's first found, with the magnet at its start.
 pub fn new_bench(experiment: Experiment) -> Bench {
-  Bench(tether(experiment), starts(experiment)[0].place, pieces_of(experiment))
+  found = blanks(experiment).map(blank => Piece(blank.setup, blank.stock))
+  Bench(tether(experiment), starts(experiment)[0].place, found)
 }
 
-table pieces_of(experiment: Experiment) -> List<Piece> {
+pub table blanks(experiment: Experiment) -> List<Blank> {
   :swing => [pieces.clamped_sheet()]
   :drop  => [strip(0, :copper), strip(1, :aluminum), strip(2, :brass), strip(3, :lead)]
   :slide => [pieces.sheet_on_trolley()]
@@ -69,7 +70,7 @@ table pieces_of(experiment: Experiment) -> List<Piece> {
   :wheel => [pieces.wheel()]
 }
 
-fn three_rings() -> List<Piece> {
+fn three_rings() -> List<Blank> {
   [
     hanging_ring("Left ring", on_rope(0.62), :copper, is_broken: true),
     hanging_ring("Middle ring", on_rope(0.0), :copper),

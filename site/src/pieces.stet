@@ -1,18 +1,21 @@
 // The scrap that the experiments use, and where each piece hangs.
 import math { tau }
 import ./physics/metal { Metal }
-import ./physics/piece { Piece, Setup, Stock }
+import ./physics/piece { Setup, Stock }
 import ./physics/plane { Circle, Vector, turned, vector, zero }
 import ./physics/sheet { Sheet }
+
+// A piece as it's first found, before its circuit has been worked out.
+pub data Blank { setup: Setup, stock: Stock }
 
 // Ropes and strings hang from this height.
 pub const beam_height = 12.0
 
 // It stands left of the bottom of the swing, so a magnet that it catches has some way left to ooze.
-pub fn clamped_sheet() -> Piece {
+pub fn clamped_sheet() -> Blank {
   grips = [vector(-54.0, 74.0), vector(54.0, 74.0)]
   setup = Setup { name: "Sheet", home: vector(232.0, 244.0), mount: :clamp, grips }
-  Piece(setup, Stock { metal: :copper, sheet: scrap(136.0, 160.0) })
+  Blank { setup, stock: Stock { metal: :copper, sheet: scrap(136.0, 160.0) } }
 }
 
 // A plate that has lost its top corners in the canal.
@@ -31,21 +34,21 @@ pub const strip_bottom = 304.0
 
 pub fn strip_middle(lane: Int) -> F64 { 74.0 + 124.0 * F64(lane) }
 
-pub fn strip(lane: Int, metal: Metal) -> Piece {
+pub fn strip(lane: Int, metal: Metal) -> Blank {
   home = vector(strip_middle(lane), (strip_top + strip_bottom) / 2.0)
   grips = [vector(-34.0, 114.0), vector(34.0, 114.0)]
   setup = Setup { name: "Strip {lane + 1}", home, mount: :clamp, grips }
-  Piece(setup, Stock { metal, sheet: Sheet.plate(strip_width, strip_bottom - strip_top) })
+  Blank { setup, stock: Stock { metal, sheet: Sheet.plate(strip_width, strip_bottom - strip_top) } }
 }
 
-pub fn sheet_on_trolley() -> Piece {
+pub fn sheet_on_trolley() -> Blank {
   grips = [vector(-48.0, -58.0), vector(48.0, -58.0)]
   setup = Setup { name: "Sheet", home: vector(212.0, 220.0), mount: :trolley(-128.0, 168.0), grips }
-  Piece(setup, Stock { metal: :copper, sheet: Sheet.plate(136.0, 128.0) })
+  Blank { setup, stock: Stock { metal: :copper, sheet: Sheet.plate(136.0, 128.0) } }
 }
 
 // These radii come out nearly round on the grid.
-pub fn hanging_ring(name: Str, home: Vector, metal: Metal, is_broken: Bool = false) -> Piece {
+pub fn hanging_ring(name: Str, home: Vector, metal: Metal, is_broken: Bool = false) -> Blank {
   (inner, outer) = (Circle { radius: 30.5 }, Circle { radius: 48.0 })
   sheet = Sheet.shaped(96.0, 96.0, place => {
     is_in_gap = is_broken and place.y > 0.0 and place.x.abs() < 4.0
@@ -53,16 +56,14 @@ pub fn hanging_ring(name: Str, home: Vector, metal: Metal, is_broken: Bool = fal
   })
 
   pivot = vector(0.0, beam_height - home.y)
-  Piece(
-    Setup { name, home, mount: :strings(pivot), grips: [vector(0.0, -41.0)] },
-    Stock { metal, sheet: sheet.with_rims([inner, outer]) },
-  )
+  setup = Setup { name, home, mount: :strings(pivot), grips: [vector(0.0, -41.0)] }
+  Blank { setup, stock: Stock { metal, sheet: sheet.with_rims([inner, outer]) } }
 }
 
 pub const wheel_center = vector(260.0, 196.0)
 
 // The holes round its hub show how it turns.
-pub fn wheel() -> Piece {
+pub fn wheel() -> Blank {
   rim = Circle { radius: 112.0 }
   holes = List.filled_by(4, i => Circle { center: turned(vector(0.0, 32.0), tau * F64(i) / 4.0), radius: 12.0 })
   sheet = Sheet.shaped(224.0, 224.0, place => {
@@ -70,5 +71,5 @@ pub fn wheel() -> Piece {
   })
 
   setup = Setup { name: "Wheel", home: wheel_center, mount: :axle, grips: [zero] }
-  Piece(setup, Stock { metal: :aluminum, sheet: sheet.with_rims(holes + [rim]) })
+  Blank { setup, stock: Stock { metal: :aluminum, sheet: sheet.with_rims(holes + [rim]) } }
 }

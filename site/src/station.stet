@@ -2,6 +2,7 @@
 import extra/undo
 import ./bell { Bell }
 import ./course { Course, Progress }
+import ./design { Design }
 import ./experiments { Experiment }
 import ./physics/bench { Bench }
 import ./physics/metal { Metal }
@@ -143,6 +144,19 @@ pub fn Station.mend(edit self) {
   for i, edit stock in stocks { stock.sheet = @blanks[i] }
 
   @restock(stocks)
+}
+
+// Gives the design's pieces its metals and cuts, as one step, and the next launch goes past them.
+pub fn Station.put_back(edit self, design: Design) {
+  require design.experiment == @experiment
+
+  claim @bench.moves_like(old @bench)
+
+  var stocks = @bench.stocks()
+  for i, stock in design.stocks() { stocks[design.start + i] = stock }
+
+  @restock(stocks)
+  @next_start = design.start
 }
 
 pub fn Station.is_sawn(self) -> Bool { @bench.pieces.any(piece => piece.is_sawn()) }

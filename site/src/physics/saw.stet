@@ -137,6 +137,15 @@ pub fn drop_loose_metal(edit sheet: Sheet, grips: [Vector]) -> Sheet {
   sheet.split_off(held_cells(sheet, grips))
 }
 
+// What's left of a blank once these seams have been sawn, whichever they are.
+pub fn sawn_from(blank: Sheet, grips: [Vector], seams: [Seam]) -> Sheet {
+  var sheet = blank
+  for seam in seams { sheet.cut(seam) }
+
+  _ = drop_loose_metal(edit sheet, grips)
+  sheet
+}
+
 fn is_gripped(sheet: Sheet, cell: Int, grips: [Vector]) -> Bool {
   sheet.is_metal(cell) and grips.any(grip => distance(grip, sheet.middle_of(cell)) <= grip_radius)
 }

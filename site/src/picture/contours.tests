@@ -185,7 +185,7 @@ fn is_round(sheet: Sheet, distance_from_round: fn(Vector) -> F64) -> Bool {
 test "the unsawn rings are painted round, apart from the broken one's gap and its corners" {
   is_broken = each(false, true)
   ring = pieces.hanging_ring("Ring", vector(0.0, 0.0), :copper, is_broken: is_broken)
-  expect is_round(ring.circuit.sheet, place => {
+  expect is_round(ring.stock.sheet, place => {
     if is_broken and place.y > 0.0 and place.x.abs() < 8.0 { return 0.0 }
     min((place.length() - 30.5).abs(), (place.length() - 48.0).abs())
   })
@@ -193,7 +193,7 @@ test "the unsawn rings are painted round, apart from the broken one's gap and it
 
 test "the unsawn wheel and its holes are painted round" {
   holes = [vector(32.0, 0.0), vector(0.0, 32.0)]
-  expect is_round(pieces.wheel().circuit.sheet, place => {
+  expect is_round(pieces.wheel().stock.sheet, place => {
     from_holes = holes.map(hole => ((place.abs() - hole).length() - 12.0).abs())
     min((place.length() - 112.0).abs(), min(from_holes[0], from_holes[1]))
   })
@@ -201,7 +201,7 @@ test "the unsawn wheel and its holes are painted round" {
 
 test "a cut from the corner that's painted to the far side takes the top off a strip" {
   strip = pieces.strip(0, :copper)
-  var sheet = copy strip.circuit.sheet
+  var sheet = copy strip.stock.sheet
   corner = painted_edge(sheet).min_by(place => place.x + place.y) else panic("a strip has an edge")
   cut_along(edit sheet, Line { from: corner, to: vector(60.0, -20.0) })
   expect not drop_loose_metal(edit sheet, strip.setup.grips).metal_cells().is_empty()
@@ -244,7 +244,7 @@ test "on any of the page's pieces, the outlines show the metal, the air and the 
   )
 
   // The sawing is all round one spot on an edge.
-  var sheet = copy piece.circuit.sheet
+  var sheet = copy piece.stock.sheet
   rim = outlines(sheet).flat_map(edge => edge)
   center = rim[rim.size * spot / 256]
   for line in strokes.flat_map(stroke => stroke.lines()) {

@@ -1,0 +1,114 @@
+import random
+import ./physics/plane { vector }
+import ./physics/saw { Line }
+import ./station { Station }
+
+fn line(x1: F64, y1: F64, x2: F64, y2: F64) -> Line {
+  Line { from: vector(x1, y1), to: vector(x2, y2) }
+}
+
+fn design_of(station: Station, start: Size = 0) -> Design {
+  Design.of(station.experiment, start, station.bench.stocks())
+}
+
+fn sawn_sheet(lines: [Line]) -> Station {
+  var station = Station(:swing)
+  for stroke in lines { _ = station.saw([stroke]) }
+
+  station
+}
+
+// In tens of millimeters.
+type Across = Int where 3 <= it <= 48
+type Down = Int where 6 <= it <= 33
+type Strokes = List<(Across, Down, Across, Down)> where it.size <= 5
+
+fn lines_of(strokes: Strokes) -> List<Line> {
+  strokes.map(
+    ((x1, y1, x2, y2)) => line(10.0 * F64(x1), 10.0 * F64(y1), 10.0 * F64(x2), 10.0 * F64(y2))
+  )
+}
+
+test "a design gives back exactly the pieces that were sawn, offcuts and all" (
+  experiment: Experiment,
+  strokes: Strokes,
+  metal: Metal,
+) {
+  var station = Station(experiment)
+  station.set_metal(0, metal)
+  for stroke in lines_of(strokes) { _ = station.saw([stroke]) }
+
+  starts = experiments.starts(experiment).size
+  expect List
+      .filled_by(starts, start => design_of(station, start: start))
+      .flat_map(design => design.stocks())
+    == station.bench.stocks()
+}
+
+test "the same strokes make like designs in either order" (strokes: Strokes) {
+  lines = lines_of(strokes)
+  expect design_of(sawn_sheet(lines)).is_like(design_of(sawn_sheet(lines.reversed())))
+}
+
+test "the order doesn't matter even if it changes how much is sawn, but a seam or a metal does" {
+  (slot, top) = (line(220.0, 150.0, 220.0, 280.0), line(150.0, 240.0, 320.0, 240.0))
+  design = design_of(sawn_sheet([slot, top]))
+  var other = sawn_sheet([top, slot])
+  expect design != design_of(other) and design.is_like(design_of(other))
+  expect not design.is_like(design_of(sawn_sheet([top, line(220.0, 150.0, 220.0, 284.0)])))
+  expect not design.is_like(design_of(sawn_sheet([slot, line(150.0, 244.0, 320.0, 244.0)])))
+  other.set_metal(0, :brass)
+  expect not design.is_like(design_of(other))
+}
+
+test "two strips aren't alike, even if they're made alike" {
+  var station = Station(:drop)
+  station.set_metal(1, :copper)
+  expect not design_of(station).is_like(design_of(station, start: 1))
+}
+
+test "there's room for every seam of every piece" {
+  sheets = Experiment.all.flat_map(experiment => Station(experiment).blanks)
+  expect sheets.map(sheet => packed(sheet.seams()).size).max() == 841
+}
+
+// The bits are spread over the whole grid and past its end, and most are cleared by `thinning`.
+test "any bits at all leave pieces that the bench can run" (
+  experiment: Experiment,
+  seed: u64,
+  thinning: u8,
+) {
+  set_time_limit(120s)
+  var rng = random.new(seed)
+  cuts =
+    List.filled_by(841, _ => if rng.below(8) >= thinning % 8 { u8(rng.below(256)) } else { u8(0) })
+  patterns = List.filled(experiments.pieces_passed(experiment), Pattern { metal: :copper, cuts })
+  var station = Station(experiment)
+  station.put_back(Design { experiment, patterns })
+  station.launch()
+  station.advance(0.25)
+  expect station.bench.heat >= 0.0 and station.bench.force().length() < 1000.0
+
+  // Nothing is left that a stroke of the saw would drop.
+  expect station.saw([]).all(offcut => offcut.metal_cells().is_empty())
+}
+
+test "putting a strip back is one step, changes no other, and gives it the next drop" {
+  var station = Station(:drop)
+  station.set_metal(2, :steel)
+  _ = station.saw([line(322.0, 50.0, 322.0, 200.0)])
+  (design, strip) = (design_of(station, start: 2), station.bench.stocks()[2])
+  station.mend()
+  station.set_metal(2, :copper)
+  station.set_metal(0, :lead)
+  before = station.bench.stocks()
+  for _ in 0..2 {
+    station.put_back(design)
+    expect station.bench.stocks() == [before[0], before[1], strip, before[3]]
+    station.launch()
+    expect station.bench.magnet.motion.place.x == 322.0
+  }
+
+  station.undo()
+  expect station.bench.stocks() == before
+}
