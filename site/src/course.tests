@@ -81,3 +81,10 @@ test "the stopwatch has a launch's exact time, at any frame rate" {
 
   expect station.stopwatch.times[0]?.seconds == exact
 }
+
+test "a trial that gets no time has nothing to write" {
+  var station = steered_drop(40)
+  station.launch(is_trial: true)
+  station.advance(1.0)
+  expect station.trial == :untimed and station.stopwatch.times[1] is none
+}

@@ -10,6 +10,7 @@ import ./physics/piece { Stock }
 import ./physics/plane { Vector }
 import ./physics/saw { Line }
 import ./physics/sheet { Sheet }
+import ./reading { Reading }
 import ./run { Run, Sample }
 import ./stopwatch { Stopwatch, Timing }
 
@@ -17,11 +18,15 @@ import ./stopwatch { Stopwatch, Timing }
 // changed.
 pub type Flight = launched | let_go | disturbed
 
+// What has come of the last launch, if it was the player's.
+pub type Trial = absent | running | spoiled | untimed | finished(Reading)
+
 pub type Station {
   pub readonly experiment: Experiment,
   pub readonly bench: Bench,
   pub readonly bell: Bell?,
   pub readonly flight: Flight = :let_go,
+  pub readonly trial: Trial = :absent,
   pub readonly has_rung: Bool = false,
   pub readonly run: Run,
   pub readonly earlier_samples: List<Sample> = [],
@@ -47,14 +52,15 @@ pub fn Station.new(experiment: Experiment) -> Station {
   }
 }
 
-pub fn Station.launch(edit self) { @launch_from(@next_start) }
+pub fn Station.launch(edit self, is_trial: Bool = false) { @launch_from(@next_start, is_trial: is_trial) }
 
-pub fn Station.launch_from(edit self, start: Size) {
+pub fn Station.launch_from(edit self, start: Size, is_trial: Bool = false) {
   starts = experiments.starts(@experiment)
   @bench.launch(starts[start])
   @next_start = (start + 1) % starts.size
   @begin_run(:launched)
   @course = Course(@experiment, start, @bench)
+  @trial = if is_trial { :running } else { :absent }
 }
 
 pub fn Station.is_held(self) -> Bool { @bench.magnet.hand is not none }
@@ -67,6 +73,7 @@ pub fn Station.pull_toward(edit self, place: Vector) {
 fn Station.disturb(edit self) {
   @flight = :disturbed
   @course = none
+  if @trial is :running { @trial = :spoiled }
 }
 
 pub fn Station.let_go(edit self) {
@@ -115,6 +122,10 @@ fn Station.finish(edit self, take end: Progress) {
   @course = none
   if end.time() is some(seconds) {
     @stopwatch.correct(end.start, Timing { seconds, was_launched: true })
+  }
+
+  if @trial is :running {
+    @trial = if Reading.of(end) is some(reading) { :finished(reading) } else { :untimed }
   }
 }
 

@@ -1,0 +1,118 @@
+import ./physics/metal { Metal }
+import ./physics/plane { vector }
+import ./physics/saw { Line }
+import ./station { Station }
+
+fn run_trial(edit station: Station, frame: F64 = 0.05) -> Reading {
+  station.launch(is_trial: true)
+  while station.trial is :running { station.advance(frame) }
+  :finished(reading) = station.trial else panic("the trial finishes")
+  reading
+}
+
+fn figures_of(experiment: Experiment, metal: Metal? = none, lines: [Line] = []) -> List<F64> {
+  var station = Station(experiment)
+  if metal is some(chosen) { station.set_metal(0, chosen) }
+  _ = station.saw(lines)
+  run_trial(edit station).figures.map(figure => F64(figure) / 10.0)
+}
+
+const top_off = Line { from: vector(150.0, 240.0), to: vector(320.0, 240.0) }
+
+test "swings give the ticket's angles, to within a degree" {
+  found = figures_of(:swing)
+    + figures_of(:swing, metal: :brass)
+    + figures_of(:swing, lines: experiments.ready_cuts(:swing))
+    + figures_of(:swing, lines: [top_off])
+    + figures_of(:rings)
+    + [figures_of(:rings, lines: experiments.ready_cuts(:rings))[1]]
+  for i, degrees in [-1.4, 35.3, 60.4, 17.0, 4.9, 25.9, 25.3, 11.0] {
+    expect found[i].is_near(degrees, 1.0)
+  }
+}
+
+test "the trolley and the wheel give the ticket's speeds, to within 3%" {
+  found = figures_of(:slide)
+    + figures_of(:slide, lines: experiments.ready_cuts(:slide))
+    + figures_of(:wheel)
+    + figures_of(:wheel, metal: :copper)
+  for i, speed in [24.2, 8.9, 69.3, 37.4] { expect (found[i] / speed).is_near(1.0, 0.03) }
+}
+
+test "a figure is rounded as a caption is, and is never minus zero" {
+  expect [0.185, 0.285, 0.125, 0.595].map(seconds => digits_of(seconds, 2)) == [18, 28, 13, 59]
+  var station = Station(:swing)
+  reading = run_trial(edit station)
+  expect [-0.04, -1.36, 60.0].map(
+    degrees => Reading { ..reading, figures: [digits_of(degrees, 1)] }.figure_text(0)
+  ) == ["0.0°", "−1.4°", "60.0°"]
+}
+
+// In tens of millimeters.
+type Across = Int where 3 <= it <= 48
+type Down = Int where 6 <= it <= 33
+type Strokes = List<(Across, Down, Across, Down)> where it.size <= 3
+
+// The first bench is sawn while it's moving, and the second has been played with.
+test "a design that's put back on another bench reads the same, at another frame rate" (
+  experiment: Experiment,
+  strokes: Strokes,
+  metal: Metal,
+) {
+  set_time_limit(120s)
+  var first = Station(experiment), second = Station(experiment)
+  first.launch()
+  first.advance(0.2)
+  first.set_metal(0, metal)
+  for (x1, y1, x2, y2) in strokes {
+    _ = first.saw([
+      Line { from: vector(F64(x1), F64(y1)) * 10.0, to: vector(F64(x2), F64(y2)) * 10.0 },
+    ])
+  }
+
+  reading = run_trial(edit first)
+  second.pull_toward(vector(250.0, 230.0))
+  second.advance(0.1)
+  second.put_back(reading.design)
+  expect run_trial(edit second, frame: 0.0313) == reading
+}
+
+test "catching the magnet or changing a piece spoils a trial, but a change of nothing doesn't" {
+  var station = Station(:swing)
+  whole = run_trial(edit station)
+  _ = station.saw([top_off])
+  reading = run_trial(edit station)
+  station.launch(is_trial: true)
+  station.advance(1.1)
+  var left_alone = copy station
+  _ = left_alone.saw([top_off])
+  left_alone.set_metal(0, :copper)
+  left_alone.put_back(reading.design)
+  left_alone.let_go()
+  left_alone.advance(0.2)
+  expect left_alone.trial == :finished(reading)
+  for meddling in 0..6 {
+    var spoiled = copy station
+    match meddling {
+      0 => spoiled.pull_toward(vector(200.0, 200.0))
+      1 => spoiled.set_metal(0, :lead)
+      2 => _ = spoiled.saw(experiments.ready_cuts(:swing))
+      3 => spoiled.mend()
+      4 => spoiled.undo()
+      else => spoiled.put_back(whole.design)
+    }
+
+    spoiled.let_go()
+    spoiled.advance(1.3)
+    expect spoiled.trial == :spoiled
+  }
+}
+
+test "the page's own launch isn't a trial, and puts an end to one" {
+  var station = Station(:swing)
+  station.launch(is_trial: true)
+  station.advance(1.1)
+  station.launch()
+  station.advance(1.3)
+  expect station.trial == :absent
+}
