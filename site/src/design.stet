@@ -4,7 +4,7 @@ import ./experiments { Experiment }
 import ./physics/metal { Metal }
 import ./physics/piece { Stock }
 import ./physics/saw
-import ./physics/sheet { Seam, cell_size }
+import ./physics/sheet { Seam }
 import ./pieces { strip_count }
 
 // There's a bit for each seam of the grid, in the order of `Sheet.seams`, and no zero bytes at the
@@ -59,8 +59,7 @@ pub fn Design.stocks(self) -> List<Stock> {
   })
 }
 
-// In millimeters.
-pub fn Pattern.sawn_length(self) -> F64 { F64(@cuts.sum(byte => Int(byte.count_ones()))) * cell_size }
+pub fn Pattern.cut_count(self) -> Int { @cuts.sum(byte => Int(byte.count_ones())) }
 
 // Whether they leave the same pieces. A cut that fell away with an offcut doesn't count, since
 // there'd have been nothing there to saw if the strokes had come in another order.
