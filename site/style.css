@@ -63,6 +63,10 @@ aside { gap: 1rem }
 /* These have room for their longest words, so that the tools under them never move. */
 .remarks { display: flex; align-items: center; gap: 0.75rem; height: 2.4em; margin-block: -0.6rem; font-size: 0.85rem; line-height: 1.15 }
 .hint { flex: 1; margin: 0; color: #f3dcc3 }
+.trial { flex: none; max-width: 36%; margin: 0; color: var(--muted-foreground); text-align: right }
+.trial b { color: white; white-space: nowrap }
+.trial.running { color: var(--copper) }
+.trial.running::before { content: ""; display: inline-block; width: 0.6em; height: 0.6em; margin-right: 0.45em; border-radius: 50%; background: currentColor }
 
 .captions { position: absolute; inset: auto 0 0; height: 6.2%; margin: 0; padding: 0; list-style: none; pointer-events: none }
 .captions li {
@@ -96,8 +100,8 @@ aside { gap: 1rem }
 
 .story { margin: 0; font: 1.1rem/1.4 var(--font-heading) }
 
-.goals h2 { display: flex; justify-content: space-between; align-items: baseline; margin: 0 0 0.35rem; color: var(--copper); font-size: 1.05rem }
-.goals small { color: var(--muted-foreground); font: 0.8rem var(--font-sans) }
+.goals h2, .notebook h2 { display: flex; justify-content: space-between; align-items: baseline; margin: 0 0 0.35rem; color: var(--copper); font-size: 1.05rem }
+.goals small, .notebook small { color: var(--muted-foreground); font: 0.8rem var(--font-sans) }
 .goals ul { display: grid; gap: 0.35rem; margin: 0; padding: 0; list-style: none }
 .goals li { display: flex; gap: 0.5rem; margin: 0; line-height: 1.35 }
 .goals svg { flex: none; margin-top: 0.1rem; color: var(--muted-foreground) }
@@ -126,6 +130,35 @@ aside { gap: 1rem }
 .pieces { display: grid; gap: 0.25rem; margin: 0; padding: 0; list-style: none }
 .pieces li { display: grid; grid-template-columns: 5rem 1fr 6rem; align-items: center; gap: 0.5rem }
 .pieces small { color: var(--muted-foreground); text-align: right; font-variant-numeric: tabular-nums }
+
+.notebook { display: grid; gap: 0.5rem; outline: none }
+.notebook h2, .notebook p { margin: 0; gap: 0 0.5rem }
+.notebook p { font-size: 0.85rem }
+.notebook .segmented { display: flex; width: 100% }
+.notebook .segmented button { flex: auto; font-size: 0.8rem }
+.notebook ol { position: relative; display: grid; grid-template-columns: repeat(auto-fill, minmax(min(18rem, 100%), 1fr)); gap: 0.5rem; margin: 0; padding: 0; list-style: none }
+.notebook li { display: grid; grid-template-columns: 1fr auto; align-items: center; gap: 0.3rem; margin: 0; padding: 0.5rem 0.5rem 0.25rem; border: 1px solid var(--line); border-radius: 0.5rem }
+.notebook li[aria-current] { border-color: var(--copper); background: #f0a67418 }
+.notebook h3 { margin: 0; font: 600 0.9rem/1.5rem var(--font-sans) }
+
+.findings, .actions { grid-column: 1 / -1; display: flex; justify-content: space-between }
+.findings > div { flex: 1; display: grid; justify-items: center; font-size: 0.85rem }
+.findings b { font-size: 1.15rem; font-variant-numeric: tabular-nums }
+.findings > :only-child { grid-template: "picture metal figure" "picture sawn figure" / auto 1fr auto; justify-items: start; align-items: center; column-gap: 0.75rem }
+.findings > :only-child .metal { grid-area: metal; align-self: end }
+.findings > :only-child small { grid-area: sawn; align-self: start }
+.findings > :only-child b { grid-area: figure; font-size: 1.3rem }
+.actions { flex-wrap: wrap }
+.actions button { padding-inline: 0.3rem; gap: 0.25rem }
+
+/* The entries scroll by themselves, so that the chart and the picture stay in sight. */
+@media (width > 54rem) {
+  .notebook ol { max-height: max(14rem, 100dvh - 23rem); overflow-y: auto; scrollbar-width: thin }
+}
+
+@media (width > 54rem) and (height > 38rem) {
+  main { position: sticky; top: 0.5rem; align-self: start }
+}
 
 @media (max-width: 54rem) {
   .lab { --side-width: 100%; padding: 0.5rem 0.5rem 2rem }

@@ -3,6 +3,7 @@ import widgets/toasts
 import widgets/tooltips
 import ./chart { SpeedChart }
 import ./controls { Pieces, Tools }
+import ./entries { Entries, TrialStatus }
 import ./experiments { Experiment }
 import ./help { Hint, Key }
 import ./keys
@@ -27,7 +28,7 @@ view Page() {
     <tabs.Panel id="experiments" class="experiment">
       <main>
         <Stage/>
-        <div class="remarks"><Hint/></div>
+        <div class="remarks"><Hint/><TrialStatus/></div>
         <Tools/>
         <Key/>
       </main>
@@ -37,6 +38,7 @@ view Page() {
         <Meters/>
         <SpeedChart/>
         <Pieces/>
+        <Entries/>
       </aside>
     </tabs.Panel>
     <tooltips.Tooltips/>

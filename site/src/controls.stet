@@ -53,7 +53,6 @@ view Switch(label: Str, is_on: Bool, on.toggle, children: view()) {
 pub view Pieces() {
   <ul class="pieces">
     for i, piece in lab.station.bench.pieces key i {
-      sawn = piece.circuit.sheet.sawn_length()
       <li>
         <span>{piece.setup.name}</span>
         <select
@@ -63,10 +62,12 @@ pub view Pieces() {
         >
           for metal in Metal.all { <option value={metal.name}>{metal.label}</option> }
         </select>
-        <small>
-          if sawn == 0.0 { "Not sawn" } else { "{(sawn / 10.0).to_fixed(1)} cm sawn" }
-        </small>
+        <small>{sawn_text(piece.circuit.sheet.sawn_length())}</small>
       </li>
     }
   </ul>
+}
+
+pub fn sawn_text(millimeters: F64) -> Text {
+  if millimeters == 0.0 { "Not sawn" } else { "{(millimeters / 10.0).to_fixed(1)} cm sawn" }
 }

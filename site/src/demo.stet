@@ -25,7 +25,7 @@ task show_off {
   while not Window.matches_media("(prefers-reduced-motion: reduce)") {
     await sleep(2500ms)
     await stir(6.0)
-    lab.launch()
+    lab.launch(is_trial: false)
   }
 }
 

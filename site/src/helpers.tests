@@ -49,3 +49,19 @@ pub fn freeze_a_drop() -> BrowserTab {
   wait(100ms)
   tab
 }
+
+// Presses a button that launches, and lets the trial finish.
+pub fn try_out(tab: BrowserTab, button: Str) {
+  tab.click(button)
+  wait(2500ms)
+}
+
+pub fn trial_status(tab: BrowserTab) -> Text { tab.texts(css(".trial")).join("") }
+
+// The entries' headings, in the order that they're listed.
+pub fn headings(tab: BrowserTab) -> List<Text> { tab.texts(css(".notebook h3")) }
+
+// The metal, the sawing and the figure of each piece, in each entry.
+pub fn findings(tab: BrowserTab) -> List<Text> { tab.texts(css(".findings > div")) }
+
+pub fn highlighted(tab: BrowserTab) -> List<Text> { tab.texts(css(".notebook [aria-current] h3")) }

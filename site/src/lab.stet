@@ -1,6 +1,7 @@
 // The page's state, and all that the player can do to it.
 import ./debris { Debris, lifetime }
 import ./experiments { Experiment }
+import ./notes
 import ./physics/metal { Metal }
 import ./physics/plane { Vector }
 import ./physics/saw { Line }
@@ -14,6 +15,9 @@ const slow_pace = 0.1
 pub type Tool = hand | saw
 
 pub var station = launched(:swing)
+
+// What reads this isn't worked out again at every frame.
+pub live experiment = @station.experiment
 
 // The experiments that the player has left, which wait as they were.
 var shelf = Map<Experiment, Station>()
@@ -34,7 +38,9 @@ live pace = if @is_frozen { 0.0 } else if @is_slow { slow_pace } else { usual_pa
 pub var clock = 0.0
 
 pub fn advance(real_seconds: F64) {
+  was_running = @station.trial is :running
   if @station.advance(real_seconds * @pace) { sound.ding() }
+  if was_running and @station.trial is :finished(reading) { notes.write(reading) }
   if not @is_frozen { sound.hum(@station.bench.strongest_eddy()) }
   @clock += real_seconds
   for edit mess in @debris { mess.age += real_seconds }
@@ -63,9 +69,9 @@ pub fn visit(experiment: Experiment) {
   @station = @shelf.swap_remove(experiment) else launched(experiment)
 }
 
-pub fn launch() {
+pub fn launch(is_trial: Bool = true) {
   @is_frozen = false
-  @station.launch()
+  @station.launch(is_trial: is_trial)
 }
 
 pub fn choose_tool(chosen: Tool) {
@@ -101,9 +107,9 @@ pub fn cancel() {
 
 // The first launch puts the pieces where the cuts expect them, and the second tries the result.
 pub fn saw_ready_cuts() {
-  launch()
+  launch(is_trial: false)
   saw_along(experiments.ready_cuts(@station.experiment))
-  @station.launch_from(0)
+  @station.launch_from(0, is_trial: true)
 }
 
 fn saw_along(lines: [Line]) {

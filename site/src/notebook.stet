@@ -1,4 +1,5 @@
 // One experiment's entries, and those of them that are pinned to the chart.
+import json { Json }
 import ./reading { Reading }
 
 pub const most_entries = 40
@@ -13,6 +14,8 @@ pub type Notebook {
   // Each place has its own color, and holds an entry's number.
   pub readonly pins: [Int?; most_pins] = [none; most_pins],
 }
+
+pub Notebook is Json
 
 pub fn Notebook.new() -> Notebook { Notebook {} }
 
@@ -73,6 +76,6 @@ pub fn Notebook.listed(self, order: Order) -> List<Entry> {
 
 table rank(reading: Reading, order: Order) -> Int {
   _ | :newest          => 0
-  _ | :greatest_figure => -Int(reading.main_figure())
+  _ | :greatest_figure => -Int(reading.figures[reading.main_piece()])
   _ | :least_sawn      => reading.design.patterns.sum(pattern => pattern.cut_count())
 }

@@ -34,8 +34,8 @@ fn digits_of(measure: F64, places: Int) -> i32 {
   i32(measure.to_fixed(places).replace(".", "").to_int() else panic("a measure is finite"))
 }
 
-// The figure that readings are ranked by, which among the rings is the middle one's.
-pub fn Reading.main_figure(self) -> i32 { @figures[@figures.size / 2] }
+// The piece whose figure readings are ranked by, which among the rings is the middle one.
+pub fn Reading.main_piece(self) -> Size { @figures.size / 2 }
 
 pub fn Reading.figure_text(self, piece: Size) -> Text {
   Scale { places, unit, .. } = scale(@design.experiment)

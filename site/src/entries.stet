@@ -1,0 +1,101 @@
+// The notebook as it's shown, and the line that says how a trial is going.
+import icons { Icon }
+import ./controls { sawn_text }
+import ./lab
+import ./notebook { Entry, Mention, Order }
+import ./notes
+import ./physics/sheet { cell_size }
+import ./reading
+
+pub live open_notebook = notes.notebook_of(lab.experiment)
+
+// The entry for the trial that has just finished, unless it has gone since.
+live mention: Mention? = match (lab.station.trial, notes.mentions.get(lab.experiment)) {
+  (:finished(_), some(last)) if @open_notebook.entry(last.number) is not none => last
+  else => none
+}
+
+var order = Order.newest
+
+pub view TrialStatus() {
+  <p
+    class="trial"
+    class.running={lab.station.trial is :running and not lab.is_frozen}
+    role="status"
+  >
+    match lab.station.trial {
+      :running => if lab.is_frozen { "Trial paused" } else { "Trial running" }
+      :spoiled => "Trial spoiled"
+      :untimed => "No time: it left the strip"
+      :finished(found) => if @mention is some(Mention { number, is_new }) {
+        if is_new { "Entry {number}: " } else { "Entry {number} again: " }
+        <b>{found.figure_text(found.main_piece())}</b>
+      }
+      :absent => ""
+    }
+  </p>
+}
+
+pub view Entries() {
+  <section class="notebook" tabindex="-1" aria-label="Notebook">
+    <h2>"Notebook" <small>{reading.scale(lab.experiment).meaning}</small></h2>
+    if notes.is_unsaved {
+      <p class="alert warning" role="alert">
+        "This browser won’t save the notebook, so what you change will last only for this visit."
+      </p>
+    }
+    if @open_notebook.entries.is_empty() {
+      <p class="muted">
+        "No trials yet. Press “{lab.experiment.launch_label}” and let it finish, and the result is written here."
+      </p>
+    } else {
+      <div class="segmented" role="group" aria-label="Order of entries">
+        for choice in Order.all {
+          <button aria-pressed={@order == choice} on.click={@order = choice}>{choice.label}</button>
+        }
+      </div>
+      <ol key={lab.experiment}>
+        for entry in @open_notebook.listed(@order) { <Row entry={entry}/> }
+      </ol>
+    }
+  </section>
+}
+
+view Row(entry: Entry) {
+  live is_mentioned = @mention?.number == entry.number
+  live design = entry.reading.design
+
+  <li aria-current={if @is_mentioned { "true" }}>
+    <h3>
+      "Entry {entry.number}"
+      if @design.experiment == :drop { <small>" Strip {@design.start + 1}"</small> }
+    </h3>
+    if @is_mentioned and @mention is some(last) {
+      <span class="badge">
+        if last.is_new { "New" } else { "Tried again" }
+      </span>
+    }
+    <div class="findings">
+      for i, pattern in @design.patterns key i {
+        <div>
+          <span class="metal">{pattern.metal.label}</span>
+          <small>{sawn_text(F64(pattern.cut_count()) * cell_size)}</small>
+          <b>{entry.reading.figure_text(i)}</b>
+        </div>
+      }
+    </div>
+    <Actions number={entry.number}/>
+  </li>
+}
+
+view Actions(number: Int) {
+  <div class="actions">
+    <button
+      class="ghost small"
+      aria-label="Delete entry {number}"
+      on.click={notes.delete(lab.experiment, number)}
+    >
+      <Icon name={icons.trash}/>"Delete"
+    </button>
+  </div>
+}

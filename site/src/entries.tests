@@ -1,0 +1,154 @@
+// The figures here are the page's own. reading.tests checks them against those that were asked for.
+import test_tabs { css, wait }
+import ./helpers {
+  drag, findings, headings, highlighted, open_lab, point, press_at, trial_status, try_out,
+}
+
+with test_tabs
+
+test "the page's own launches write nothing" {
+  set_time_limit(120s)
+  tab = open_lab()
+  wait(15s)
+  expect headings(tab).is_empty() and trial_status(tab) == ""
+  tab.click("Drop")
+  wait(2s)
+  expect headings(tab).is_empty() and tab.has_text(css(".notebook"), "No trials yet")
+}
+
+test "each new swing writes an entry, and one that's tried again highlights its own" {
+  set_time_limit(120s)
+  tab = open_lab()
+  tab.click("Swing it")
+  wait(2300ms)
+  expect trial_status(tab) == "Trial running" and headings(tab).is_empty()
+  wait(200ms)
+  expect trial_status(tab) == "Entry 1: −1.3°"
+  tab.type("Metal of Sheet", "Brass")
+  tab.press_in("Hand", "g")
+  wait(2500ms)
+  tab.type("Metal of Sheet", "Copper")
+  try_out(tab, "Saw for me")
+  written: List<Text> = [
+    "Copper 151.6 cm sawn 60.0°",
+    "Brass Not sawn 35.1°",
+    "Copper Not sawn −1.3°",
+  ]
+  expect findings(tab) == written and headings(tab) == ["Entry 3", "Entry 2", "Entry 1"]
+  tab.click("Slow motion")
+  tab.click("Swing it")
+  wait(3s)
+  tab.click("Freeze")
+  wait(1s)
+  expect trial_status(tab) == "Trial paused" and highlighted(tab).is_empty()
+  tab.click("Freeze")
+  wait(9100ms)
+  expect findings(tab) == written and highlighted(tab) == ["Entry 3"]
+  expect trial_status(tab) == "Entry 3 again: 60.0°"
+  tab.click("Least sawn")
+  expect headings(tab) == ["Entry 2", "Entry 1", "Entry 3"]
+  tab.click("Greatest figure")
+  expect headings(tab) == ["Entry 3", "Entry 2", "Entry 1"]
+}
+
+test "a trial that's caught, sawn or given another metal writes nothing, and nor does a throw" {
+  set_time_limit(120s)
+  tab = open_lab()
+  tab.click("Swing it")
+  wait(500ms)
+  press_at(tab, 60.0, 100.0)
+  wait(500ms)
+  expect trial_status(tab) == "Trial spoiled"
+  point(tab, 200.0, 150.0)
+  wait(100ms)
+  tab.pointer_up()
+  wait(2500ms)
+  for button in ["Swing it", "Freeze", "Saw"] { tab.click(button) }
+
+  drag(tab, (272.0, 100.0), (272.0, 264.0))
+  try_out(tab, "Freeze")
+  tab.click("Swing it")
+  wait(500ms)
+  tab.type("Metal of Sheet", "Lead")
+  wait(2500ms)
+  expect headings(tab).is_empty() and trial_status(tab) == "Trial spoiled"
+}
+
+test "launching again starts the trial over, and a visit elsewhere only pauses it" {
+  set_time_limit(120s)
+  tab = open_lab()
+  for _ in 0..2 {
+    tab.click("Swing it")
+    wait(1500ms)
+  }
+
+  try_out(tab, "Slide")
+  expect headings(tab).is_empty() and trial_status(tab) == ""
+  tab.click("Swing")
+  expect headings(tab).is_empty() and trial_status(tab) == "Trial running"
+  wait(1s)
+  expect findings(tab) == ["Copper Not sawn −1.3°"]
+}
+
+test "the slide, the rings and the wheel each have their own entries, which outlast a reload" {
+  set_time_limit(240s)
+  tab = open_lab()
+  for button in ["Slide", "Rings"] {
+    tab.click(button)
+    try_out(tab, if button == "Slide" { "Slide it" } else { "Swing it" })
+    try_out(tab, "Saw for me")
+  }
+
+  tab.click("Wheel")
+  try_out(tab, "Drop it")
+  tab.type("Metal of Wheel", "Copper")
+  try_out(tab, "Drop it")
+  tab.reload()
+  expect headings(tab).is_empty()
+  var found = List<Text>()
+  for title in ["Slide", "Rings", "Wheel"] {
+    tab.click(title)
+    expect headings(tab) == ["Entry 2", "Entry 1"]
+    found.append(findings(tab))
+  }
+
+  expect found == [
+    "Copper 118.8 cm sawn 8.9 cm/s",
+    "Copper Not sawn 24.1 cm/s",
+    "Copper Not sawn 4.8°",
+    "Copper 1.6 cm sawn 11.0°",
+    "Aluminum Not sawn 26.9°",
+    "Copper Not sawn 4.8°",
+    "Copper Not sawn 25.6°",
+    "Aluminum Not sawn 25.3°",
+    "Copper Not sawn 37.3 rpm",
+    "Aluminum Not sawn 69.1 rpm",
+  ]
+}
+
+test "entries that the browser won't save last the visit, and the page says so" {
+  set_time_limit(120s)
+  tab = open_lab()
+  tab.set_storage_full(true)
+  try_out(tab, "Swing it")
+  for title in ["Drop", "Swing"] { tab.click(title) }
+
+  expect headings(tab) == ["Entry 1"] and tab.has_text(css(".notebook"), "won’t save")
+  tab.set_storage_full(false)
+  try_out(tab, "Saw for me")
+  expect not tab.has_text(css(".notebook"), "won’t save")
+  tab.reload()
+  expect headings(tab) == ["Entry 2", "Entry 1"]
+}
+
+test "two tabs whose trials run at once both keep their entries" {
+  set_time_limit(120s)
+  (first, second) = (open_lab(), open_lab())
+  second.type("Metal of Sheet", "Brass")
+  first.click("Swing it")
+  try_out(second, "Swing it")
+  expect headings(first) == ["Entry 2", "Entry 1"] and findings(first) == findings(second)
+  first.click("Delete entry 2")
+  wait(100ms)
+  expect headings(second) == ["Entry 1"]
+}

@@ -1,0 +1,30 @@
+// The notebooks, which the browser saves. They're kept for the visit even if it won't.
+import json { Json }
+import storage
+import ./experiments { Experiment }
+import ./notebook { Mention, Notebook }
+import ./reading { Reading }
+
+data Notes { notebooks: Map<Experiment, Notebook> = Map() }
+Notes is Json
+
+// This area outlasts a crash of the browser.
+live saved = storage.slot("notebooks", Notes {}, area: :unsent, shows_notice: false)
+
+pub live is_unsaved = @saved.has_failed
+
+// The entry for each experiment's last finished trial.
+pub var mentions = Map<Experiment, Mention>()
+
+pub fn notebook_of(experiment: Experiment) -> Notebook { @saved.value.notebooks.get(experiment) else Notebook() }
+
+fn Notes.open(edit self, experiment: Experiment) -> edit Notebook { @notebooks.get_or_insert(experiment, Notebook()) }
+
+pub fn write(reading: Reading) {
+  experiment = reading.design.experiment
+  @mentions[experiment] = @saved.change(notes => notes.open(experiment).write(reading))
+}
+
+pub fn delete(experiment: Experiment, number: Int) {
+  @saved.change(notes => notes.open(experiment).delete(number))
+}
