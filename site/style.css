@@ -143,8 +143,10 @@ aside { gap: 1rem }
 
 .findings, .actions { grid-column: 1 / -1; display: flex; justify-content: space-between }
 .findings > div { flex: 1; display: grid; justify-items: center; font-size: 0.85rem }
+.findings canvas { width: 4rem; height: 4rem }
 .findings b { font-size: 1.15rem; font-variant-numeric: tabular-nums }
 .findings > :only-child { grid-template: "picture metal figure" "picture sawn figure" / auto 1fr auto; justify-items: start; align-items: center; column-gap: 0.75rem }
+.findings > :only-child canvas { grid-area: picture }
 .findings > :only-child .metal { grid-area: metal; align-self: end }
 .findings > :only-child small { grid-area: sawn; align-self: start }
 .findings > :only-child b { grid-area: figure; font-size: 1.3rem }

@@ -1,10 +1,14 @@
 // The notebook as it's shown, and the line that says how a trial is going.
+import browser
 import icons { Icon }
 import ./controls { sawn_text }
+import ./design { Design }
 import ./lab
 import ./notebook { Entry, Mention, Order }
 import ./notes
+import ./physics/piece { Stock }
 import ./physics/sheet { cell_size }
+import ./picture/metalwork
 import ./reading
 
 pub live open_notebook = notes.notebook_of(lab.experiment)
@@ -64,6 +68,7 @@ pub view Entries() {
 view Row(entry: Entry) {
   live is_mentioned = @mention?.number == entry.number
   live design = entry.reading.design
+  live stocks = @design.stocks()
 
   <li aria-current={if @is_mentioned { "true" }}>
     <h3>
@@ -78,18 +83,40 @@ view Row(entry: Entry) {
     <div class="findings">
       for i, pattern in @design.patterns key i {
         <div>
+          <Miniature stock={@stocks[i]}/>
           <span class="metal">{pattern.metal.label}</span>
           <small>{sawn_text(F64(pattern.cut_count()) * cell_size)}</small>
           <b>{entry.reading.figure_text(i)}</b>
         </div>
       }
     </div>
-    <Actions number={entry.number}/>
+    <Actions number={entry.number} design={@design}/>
   </li>
 }
 
-view Actions(number: Int) {
+const miniature_pixels = 192
+
+view Miniature(stock: Stock) {
+  <canvas
+    width={miniature_pixels}
+    height={miniature_pixels}
+    aria-hidden="true"
+    on.mount={
+      pen = element.get_context("2d") else return
+      metalwork.draw_miniature(pen, stock.sheet, stock.metal, F64(miniature_pixels))
+    }
+  ></canvas>
+}
+
+view Actions(number: Int, design: Design) {
   <div class="actions">
+    <button
+      class="ghost small"
+      aria-label="Put back entry {number}"
+      on.click={lab.put_back(design)}
+    >
+      <Icon name={icons.rotate_ccw}/>"Put back"
+    </button>
     <button
       class="ghost small"
       aria-label="Delete entry {number}"

@@ -1,7 +1,8 @@
 // The figures here are the page's own. reading.tests checks them against those that were asked for.
-import test_tabs { css, wait }
+import test_tabs { BrowserTab, TestColor, css, wait }
 import ./helpers {
-  drag, findings, headings, highlighted, open_lab, point, press_at, trial_status, try_out,
+  drag, meters, sawn, findings, headings, highlighted, open_lab, point, press_at, trial_status,
+  try_out,
 }
 
 with test_tabs
@@ -151,4 +152,66 @@ test "two tabs whose trials run at once both keep their entries" {
   first.click("Delete entry 2")
   wait(100ms)
   expect headings(second) == ["Entry 1"]
+}
+
+test "Put back launches nothing, and is one step for Undo" {
+  set_time_limit(120s)
+  tab = open_lab()
+  tab.type("Metal of Sheet", "Brass")
+  try_out(tab, "Swing it")
+  tab.type("Metal of Sheet", "Copper")
+  try_out(tab, "Saw for me")
+  tab.click("Freeze")
+  speed = meters(tab)[0]
+  tab.press_in("Put back entry 1", "enter")
+  wait(100ms)
+  expect sawn(tab) == ["Not sawn"] and tab.value("Metal of Sheet") == "brass"
+  expect speed > 10.0 and meters(tab)[0] == speed and tab.has_text(css(".hint"), "frozen")
+  tab.click("Undo")
+  expect sawn(tab) == ["151.6 cm sawn"] and tab.value("Metal of Sheet") == "copper"
+}
+
+test "a drop's entry holds just its strip, with the time in its caption" {
+  set_time_limit(120s)
+  tab = open_lab()
+  tab.click("Drop")
+  for button in ["Saw for me", "Drop it"] {
+    tab.click(button)
+    wait(1s)
+  }
+
+  written: List<Text> = ["Aluminum Not sawn 0.39 s", "Copper 110.0 cm sawn 0.18 s"]
+  expect headings(tab) == ["Entry 2 Strip 2", "Entry 1 Strip 1"] and findings(tab) == written
+  expect tab.texts(css(".captions li"))[..2] == ["Copper 0.18 s", "Aluminum 0.39 s"]
+  tab.click("Mend")
+  tab.type("Metal of Strip 2", "Lead")
+  tab.click("Put back entry 1")
+  expect sawn(tab)[..2] == ["110.0 cm sawn", "Not sawn"]
+  expect tab.texts(css(".captions li"))[..2] == ["Copper –", "Lead –"]
+  tab.click("Drop it")
+  wait(1s)
+  expect tab.texts(css(".captions li"))[0] == "Copper 0.18 s"
+  expect findings(tab) == written and highlighted(tab) == ["Entry 1 Strip 1"]
+}
+
+// The sheet's grid is 168 mm high, and its center is at (232, 244).
+fn miniature_color(tab: BrowserTab, x: F64, y: F64) -> TestColor {
+  picture = css(".notebook canvas")
+  scale = tab.bounding_box(picture).width / 168.0
+  tab.color_at(picture, (x - 232.0 + 84.0) * scale, (y - 244.0 + 84.0) * scale)
+}
+
+test "an entry's picture shows the metal, the cuts and what has fallen off" {
+  set_time_limit(120s)
+  tab = open_lab()
+  tab.click("Saw")
+  drag(tab, (150.0, 240.0), (320.0, 240.0))
+  drag(tab, (232.0, 230.0), (232.0, 280.0))
+  try_out(tab, "Swing it")
+  tab.reload()
+  expect miniature_color(tab, 210.0, 200.0).a == 0
+  expect miniature_color(tab, 232.0, 260.0).r < 40
+  for (x, y) in [(210.0, 260.0), (232.0, 300.0)] {
+    expect miniature_color(tab, x, y) == TestColor { r: 227, g: 154, b: 104, a: 255 }
+  }
 }

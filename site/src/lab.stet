@@ -1,5 +1,6 @@
 // The page's state, and all that the player can do to it.
 import ./debris { Debris, lifetime }
+import ./design { Design }
 import ./experiments { Experiment }
 import ./notes
 import ./physics/metal { Metal }
@@ -126,3 +127,8 @@ fn saw_along(lines: [Line]) {
 pub fn set_metal(piece: Size, metal: Metal) { @station.set_metal(piece, metal) }
 pub fn mend() { @station.mend() }
 pub fn undo() { @station.undo() }
+
+pub fn put_back(design: Design) {
+  if design.experiment != @experiment { visit(design.experiment) }
+  @station.put_back(design)
+}

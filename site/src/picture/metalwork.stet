@@ -5,7 +5,7 @@ import ../physics/mount { Pose }
 import ../physics/plane { vector }
 import ../physics/sheet { Sheet }
 import ./contours
-import ./strokes { Pen, add_curve, gradient, halo, line, scatter, stroke }
+import ./strokes { Pen, add_curve, fill, gradient, halo, line, scatter, stroke }
 
 // The metals are dark with age, which lets the currents shine on them.
 data Finish { dark: Literal, light: Literal, edge: Literal, tarnish: Literal }
@@ -17,6 +17,8 @@ table finish_of(metal: Metal) -> Finish {
   :lead     => Finish { dark: "#23273a", light: "#3d435c", edge: "#858cab", tarnish: "#9aa0b526" }
   :steel    => Finish { dark: "#283438", light: "#55676b", edge: "#a9c0c4", tarnish: "#6b452833" }
 }
+
+const cut_color = "#07101a"
 
 // Has `draw` use the coordinates of a sheet that's in that pose.
 pub fn in_pose(pen: Pen, pose: Pose, draw: fn()) {
@@ -42,8 +44,24 @@ pub fn draw_sheet(pen: Pen, sheet: Sheet, metal: Metal, decorate: fn()) {
   pen.clip()
   draw_wear(pen, sheet, finish, Int(metal) * 100)
   decorate()
-  draw_cuts(pen, sheet, finish)
+  trace_cuts(pen, sheet)
+  stroke(pen, 2.3, finish.edge)
+  stroke(pen, 1.6, cut_color)
   pen.restore()
+}
+
+// Fills a square that's this many pixels across. The metal is bright and plain, so that cuts show.
+pub fn draw_miniature(pen: Pen, sheet: Sheet, metal: Metal, pixels: F64) {
+  scale = pixels / (2.0 * sheet.place_of(0).max_abs_component())
+  pen.translate(pixels / 2.0, pixels / 2.0)
+  pen.scale(scale, scale)
+  pen.begin_path()
+  for outline in contours.outlines(sheet) { add_curve(pen, outline) }
+
+  fill(pen, finish_of(metal).edge)
+  trace_cuts(pen, sheet)
+  pen.line_cap = :square
+  stroke(pen, 3.0, cut_color)
 }
 
 fn draw_wear(pen: Pen, sheet: Sheet, finish: Finish, seed: Int) {
@@ -56,7 +74,7 @@ fn draw_wear(pen: Pen, sheet: Sheet, finish: Finish, seed: Int) {
   }
 }
 
-fn draw_cuts(pen: Pen, sheet: Sheet, finish: Finish) {
+fn trace_cuts(pen: Pen, sheet: Sheet) {
   pen.begin_path()
   for seam in sheet.cuts {
     // A cut that has lost the metal on one side has become an edge.
@@ -65,7 +83,4 @@ fn draw_cuts(pen: Pen, sheet: Sheet, finish: Finish) {
     pen.move_to(start.x, start.y)
     pen.line_to(end.x, end.y)
   }
-
-  stroke(pen, 2.3, finish.edge)
-  stroke(pen, 1.6, "#07101a")
 }
