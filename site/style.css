@@ -124,6 +124,10 @@ aside { gap: 1rem }
 .chart .latest { --ink: white }
 .chart .earlier { --ink: #c77b48 }
 .chart .no-metal { --ink: #8da2b3; --dashes: dotted }
+.chart text.pin { fill: var(--ink); font-weight: 700; stroke: #080e14; stroke-width: 3; paint-order: stroke }
+.pin-0 { --ink: #6fdc9c }
+.pin-1 { --ink: #ff8fd0 }
+.pin-2 { --ink: #6eb4ff }
 .chart figcaption { display: flex; flex-wrap: wrap; gap: 0 0.7rem; margin: 0; font-size: inherit }
 .chart span::before { content: ""; display: inline-block; width: 0.8rem; margin: 0 0.3rem 0.25em 0; border-top: 2px var(--dashes, solid) var(--ink) }
 
@@ -152,6 +156,8 @@ aside { gap: 1rem }
 .findings > :only-child b { grid-area: figure; font-size: 1.3rem }
 .actions { flex-wrap: wrap }
 .actions button { padding-inline: 0.3rem; gap: 0.25rem }
+.actions [aria-pressed=true] { color: var(--ink) }
+.actions [aria-pressed=true] svg { fill: currentColor }
 
 /* The entries scroll by themselves, so that the chart and the picture stay in sight. */
 @media (width > 54rem) {

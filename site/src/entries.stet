@@ -1,6 +1,7 @@
 // The notebook as it's shown, and the line that says how a trial is going.
 import browser
 import icons { Icon }
+import widgets/toasts
 import ./controls { sawn_text }
 import ./design { Design }
 import ./lab
@@ -108,7 +109,17 @@ view Miniature(stock: Stock) {
   ></canvas>
 }
 
+fn toggle_pin(number: Int) {
+  if @open_notebook.is_pinned(number) {
+    notes.unpin(lab.experiment, number)
+  } else if not notes.pin(lab.experiment, number) {
+    toasts.show("The chart has three pins already. Take one out first.", kind: :warning)
+  }
+}
+
 view Actions(number: Int, design: Design) {
+  live pin = @open_notebook.pins.find(number)
+
   <div class="actions">
     <button
       class="ghost small"
@@ -116,6 +127,14 @@ view Actions(number: Int, design: Design) {
       on.click={lab.put_back(design)}
     >
       <Icon name={icons.rotate_ccw}/>"Put back"
+    </button>
+    <button
+      class="ghost small pin-{@pin else -1}"
+      aria-label="Pin entry {number}"
+      aria-pressed={@pin is not none}
+      on.click={toggle_pin(number)}
+    >
+      <Icon name={icons.pin}/>"Pin"
     </button>
     <button
       class="ghost small"

@@ -1,8 +1,8 @@
 // The figures here are the page's own. reading.tests checks them against those that were asked for.
 import test_tabs { BrowserTab, TestColor, css, wait }
 import ./helpers {
-  drag, meters, sawn, findings, headings, highlighted, open_lab, point, press_at, trial_status,
-  try_out,
+  drag, meters, sawn, findings, headings, highlighted, open_lab, open_with_entries, pin_labels,
+  saved_entry, point, press_at, trial_status, try_out,
 }
 
 with test_tabs
@@ -214,4 +214,23 @@ test "an entry's picture shows the metal, the cuts and what has fallen off" {
   for (x, y) in [(210.0, 260.0), (232.0, 300.0)] {
     expect miniature_color(tab, x, y) == TestColor { r: 227, g: 154, b: 104, a: 255 }
   }
+}
+
+test "a fourth pin is refused, and the oldest entry that isn't pinned makes room" {
+  set_time_limit(120s)
+  tab = open_with_entries(List.filled_by(40, i => saved_entry(i + 1)))
+  for number in 1..=4 { tab.click("Pin entry {number}") }
+
+  expect pin_labels(tab) == ["1", "2", "3"] and tab.has_text(css(".toast"), "three pins")
+  expect tab.attribute("Pin entry 4", "aria-pressed") == "false"
+  kept = List.filled_by(40, i => "Entry {40 - i}").filter(heading => heading != "Entry 4")
+  try_out(tab, "Swing it")
+  expect headings(tab)[0] == "Entry 41" and headings(tab)[1..] == kept
+  tab.click("Delete entry 41")
+  expect trial_status(tab) == ""
+  try_out(tab, "Saw for me")
+  expect headings(tab)[0] == "Entry 42" and headings(tab)[1..] == kept
+  for number in [2, 5] { tab.click("Pin entry {number}") }
+
+  expect pin_labels(tab) == ["1", "5", "3"]
 }

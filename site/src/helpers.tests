@@ -1,4 +1,5 @@
 // What the page tests share. They give places in the picture's millimeters.
+import codec
 import test_tabs { BrowserTab, TestColor, css, open_tab, wait }
 
 // Frames are slow to paint in a test, and this is as few as keep the page's clock true.
@@ -65,3 +66,22 @@ pub fn headings(tab: BrowserTab) -> List<Text> { tab.texts(css(".notebook h3")) 
 pub fn findings(tab: BrowserTab) -> List<Text> { tab.texts(css(".findings > div")) }
 
 pub fn highlighted(tab: BrowserTab) -> List<Text> { tab.texts(css(".notebook [aria-current] h3")) }
+
+// An entry as it's saved. Its sheet is lead, and its only cuts are the bits of its number.
+pub fn saved_entry(number: Int) -> Text {
+  cuts = codec.base64(List.filled(200, u8(0)) + [u8(number)])
+  design = `{"experiment":"swing","start":0,"patterns":[{"metal":"lead","cuts":"CUTS"}]}`
+  `{"number":NUMBER,"reading":{"design":DESIGN,"figures":[500],"speeds":[0,3500,900]}}`
+    .replace("NUMBER", "{number}")
+    .replace("DESIGN", design.replace("CUTS", cuts))
+}
+
+pub fn open_with_entries(entries: [Text], pins: Str = "null,null,null") -> BrowserTab {
+  notebook = "\{\"entries\":[{entries.join(",")}],\"next_number\":{entries.size + 1},\"pins\":[{pins}]}"
+  tab = open_lab()
+  tab.store(:unsent, "notebooks", "\{\"notebooks\":[[\"swing\",{notebook}]]}")
+  tab.reload()
+  tab
+}
+
+pub fn pin_labels(tab: BrowserTab) -> List<Text> { tab.texts(css(".chart text.pin")) }

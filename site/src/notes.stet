@@ -28,3 +28,12 @@ pub fn write(reading: Reading) {
 pub fn delete(experiment: Experiment, number: Int) {
   @saved.change(notes => notes.open(experiment).delete(number))
 }
+
+// It returns false if there's no room for another pin.
+pub fn pin(experiment: Experiment, number: Int) -> Bool {
+  @saved.change(notes => notes.open(experiment).pin(number))
+}
+
+pub fn unpin(experiment: Experiment, number: Int) {
+  @saved.change(notes => notes.open(experiment).unpin(number))
+}
