@@ -9,6 +9,7 @@ import ./help { Hint, Key }
 import ./keys
 import ./lab
 import ./progress { Goals }
+import ./sharing { UncopiedLink }
 import ./stage { Stage }
 
 view Page() {
@@ -41,6 +42,7 @@ view Page() {
         <Entries/>
       </aside>
     </tabs.Panel>
+    <UncopiedLink/>
     <tooltips.Tooltips/>
     <toasts.ToastList/>
   </div>

@@ -14,7 +14,7 @@ task notice_the_player {
   await until not @is_showing
 }
 
-fn stop() {
+pub fn stop() {
   if @is_showing { lab.cancel() }
   @is_showing = false
 }

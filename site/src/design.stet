@@ -1,5 +1,6 @@
 // The metals and cuts that a launch goes past, in the form that's saved and shared. It holds no
 // shapes, which are always sawn afresh from the experiment's blanks.
+import bytes { Bytes }
 import ./experiments { Experiment }
 import ./physics/metal { Metal }
 import ./physics/piece { Stock }
@@ -17,6 +18,8 @@ pub data Pattern { metal: Metal, cuts: Cuts = [] }
 pub data Design { experiment: Experiment, start: Size = 0, patterns: List<Pattern> }
   where patterns.size == experiments.pieces_passed(experiment)
     and (start == 0 or (experiment == :drop and start < strip_count))
+
+pub Design is Bytes
 
 // `stocks` are those of the whole bench.
 pub fn Design.of(experiment: Experiment, start: Size, stocks: [Stock]) -> Design {

@@ -11,6 +11,7 @@ import ./physics/piece { Stock }
 import ./physics/sheet { cell_size }
 import ./picture/metalwork
 import ./reading
+import ./sharing
 
 pub live open_notebook = notes.notebook_of(lab.experiment)
 
@@ -135,6 +136,9 @@ view Actions(number: Int, design: Design) {
       on.click={toggle_pin(number)}
     >
       <Icon name={icons.pin}/>"Pin"
+    </button>
+    <button class="ghost small" aria-label="Copy link to entry {number}" on.click={sharing.copy_link(design)}>
+      <Icon name={icons.link}/>"Copy link"
     </button>
     <button
       class="ghost small"

@@ -35,7 +35,7 @@ pub table lesson(goal: Goal) -> Str {
 }
 
 pub fn Goal.is_met(self, station: Station) -> Bool {
-  if station.experiment != @experiment { return false }
+  if station.experiment != @experiment or station.flight == :for_show { return false }
   pieces = station.bench.pieces
   first = pieces[0]
   match self {

@@ -132,3 +132,8 @@ pub fn put_back(design: Design) {
   if design.experiment != @experiment { visit(design.experiment) }
   @station.put_back(design)
 }
+
+pub fn show(design: Design) {
+  put_back(design)
+  @station.launch_for_show()
+}

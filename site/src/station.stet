@@ -15,8 +15,8 @@ import ./run { Run, Sample }
 import ./stopwatch { Stopwatch, Timing }
 
 // How the magnet was set off. A flight is disturbed once the magnet is caught or the metal is
-// changed.
-pub type Flight = launched | let_go | disturbed
+// changed. One that's only for show meets no goal.
+pub type Flight = launched | for_show | let_go | disturbed
 
 // What has come of the last launch, if it was the player's.
 pub type Trial = absent | running | spoiled | untimed | finished(Reading)
@@ -61,6 +61,11 @@ pub fn Station.launch_from(edit self, start: Size, is_trial: Bool = false) {
   @begin_run(:launched)
   @course = Course(@experiment, start, @bench)
   @trial = if is_trial { :running } else { :absent }
+}
+
+pub fn Station.launch_for_show(edit self) {
+  @launch()
+  @flight = :for_show
 }
 
 pub fn Station.is_held(self) -> Bool { @bench.magnet.hand is not none }
@@ -121,7 +126,7 @@ pub fn Station.advance(edit self, seconds: F64) -> ignorable Bool {
 fn Station.finish(edit self, take end: Progress) {
   @course = none
   if end.time() is some(seconds) {
-    @stopwatch.correct(end.start, Timing { seconds, was_launched: true })
+    @stopwatch.correct(end.start, Timing { seconds, was_launched: @flight == :launched })
   }
 
   if @trial is :running {

@@ -1,0 +1,96 @@
+import test_tabs { BrowserTab, css, open_blank_tab, wait }
+import ./helpers {
+  color_at, drag, findings, headings, meters, open_lab, sawn, trial_status, try_out,
+}
+
+with test_tabs
+
+// Copies the first entry's link, and gives the part that follows the site's name.
+fn copied_link(tab: BrowserTab) -> Text {
+  tab.click("Copy link to entry 1")
+  address = tab.copied() else panic("the link was copied")
+  expect address.starts_with("http") and address.size <= 2000 and tab.is_visible("Link copied.")
+  "/?{address.cut('?').1 else panic("a link has a query")}"
+}
+
+fn open_elsewhere(address: Str, frames_a_second: Int = 20) -> BrowserTab {
+  tab = open_blank_tab(browser: "friend")
+  tab.set_frame_rate(frames_a_second)
+  tab.visit(address)
+  tab
+}
+
+fn goals_done(tab: BrowserTab) -> List<Text> { tab.texts(css(".goals small")) }
+
+test "a link opens its pieces and swings once, and there they give the same figure" {
+  set_time_limit(120s)
+  tab = open_lab()
+  tab.click("Saw")
+  drag(tab, (150.0, 240.0), (320.0, 240.0))
+  try_out(tab, "Swing it")
+  written = findings(tab)
+  expect written == ["Copper 13.6 cm sawn 17.2°"]
+  address = copied_link(tab)
+  tab.close()
+  friend = open_elsewhere(address, frames_a_second: 23)
+  wait(400ms)
+  expect meters(friend)[0] > 100.0 and sawn(friend) == ["13.6 cm sawn"]
+  expect color_at(friend, 272.0, 200.0).a == 0 and color_at(friend, 272.0, 290.0).r > 60
+
+  // By now the demo would have stirred the magnet, and swung it again.
+  wait(8600ms)
+  expect meters(friend)[0] < 5.0 and headings(friend).is_empty() and trial_status(friend) == ""
+  expect goals_done(friend) == ["0 of 10 done"]
+  try_out(friend, "Swing it")
+  expect findings(friend) == written
+  friend.visit(address[..address.size - 10])
+  expect sawn(friend) == ["Not sawn"] and friend.value("Metal of Sheet") == "copper"
+  expect friend.has_text(css(".toast"), "link couldn’t be read")
+}
+
+test "a link's swing rings the bell without meeting the goal, which the player's own then does" {
+  set_time_limit(120s)
+  tab = open_lab()
+  try_out(tab, "Saw for me")
+  address = copied_link(tab)
+  tab.close()
+  friend = open_elsewhere(address)
+  wait(3s)
+  friend.click("Hand")
+  wait(100ms)
+  expect goals_done(friend) == ["0 of 10 done"]
+  try_out(friend, "Swing it")
+  expect goals_done(friend) == ["1 of 10 done"]
+}
+
+test "a link opens the wheel with all its cuts" {
+  set_time_limit(120s)
+  tab = open_lab()
+  tab.click("Wheel")
+  try_out(tab, "Saw for me")
+  friend = open_elsewhere(copied_link(tab))
+  expect friend.attribute("Wheel", "aria-selected") == "true" and sawn(friend) == ["225.6 cm sawn"]
+}
+
+test "a drop's link changes just its strip, and drops past that" {
+  set_time_limit(120s)
+  tab = open_lab()
+  tab.click("Drop")
+  for strip in [1, 3] { tab.type("Metal of Strip {strip}", "Aluminum") }
+
+  tab.click("Drop it")
+  wait(1200ms)
+  friend = open_elsewhere(copied_link(tab))
+  wait(2s)
+  expect friend.texts(css(".captions li"))
+    == ["Copper –", "Aluminum –", "Aluminum 0.39 s", "Lead –"]
+}
+
+test "a link with nothing left of its code, or with nonsense, opens the ordinary page and says so" {
+  tab = open_elsewhere(each("/?t", "/?t=", "/?t=%E0%A4%A", "/?t=AAAAAA"))
+  expect sawn(tab) == ["Not sawn"] and tab.has_text(css(".toast"), "link couldn’t be read")
+}
+
+test "an address that isn't a link gets no message" {
+  expect open_elsewhere("/?from=school").count(css(".toast")) == 0
+}
