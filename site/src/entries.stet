@@ -8,7 +8,6 @@ import ./lab
 import ./notebook { Entry, Mention, Order }
 import ./notes
 import ./physics/piece { Stock }
-import ./physics/sheet { cell_size }
 import ./picture/metalwork
 import ./reading
 import ./sharing
@@ -50,6 +49,11 @@ pub view Entries() {
         "This browser won’t save the notebook, so what you change will last only for this visit."
       </p>
     }
+    if notes.is_unreadable {
+      <p class="alert warning" role="alert">
+        "The notebook that this browser had saved couldn’t be read."
+      </p>
+    }
     if @open_notebook.entries.is_empty() {
       <p class="muted">
         "No trials yet. Press “{lab.experiment.launch_label}” and let it finish, and the result is written here."
@@ -83,11 +87,11 @@ view Row(entry: Entry) {
       </span>
     }
     <div class="findings">
-      for i, pattern in @design.patterns key i {
+      for i, stock in @stocks key i {
         <div>
-          <Miniature stock={@stocks[i]}/>
-          <span class="metal">{pattern.metal.label}</span>
-          <small>{sawn_text(F64(pattern.cut_count()) * cell_size)}</small>
+          <Miniature stock={stock}/>
+          <span class="metal">{stock.metal.label}</span>
+          <small>{sawn_text(stock.sheet.sawn_length())}</small>
           <b>{entry.reading.figure_text(i)}</b>
         </div>
       }
@@ -137,7 +141,11 @@ view Actions(number: Int, design: Design) {
     >
       <Icon name={icons.pin}/>"Pin"
     </button>
-    <button class="ghost small" aria-label="Copy link to entry {number}" on.click={sharing.copy_link(design)}>
+    <button
+      class="ghost small"
+      aria-label="Copy link to entry {number}"
+      on.click={sharing.copy_link(design)}
+    >
       <Icon name={icons.link}/>"Copy link"
     </button>
     <button

@@ -1,8 +1,9 @@
 // The figures here are the page's own. reading.tests checks them against those that were asked for.
+import codec
 import test_tabs { BrowserTab, TestColor, css, wait }
 import ./helpers {
-  drag, meters, sawn, findings, headings, highlighted, open_lab, open_with_entries, pin_labels,
-  saved_entry, point, press_at, trial_status, try_out,
+  color_at, drag, meters, sawn, findings, headings, highlighted, open_lab, open_with_entries,
+  pin_labels, saved_entry, point, press_at, trial_status, try_out,
 }
 
 with test_tabs
@@ -233,4 +234,50 @@ test "a fourth pin is refused, and the oldest entry that isn't pinned makes room
   for number in [2, 5] { tab.click("Pin entry {number}") }
 
   expect pin_labels(tab) == ["1", "5", "3"]
+}
+
+test "a saved entry that's damaged is left out, and the others keep their numbers and pins" {
+  set_time_limit(120s)
+  (good, bad) = each(
+    (`"lead"`, `"gold"`),
+    (`"start":0`, `"start":2`),
+    (`"swing"`, `"rings"`),
+    ("[500]", "[]"),
+    ("[0,3500,900]", "[]"),
+    (`"cuts":"`, `"cuts":"!`),
+    (`"number":3`, `"number":2`),
+  )
+  tab = open_with_entries(
+    [saved_entry(1), saved_entry(2), saved_entry(3).replace(good, bad)],
+    pins: "2,3,null",
+  )
+  expect headings(tab) == ["Entry 2", "Entry 1"] and pin_labels(tab) == ["2"]
+  tab.click("Drop")
+  tab.click("Drop it")
+  wait(1s)
+  tab.reload()
+  expect headings(tab) == ["Entry 2", "Entry 1"] and pin_labels(tab) == ["2"]
+  expect tab.stored(:unsent, "notebooks")?.contains(`"next_number":4`) == true
+}
+
+test "a saved entry with every seam cut, even in the air, leaves only the metal that's gripped" {
+  cuts = codec.base64(List.filled(841, u8(255)))
+  (start, _) = saved_entry(1).cut_text("AAAA")
+  tab = open_with_entries(["{start}{cuts}{saved_entry(1)[start.size + 268..]}"])
+  tab.click("Put back entry 1")
+  wait(400ms)
+  expect color_at(tab, 232.0, 244.0).a == 0 and meters(tab)[1] == 0.0
+  expect findings(tab) == ["Lead {sawn(tab)[0]} 50.0°"]
+}
+
+test "if nothing that's saved can be read, the page says so, and keeps the text and the goals" {
+  set_time_limit(120s)
+  tab = open_lab()
+  tab.store(:local, "progress", `{"goals": ["spin_the_wheel"]}`)
+  tab.store(:unsent, "notebooks", `{"notebooks":[["swi`)
+  tab.reload()
+  expect tab.has_text(css(".notebook"), "couldn’t be read")
+  try_out(tab, "Swing it")
+  expect headings(tab) == ["Entry 1"] and tab.texts(css(".goals small")) == ["1 of 10 done"]
+  expect tab.stored(:unsent, "notebooks.unread") == `{"notebooks":[["swi`
 }

@@ -14,10 +14,50 @@ pub type Notebook {
   // Each place has its own color, and holds an entry's number.
   pub readonly pins: [Int?; most_pins] = [none; most_pins],
 }
+  claim @entries.size <= most_entries
+  // No number is used twice.
+  // allow(slow-guard): there are at most 40 entries.
+  claim every later in 0..@entries.size {
+    every earlier in 0..later { @entries[earlier].number < @entries[later].number }
+  }
+  claim every entry in @entries { entry.number < @next_number }
+  // Each pin holds an entry of its own.
+  // allow(slow-guard): there are three pins.
+  claim every i, pin in @pins {
+    if pin is some(number) {
+      @entries.any(entry => entry.number == number) and every j in 0..i { @pins[j] != pin }
+    }
+  }
 
+Entry is Json
 pub Notebook is Json
 
 pub fn Notebook.new() -> Notebook { Notebook {} }
+
+// What can be read of a saved notebook that's damaged, so that one bad entry doesn't lose the rest.
+pub fn Notebook.salvaged(saved: json.Node) -> Notebook {
+  var notebook = Notebook()
+  found = items_of(saved.at("entries")).filter_map(item => json.try_decode<Entry>(item))
+  for entry in found.sorted_by(it => it.number) {
+    if notebook.entries.size < most_entries
+        and notebook.next_number <= entry.number < Int.max_value() {
+      notebook.next_number = entry.number + 1
+      notebook.entries.push(entry)
+    }
+  }
+
+  notebook.next_number = max(notebook.next_number, saved.at("next_number").as_int() else 1)
+  for item in items_of(saved.at("pins")) {
+    if item.to_int() is some(number) { _ = notebook.pin(number) }
+  }
+
+  notebook
+}
+
+// The JSON of each item of a list. Anything else has none.
+fn items_of(saved: json.Node) -> List<Text> {
+  saved.list(f: item => item.json()) catch _ { [] }
+}
 
 pub fn Notebook.entry(self, number: Int) -> read Entry? {
   @entries.first_where(entry => entry.number == number)

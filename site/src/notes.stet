@@ -8,10 +8,24 @@ import ./reading { Reading }
 data Notes { notebooks: Map<Experiment, Notebook> = Map() }
 Notes is Json
 
+fn read_notes(text: Str) -> Notes? {
+  if json.try_decode<Notes>(text) is some(notes) { return notes }
+  damaged = json.parse(text) catch _ { return none }
+  var notes = Notes {}
+  for pair in try damaged.at("notebooks").as_list() {
+    if Experiment.from_name(pair.item(0).as_text() else continue) is some(experiment) {
+      notes.notebooks[experiment] = Notebook.salvaged(pair.item(1))
+    }
+  }
+
+  notes
+}
+
 // This area outlasts a crash of the browser.
-live saved = storage.slot("notebooks", Notes {}, area: :unsent, shows_notice: false)
+live saved = storage.slot("notebooks", Notes {}, from_text: read_notes, area: :unsent, shows_notice: false)
 
 pub live is_unsaved = @saved.has_failed
+pub live is_unreadable = @saved.is_unreadable
 
 // The entry for each experiment's last finished trial.
 pub var mentions = Map<Experiment, Mention>()
