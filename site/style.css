@@ -140,7 +140,7 @@ aside { gap: 1rem }
 .notebook p { font-size: 0.85rem }
 .notebook .segmented { display: flex; width: 100% }
 .notebook .segmented button { flex: auto; font-size: 0.8rem }
-.notebook ol { position: relative; display: grid; grid-template-columns: repeat(auto-fill, minmax(min(18rem, 100%), 1fr)); gap: 0.5rem; margin: 0; padding: 0; list-style: none }
+.notebook ol { display: grid; grid-template-columns: repeat(auto-fill, minmax(min(18rem, 100%), 1fr)); gap: 0.5rem; margin: 0; padding: 0; list-style: none }
 .notebook li { display: grid; grid-template-columns: 1fr auto; align-items: center; gap: 0.3rem; margin: 0; padding: 0.5rem 0.5rem 0.25rem; border: 1px solid var(--line); border-radius: 0.5rem }
 .notebook li[aria-current] { border-color: var(--copper); background: #f0a67418 }
 .notebook h3 { margin: 0; font: 600 0.9rem/1.5rem var(--font-sans) }

@@ -22,6 +22,16 @@ live mention: Mention? = match (lab.station.trial, notes.mentions.get(lab.experi
 
 var order = Order.newest
 
+const unsaved_warning =
+  "This browser won’t save the notebook, so what you change will last only for this visit."
+
+// The notebook says so too, but it may be out of sight.
+task warn_if_unsaved {
+  run while notes.is_unsaved
+
+  toasts.show(unsaved_warning, kind: :warning)
+}
+
 pub view TrialStatus() {
   <p
     class="trial"
@@ -45,9 +55,7 @@ pub view Entries() {
   <section class="notebook" tabindex="-1" aria-label="Notebook">
     <h2>"Notebook" <small>{reading.scale(lab.experiment).meaning}</small></h2>
     if notes.is_unsaved {
-      <p class="alert warning" role="alert">
-        "This browser won’t save the notebook, so what you change will last only for this visit."
-      </p>
+      <p class="alert warning">{unsaved_warning}</p>
     }
     if notes.is_unreadable {
       <p class="alert warning" role="alert">
@@ -64,7 +72,7 @@ pub view Entries() {
           <button aria-pressed={@order == choice} on.click={@order = choice}>{choice.label}</button>
         }
       </div>
-      <ol key={lab.experiment}>
+      <ol id="entries" key={lab.experiment}>
         for entry in @open_notebook.listed(@order) { <Row entry={entry}/> }
       </ol>
     }
@@ -82,7 +90,7 @@ view Row(entry: Entry) {
       if @design.experiment == :drop { <small>" Strip {@design.start + 1}"</small> }
     </h3>
     if @is_mentioned and @mention is some(last) {
-      <span class="badge">
+      <span class="badge" on.mount={reveal_mention()}>
         if last.is_new { "New" } else { "Tried again" }
       </span>
     }
@@ -98,6 +106,13 @@ view Row(entry: Entry) {
     </div>
     <Actions number={entry.number} design={@design}/>
   </li>
+}
+
+// Only the list is scrolled, since the player may be watching the bench.
+fn reveal_mention() {
+  list = document.element("ol#entries")
+  row = document.element("#entries > li[aria-current]")
+  list.scroll_top += row.get_bounding_client_rect().top - list.get_bounding_client_rect().top
 }
 
 const miniature_pixels = 192
@@ -120,6 +135,11 @@ fn toggle_pin(number: Int) {
   } else if not notes.pin(lab.experiment, number) {
     toasts.show("The chart has three pins already. Take one out first.", kind: :warning)
   }
+}
+
+// The second half of a double click lands on the entry that has taken this one's place.
+fn delete(number: Int, click: PointerEvent) {
+  if click.click_count <= 1 { notes.delete(lab.experiment, number) }
 }
 
 view Actions(number: Int, design: Design) {
@@ -148,11 +168,7 @@ view Actions(number: Int, design: Design) {
     >
       <Icon name={icons.link}/>"Copy link"
     </button>
-    <button
-      class="ghost small"
-      aria-label="Delete entry {number}"
-      on.click={notes.delete(lab.experiment, number)}
-    >
+    <button class="ghost small" aria-label="Delete entry {number}" on.click={delete(number, event)}>
       <Icon name={icons.trash}/>"Delete"
     </button>
   </div>

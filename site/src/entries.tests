@@ -1,6 +1,6 @@
 // The figures here are the page's own. reading.tests checks them against those that were asked for.
 import codec
-import test_tabs { BrowserTab, TestColor, css, wait }
+import test_tabs { BrowserTab, TestColor, css, open_blank_tab, wait }
 import ./helpers {
   color_at, drag, meters, sawn, findings, headings, highlighted, open_lab, open_with_entries,
   pin_labels, saved_entry, point, press_at, trial_status, try_out,
@@ -136,6 +136,7 @@ test "entries that the browser won't save last the visit, and the page says so" 
   for title in ["Drop", "Swing"] { tab.click(title) }
 
   expect headings(tab) == ["Entry 1"] and tab.has_text(css(".notebook"), "won’t save")
+  expect tab.has_text(css(".toast"), "won’t save")
   tab.set_storage_full(false)
   try_out(tab, "Saw for me")
   expect not tab.has_text(css(".notebook"), "won’t save")
@@ -280,4 +281,56 @@ test "if nothing that's saved can be read, the page says so, and keeps the text 
   try_out(tab, "Swing it")
   expect headings(tab) == ["Entry 1"] and tab.texts(css(".goals small")) == ["1 of 10 done"]
   expect tab.stored(:unsent, "notebooks.unread") == `{"notebooks":[["swi`
+}
+
+fn open_with_several() -> BrowserTab {
+  open_with_entries(List.filled_by(8, i => saved_entry(i + 1)))
+}
+
+test "a double click deletes only one entry" {
+  tab = open_with_several()
+  tab.double_click("Delete entry 8")
+  expect headings(tab).size == 7
+}
+
+test "the notebook can be worked with the keys alone, and keeps the focus after a Delete" {
+  tab = open_with_several()
+  tab.focus("Metal of Sheet")
+  for key in ["tab", "tab", "tab", "enter", "tab", "enter", "tab", "space", "tab", "enter"] {
+    tab.press(key)
+  }
+
+  expect headings(tab)[..4] == ["Entry 8", "Entry 4", "Entry 2", "Entry 1"]
+  expect tab.value("Metal of Sheet") == "lead"
+    and pin_labels(tab) == ["8"]
+    and tab.copied() is not none
+  for key in ["tab", "enter"] { tab.press(key) }
+
+  expect headings(tab)[0] == "Entry 4" and tab.is_focused(css(".notebook"))
+}
+
+test "an entry that's tried again is scrolled to the top of the list, and the page stays put" {
+  set_time_limit(120s)
+  tab = open_with_several()
+  tab.click("Put back entry 5")
+  tab.click("Swing it")
+  list = tab.bounding_box(css("#entries"))
+  wait(2500ms)
+  expect highlighted(tab) == ["Entry 5"] and tab.bounding_box(css("#entries")) == list
+  expect tab.bounding_box(css("#entries > [aria-current]")).y.is_near(list.y, 1.0)
+}
+
+test "the widest entries fit a small phone, and a finger can work them" {
+  set_time_limit(120s)
+  tab = open_blank_tab()
+  tab.add_touch_screen()
+  tab.resize(320, 640)
+  tab.set_frame_rate(20)
+  tab.visit("/")
+  tab.tap("Rings")
+  try_out(tab, "Saw for me")
+  tab.tap("Pin entry 1")
+  expect pin_labels(tab) == ["1"] and not tab.overflows_horizontally(css("html, .notebook li"))
+  tab.tap("Delete entry 1")
+  expect headings(tab).is_empty()
 }

@@ -44,6 +44,10 @@ view Explanation(on.close) {
     <p>
       "Current can’t cross a cut. The page works out every loop from the shape that you’ve left, so saw whatever you like. The metal is 4 mm thick, the magnet weighs 220 g, and the figures are those of real life, at full speed."
     </p>
+    <h3>"The notebook"</h3>
+    <p>
+      "Each launch of yours is a trial, which lasts as long as the chart, or until a drop is timed. Catching the magnet or changing the metal spoils it. The notebook keeps 40 trials for each experiment, and then the oldest that isn’t pinned makes room."
+    </p>
     <h3>"Keys"</h3>
     <p>
       "While the picture has the focus, the arrow keys move a cursor, and Space presses or lets go. Hold Shift for longer steps."
