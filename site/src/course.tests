@@ -1,4 +1,3 @@
-import ./physics/metal { Metal }
 import ./physics/plane { vector }
 import ./physics/saw { Line }
 import ./station { Station }

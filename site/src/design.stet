@@ -8,16 +8,17 @@ import ./physics/saw
 import ./physics/sheet { Seam }
 import ./pieces { strip_count }
 
-// There's a bit for each seam of the grid, in the order of `Sheet.seams`, and no zero bytes at the
-// end. The wheel's grid is the largest, at 58 cells square.
-pub type Cuts = List<u8> where it.size <= 841
+// The cuts have a bit for each seam of the grid, in the order of `Sheet.seams`.
+pub data Pattern { metal: Metal, cuts: List<u8> = [] }
 
-pub data Pattern { metal: Metal, cuts: Cuts = [] }
+// The wheel has the most seams, on a grid that's 58 cells square.
+const most_bytes = 841
 
 // `start` numbers the launch, and the first of the pieces that it passes.
 pub data Design { experiment: Experiment, start: Size = 0, patterns: List<Pattern> }
   where patterns.size == experiments.pieces_passed(experiment)
     and (start == 0 or (experiment == :drop and start < strip_count))
+    and patterns.sum(pattern => pattern.cuts.size) <= most_bytes
 
 pub Design is Bytes
 
@@ -29,7 +30,7 @@ pub fn Design.of(experiment: Experiment, start: Size, stocks: [Stock]) -> Design
   Design { experiment, start, patterns }
 }
 
-fn packed(seams: [Seam]) -> Cuts {
+fn packed(seams: [Seam]) -> List<u8> {
   var cuts = List<u8>()
   for seam in seams {
     bit = 2 * seam.cell + Int(seam.side)
@@ -52,6 +53,13 @@ fn Pattern.seams(self) -> List<Seam> {
 }
 
 pub fn Design.stocks(self) -> List<Stock> {
+  claim result.size == @patterns.size
+  claim every i, stock in result {
+    blank = experiments.blanks(@experiment)[@start + i]
+    stock.metal == @patterns[i].metal
+      and saw.could_be_left(stock.sheet, blank.stock.sheet, blank.setup.grips)
+  }
+
   blanks = experiments.blanks(@experiment)
   List.filled_by(@patterns.size, i => {
     blank = blanks[@start + i]

@@ -68,8 +68,9 @@ test "two strips aren't alike, even if they're made alike" {
 }
 
 test "there's room for every seam of every piece" {
-  sheets = Experiment.all.flat_map(experiment => Station(experiment).blanks)
-  expect sheets.map(sheet => packed(sheet.seams()).size).max() == 841
+  experiment = Experiment.all[each(0..5)]
+  passed = Station(experiment).blanks[..experiments.pieces_passed(experiment)]
+  expect passed.sum(sheet => packed(sheet.seams()).size) <= most_bytes
 }
 
 // The bits are spread over the whole grid and past its end, and most are cleared by `thinning`.
@@ -80,8 +81,10 @@ test "any bits at all leave pieces that the bench can run" (
 ) {
   set_time_limit(120s)
   var rng = random.new(seed)
-  cuts =
-    List.filled_by(841, _ => if rng.below(8) >= thinning % 8 { u8(rng.below(256)) } else { u8(0) })
+  cuts = List.filled_by(
+    most_bytes / experiments.pieces_passed(experiment),
+    _ => if rng.below(8) >= thinning % 8 { u8(rng.below(256)) } else { u8(0) },
+  )
   patterns = List.filled(experiments.pieces_passed(experiment), Pattern { metal: :copper, cuts })
   var station = Station(experiment)
   station.put_back(Design { experiment, patterns })

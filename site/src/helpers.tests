@@ -77,7 +77,8 @@ pub fn saved_entry(number: Int) -> Text {
 }
 
 pub fn open_with_entries(entries: [Text], pins: Str = "null,null,null") -> BrowserTab {
-  notebook = "\{\"entries\":[{entries.join(",")}],\"next_number\":{entries.size + 1},\"pins\":[{pins}]}"
+  notebook =
+    "\{\"entries\":[{entries.join(",")}],\"next_number\":{entries.size + 1},\"pins\":[{pins}]}"
   tab = open_lab()
   tab.store(:unsent, "notebooks", "\{\"notebooks\":[[\"swing\",{notebook}]]}")
   tab.reload()

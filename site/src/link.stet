@@ -8,6 +8,8 @@ import ./design { Design }
 pub const parameter = "t"
 
 pub fn code_of(design: Design) -> Text {
+  claim design_in(result) == design
+
   var packed = bytes.encode(design)
   packed.put_be32(crc.crc32(0, packed))
   codec.base64_url(packed)

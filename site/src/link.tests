@@ -1,6 +1,8 @@
 import ./design { Pattern }
 import ./experiments { Experiment }
 import ./physics/metal { Metal }
+import ./physics/plane { vector }
+import ./physics/saw { Line }
 import ./station { Station }
 
 fn sawn_everywhere(experiment: Experiment) -> Design {
@@ -17,6 +19,23 @@ fn sawn_everywhere(experiment: Experiment) -> Design {
 test "a link's code is short, and reads back, even with every seam sawn" {
   design = sawn_everywhere(Experiment.all[each(0..5)])
   expect code_of(design).size <= 1250 and design_in(code_of(design)) == design
+}
+
+test "the longest design that could be saved has a short code too" {
+  patterns =
+    [281, 280, 280].map(size => Pattern { metal: :aluminum, cuts: List.filled(size, u8(255)) })
+  expect code_of(Design { experiment: :rings, patterns }).size <= 1250
+}
+
+// Links are kept for years, so the format and the strips' grid mustn't change under them.
+test "a link that has been given out still opens the same strip" {
+  var station = Station(:drop), opened = Station(:drop)
+  station.set_metal(2, :steel)
+  _ = station.saw([Line { from: vector(322.0, 50.0), to: vector(322.0, 72.0) }])
+  code = "g6cf9GEw8KECinm5lcAFqFAAAAAAAAAAAAACAAAAAAACAsApJJ2YdyY"
+  expect code_of(Design.of(:drop, 2, station.bench.stocks())) == code
+  opened.put_back(design_in(code) else panic("it can be read"))
+  expect opened.bench.stocks() == station.bench.stocks() and opened.is_sawn()
 }
 
 test "a code that's cut short anywhere, or has any character changed, can't be read" {

@@ -69,6 +69,24 @@ pub fn Notebook.is_pinned(self, number: Int) -> Bool { @pins.has(number) }
 pub data Mention { number: Int, is_new: Bool }
 
 pub fn Notebook.write(edit self, reading: Reading) -> Mention {
+  spec before = old @entries
+  claim result.is_new == not before.any(entry => entry.reading.design.is_like(reading.design))
+  claim if not result.is_new { identical(self, old self) }
+  claim if result.is_new {
+    result.number == old @next_number
+      and @entries.last() == Entry { number: result.number, reading }
+  }
+
+  claim @next_number >= old @next_number and @pins == old @pins
+
+  // An entry goes only if the notebook is full, and it's the oldest that isn't pinned.
+  claim every i, entry in before {
+    @entries.has(entry)
+      or (before.size == most_entries
+        and not @is_pinned(entry.number)
+        and every j in 0..i { @is_pinned(before[j].number) })
+  }
+
   if @entries.first_where(entry => entry.reading.design.is_like(reading.design)) is some(entry) {
     return Mention { number: entry.number, is_new: false }
   }
@@ -86,12 +104,18 @@ pub fn Notebook.write(edit self, reading: Reading) -> Mention {
 }
 
 pub fn Notebook.delete(edit self, number: Int) {
+  claim @entries == (old @entries).filter(entry => entry.number != number)
+  claim @next_number == old @next_number
+
   @unpin(number)
   @entries.retain(entry => entry.number != number)
 }
 
 // It returns false if there's no room for another pin.
 pub fn Notebook.pin(edit self, number: Int) -> Bool {
+  claim @entries == old @entries and @next_number == old @next_number
+  claim every i, pin in old @pins { pin is none or @pins[i] == pin }
+
   if @is_pinned(number) or @entry(number) is none { return true }
   free = @pins.find(none) else return false
   @pins[free] = number
@@ -99,6 +123,11 @@ pub fn Notebook.pin(edit self, number: Int) -> Bool {
 }
 
 pub fn Notebook.unpin(edit self, number: Int) {
+  claim @entries == old @entries and @next_number == old @next_number
+  claim every i, pin in old @pins {
+    @pins[i] == if pin == number { none } else { pin }
+  }
+
   for edit pin in @pins {
     if pin == number { pin = none }
   }
@@ -111,6 +140,8 @@ pub table Order   | label: Str {
 }
 
 pub fn Notebook.listed(self, order: Order) -> List<Entry> {
+  claim is_permutation(result, @entries)
+
   @entries.sorted_by(entry => (rank(entry.reading, order), -entry.number))
 }
 

@@ -22,7 +22,8 @@ fn read_notes(text: Str) -> Notes? {
 }
 
 // This area outlasts a crash of the browser.
-live saved = storage.slot("notebooks", Notes {}, from_text: read_notes, area: :unsent, shows_notice: false)
+live saved =
+  storage.slot("notebooks", Notes {}, from_text: read_notes, area: :unsent, shows_notice: false)
 
 pub live is_unsaved = @saved.has_failed
 pub live is_unreadable = @saved.is_unreadable
@@ -30,9 +31,13 @@ pub live is_unreadable = @saved.is_unreadable
 // The entry for each experiment's last finished trial.
 pub var mentions = Map<Experiment, Mention>()
 
-pub fn notebook_of(experiment: Experiment) -> Notebook { @saved.value.notebooks.get(experiment) else Notebook() }
+pub fn notebook_of(experiment: Experiment) -> Notebook {
+  @saved.value.notebooks.get(experiment) else Notebook()
+}
 
-fn Notes.open(edit self, experiment: Experiment) -> edit Notebook { @notebooks.get_or_insert(experiment, Notebook()) }
+fn Notes.open(edit self, experiment: Experiment) -> edit Notebook {
+  @notebooks.get_or_insert(experiment, Notebook())
+}
 
 pub fn write(reading: Reading) {
   experiment = reading.design.experiment

@@ -1,8 +1,7 @@
 // The scrap that the experiments use, and where each piece hangs.
-import math { tau }
 import ./physics/metal { Metal }
 import ./physics/piece { Setup, Stock }
-import ./physics/plane { Circle, Vector, turned, vector, zero }
+import ./physics/plane { Circle, Vector, vector, zero }
 import ./physics/sheet { Sheet }
 
 // A piece as it's first found, before its circuit has been worked out.
@@ -47,12 +46,12 @@ pub fn sheet_on_trolley() -> Blank {
   Blank { setup, stock: Stock { metal: :copper, sheet: Sheet.plate(136.0, 128.0) } }
 }
 
-// These radii come out nearly round on the grid.
+// These sizes come out nearly round on the grid.
 pub fn hanging_ring(name: Str, home: Vector, metal: Metal, is_broken: Bool = false) -> Blank {
-  (inner, outer) = (Circle { radius: 30.5 }, Circle { radius: 48.0 })
+  (inner, outer) = (Circle { diameter: 61 }, Circle { diameter: 96 })
   sheet = Sheet.shaped(96.0, 96.0, place => {
     is_in_gap = is_broken and place.y > 0.0 and place.x.abs() < 4.0
-    inner.radius <= place.length() <= outer.radius and not is_in_gap
+    outer.distance_to(place) <= 0.0 <= inner.distance_to(place) and not is_in_gap
   })
 
   pivot = vector(0.0, beam_height - home.y)
@@ -64,8 +63,8 @@ pub const wheel_center = vector(260.0, 196.0)
 
 // The holes round its hub show how it turns.
 pub fn wheel() -> Blank {
-  rim = Circle { radius: 112.0 }
-  holes = List.filled_by(4, i => Circle { center: turned(vector(0.0, 32.0), tau * F64(i) / 4.0), radius: 12.0 })
+  rim = Circle { diameter: 224 }
+  holes = [(0, 32), (32, 0), (0, -32), (-32, 0)].map(((x, y)) => Circle { x, y, diameter: 24 })
   sheet = Sheet.shaped(224.0, 224.0, place => {
     rim.distance_to(place) <= 0.0 and holes.all(hole => hole.distance_to(place) > 0.0)
   })

@@ -52,7 +52,9 @@ pub fn Station.new(experiment: Experiment) -> Station {
   }
 }
 
-pub fn Station.launch(edit self, is_trial: Bool = false) { @launch_from(@next_start, is_trial: is_trial) }
+pub fn Station.launch(edit self, is_trial: Bool = false) {
+  @launch_from(@next_start, is_trial: is_trial)
+}
 
 pub fn Station.launch_from(edit self, start: Size, is_trial: Bool = false) {
   starts = experiments.starts(@experiment)
@@ -134,9 +136,17 @@ fn Station.finish(edit self, take end: Progress) {
   }
 }
 
+// A trial goes on only if every piece is as it was.
+spec fn Station.spoils_if_changed(self, before: Station) -> Bool {
+  if @trial is :running {
+    every i, piece in @bench.pieces { piece.stock() == before.bench.pieces[i].stock() }
+  }
+}
+
 // Saws along the lines as one step. It returns what fell off each piece, in the pieces' order.
 pub fn Station.saw(edit self, lines: [Line]) -> List<Sheet> {
   claim @bench.moves_like(old @bench)
+  claim @spoils_if_changed(old self)
 
   before = @bench.stocks()
   offcuts = @bench.saw(lines)
@@ -146,6 +156,7 @@ pub fn Station.saw(edit self, lines: [Line]) -> List<Sheet> {
 
 pub fn Station.set_metal(edit self, piece: Size, metal: Metal) {
   claim @bench.moves_like(old @bench)
+  claim @spoils_if_changed(old self)
 
   var stocks = @bench.stocks()
   stocks[piece].metal = metal
@@ -155,6 +166,7 @@ pub fn Station.set_metal(edit self, piece: Size, metal: Metal) {
 // Makes every piece whole again, and leaves it the metal that it is.
 pub fn Station.mend(edit self) {
   claim @bench.moves_like(old @bench)
+  claim @spoils_if_changed(old self)
 
   var stocks = @bench.stocks()
   for i, edit stock in stocks { stock.sheet = @blanks[i] }
@@ -167,6 +179,12 @@ pub fn Station.put_back(edit self, design: Design) {
   require design.experiment == @experiment
 
   claim @bench.moves_like(old @bench)
+  claim @spoils_if_changed(old self)
+  claim every i, stock in design.stocks() { @bench.pieces[design.start + i].stock() == stock }
+  claim every i, piece in @bench.pieces {
+    design.start <= i < design.start + design.patterns.size
+      or piece.stock() == (old @bench).pieces[i].stock()
+  }
 
   var stocks = @bench.stocks()
   for i, stock in design.stocks() { stocks[design.start + i] = stock }
@@ -181,6 +199,7 @@ pub fn Station.can_undo(self) -> Bool { @history.can_undo() }
 
 pub fn Station.undo(edit self) {
   claim @bench.moves_like(old @bench)
+  claim @spoils_if_changed(old self)
 
   var stocks = @bench.stocks()
   before = stocks
@@ -190,6 +209,8 @@ pub fn Station.undo(edit self) {
 }
 
 fn Station.restock(edit self, stocks: [Stock]) {
+  claim @spoils_if_changed(old self)
+
   before = @bench.stocks()
   @bench.restock(stocks)
   @record(before)
@@ -197,6 +218,9 @@ fn Station.restock(edit self, stocks: [Stock]) {
 
 // A stroke that missed the metal isn't a step to undo.
 fn Station.record(edit self, take before: List<Stock>) {
+  claim identical(@bench, old @bench)
+  claim if @trial is :running { before == @bench.stocks() }
+
   if before == @bench.stocks() { return }
   @forget_results(before)
   @history.record(before)

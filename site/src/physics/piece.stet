@@ -103,6 +103,8 @@ pub fn Piece.send_home(edit self) {
 
 // Forgets the currents, until it's next stirred.
 pub fn Piece.calm(edit self) {
+  claim @flow.is_still()
+
   @flow = Flow.still(@circuit.sheet.columns)
   @force = zero
 }

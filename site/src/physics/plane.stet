@@ -17,13 +17,17 @@ pub fn turned(arrow: Vector, angle: F64) -> Vector {
 
 pub fn distance(a: Vector, b: Vector) -> F64 { (a - b).length() }
 
-pub data Circle { center: Vector = zero, radius: F64 }
+// It's in whole millimeters, so that sheets which have circles can be compared exactly.
+pub data Circle { x: Int = 0, y: Int = 0, diameter: Int }
+
+fn Circle.center(self) -> Vector { vector(F64(@x), F64(@y)) }
+fn Circle.radius(self) -> F64 { F64(@diameter) / 2.0 }
 
 // How far a place is outside the circle, which is negative if it's inside.
-pub fn Circle.distance_to(self, place: Vector) -> F64 { distance(@center, place) - @radius }
+pub fn Circle.distance_to(self, place: Vector) -> F64 { distance(@center(), place) - @radius() }
 
 pub fn Circle.nearest(self, place: Vector) -> Vector {
-  @center + (place - @center).normalize_or_zero() * @radius
+  @center() + (place - @center()).normalize_or_zero() * @radius()
 }
 
 // Where something is, and its velocity in millimeters a second.

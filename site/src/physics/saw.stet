@@ -137,10 +137,55 @@ pub fn drop_loose_metal(edit sheet: Sheet, grips: [Vector]) -> Sheet {
   sheet.split_off(held_cells(sheet, grips))
 }
 
+// Whether sawing could leave this sheet of a blank.
+pub spec fn could_be_left(sheet: Sheet, blank: Sheet, grips: [Vector]) -> Bool {
+  sheet.columns == blank.columns
+    and sheet.cell_count() == blank.cell_count()
+    // No metal is added, and only the blank's metal is cut.
+    and every cell in 0..blank.cell_count() { blank.is_metal(cell) or not sheet.is_metal(cell) }
+    and every seam: Seam {
+      if sheet.cuts.has(seam) { blank.conducts(seam) or blank.cuts.has(seam) }
+    }
+    // Metal goes only if it's cut free, and none stays that's loose.
+    and holds_together(sheet.metal, sheet, blank, grips)
+    and every stays: List<Bool> {
+      if holds_together(stays, sheet, blank, grips) {
+        every cell in 0..stays.size { stays[cell] or not sheet.is_metal(cell) }
+      }
+    }
+}
+
+// Whether these cells of a blank could stay while the rest fell, if it had the sheet's cuts.
+spec fn holds_together(stays: [Bool], sheet: Sheet, blank: Sheet, grips: [Vector]) -> Bool {
+  stays.size == blank.cell_count()
+    and every cell in 0..stays.size { stays[cell] or not is_gripped(blank, cell, grips) }
+    and every seam: Seam {
+      if blank.conducts(seam) and not sheet.cuts.has(seam) {
+        stays[seam.cell] == stays[seam.neighbor(blank.columns)]
+      }
+    }
+}
+
 // What's left of a blank once these seams have been sawn, whichever they are.
 pub fn sawn_from(blank: Sheet, grips: [Vector], seams: [Seam]) -> Sheet {
+  claim could_be_left(result, blank, grips)
+  claim every seam in seams { not result.conducts(seam) }
+
   var sheet = blank
-  for seam in seams { sheet.cut(seam) }
+  for done, seam in seams {
+    invariant sheet.columns == blank.columns and sheet.metal == blank.metal
+    invariant every other: Seam {
+      sheet.cuts.has(other)
+        == (blank.cuts.has(other) or (blank.conducts(other) and seams[..done].has(other)))
+    }
+
+    sheet.cut(seam)
+  }
+
+  spec cut = sheet
+  prove every stays: List<Bool> {
+    holds_together(stays, cut, blank, grips) == could_stay(stays, cut, grips)
+  }
 
   _ = drop_loose_metal(edit sheet, grips)
   sheet
