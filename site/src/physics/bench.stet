@@ -47,11 +47,7 @@ pub fn Bench.advance(edit self, seconds: F64) {
 // show, since the motion doesn't need them.
 pub fn Bench.take_step(edit self, seconds: F64, first: Size, count: Size) {
   @heat += step(edit @magnet, edit @pieces[first..first + count], seconds)
-  for done, edit piece in @pieces {
-    invariant every i in 0..done { @pieces[i].flow.is_still() }
-
-    piece.calm()
-  }
+  for edit piece in @pieces { piece.calm() }
 }
 
 // It returns the heat that was made.

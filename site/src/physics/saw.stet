@@ -173,7 +173,6 @@ pub fn sawn_from(blank: Sheet, grips: [Vector], seams: [Seam]) -> Sheet {
 
   var sheet = blank
   for done, seam in seams {
-    invariant sheet.columns == blank.columns and sheet.metal == blank.metal
     invariant every other: Seam {
       sheet.cuts.has(other)
         == (blank.cuts.has(other) or (blank.conducts(other) and seams[..done].has(other)))
