@@ -21,20 +21,20 @@ The spec and the ticket don't settle these.
 - With **Hand**, drag anywhere to pull the magnet, and let go to drop or throw it. With **Saw**, drag a straight line, which snaps to level or upright if it's within about 8°. Whatever is sawn right off falls away. **Saw for me** makes a ready set of cuts, and **Undo** and **Mend** take cuts back.
 - Any piece can be copper, aluminum, brass, lead or stainless steel.
 - Time runs at half speed, or a tenth in slow motion. Freeze it and saw, and the loops reroute before your eyes.
-- Ten goals suggest things to try. The browser remembers those that you've met, but not your cuts.
+- Ten goals suggest things to try. The browser remembers those that you've met.
 - **How it works** explains the physics and lists the keys. The hand and the saw work from the keyboard too, and the saw's cursor can stop at every seam. A shortcut that's held down acts once.
 
 ## The notebook
 
 Each experiment has its own.
 
-- **A trial** is the 1.2 s after you launch by the orange button, its key or Saw for me. In Drop it ends when the time is taken, and there's no entry if the magnet leaves the strip's side first. Catching the magnet, launching again, or changing any metal or cut spoils it. Freeze and visiting another experiment pause it. Throws and the page's own launches aren't trials.
+- **A trial** is the 1.2 s after you launch by the orange button, its key or Saw for me. In Drop it ends when the time is taken, and there's no entry if the magnet leaves the strip's side first. Catching the magnet, launching again, or changing any metal or cut spoils it. Freeze and visiting another experiment pause it. Throws and the page's own launches aren't trials. A line under the picture says how the trial is going.
 - **An entry** has a number that's never reused, a picture of each piece, the metals, the centimeters sawn and a figure. That's the rope's furthest angle past straight down, the drop's time, the trolley's or the wheel's top speed, or each ring's widest swing. The same metals and cuts highlight their entry, and write no other.
 - Entries are listed newest first, by greatest figure (the middle ring's) or by least sawn. Figures are compared as they're shown, and ties go newest first.
 - **Put back** gives the pieces an entry's metals and cuts, as one step for Undo, and launches nothing. In Drop it changes one strip, which gets the next drop.
-- **Pin** draws an entry's speeds on the chart, and a fourth pin is refused. **Delete** is final. A notebook holds 40 entries, and then the oldest that isn't pinned makes room.
-- Entries and pins are saved in the browser, and shared by its tabs. If it won't save them, they last the visit, and the page says so.
-- **Copy link** gives an address of at most 2,000 characters. It opens the experiment with the entry's pieces, and launches past them once, which writes no entry and meets no goal. A link that can't be read opens the ordinary page, with a message.
+- **Pin** draws an entry's speeds on the chart, and a fourth pin is refused. **Delete** is final, and a double click deletes only one entry. A notebook holds 40 entries, and then the oldest that isn't pinned makes room.
+- Entries and pins are saved in the browser, and shared by its tabs. If it won't save them, they last the visit, and the page says so. A saved entry that's damaged is left out, and the rest are kept. If nothing can be read, the page says so, sets the text aside, and starts again from entry 1.
+- **Copy link** gives an address of at most 2,000 characters. It opens the experiment with the entry's pieces, and launches past them once, which writes no entry and meets no goal. The link stays in the address, so a reload opens it again. A link that can't be read opens the ordinary page, with a message.
 
 Three rules must always hold:
 
@@ -55,14 +55,19 @@ Each piece is a grid of 4 mm cells, and a cut runs along the seams between them.
 | Metal that moves past a still magnet carries current, and is braked. | Only that the check for rest doesn't hide it: each time the bench moves on, every piece in reach gets the currents that its equations give for the slip between it and the magnet. | That the slip is right on every mount, that it makes the currents that a moving magnet would, and that they brake the metal. |
 | The saw cuts the seams under your line. | On a sheet, it cuts one unbroken staircase between two corners of the grid, and nothing else. No corner of it is more than half a cell across and half a cell down from the straight line between those two. | That those two are the corners nearest to your line's ends, even on a piece that has moved or turned, and that the piece keeps the sheet as it was cut. |
 | Whatever is sawn right off falls away. | A cell of a sheet stays if uncut metal joins it to a cell that's gripped, and otherwise goes to the offcut. | Which cells a grip holds, and that this is done after each cut. |
-| A piece goes on moving when it's sawn. | Sawing, mending, undoing or changing a metal leaves the magnet and every piece where they were, and going as fast. | That the page does nothing more when you saw or change a metal. **Saw for me** does, since it launches afresh. |
-| The picture shows every cut, and no current in a cut or in the air. | | On the page's pieces and on generated shapes, with generated cuts and holes, the outline takes in the middle of every cell of metal and of no cell of air, and hides no cut. The canvas's pixels are read in and beside level, upright and slanting cuts, a hole of one cell and a ring, and where the glow ends, at the line of 2 A. |
+| A piece goes on moving when it's sawn. | Sawing, mending, undoing, putting back or changing a metal leaves the magnet and every piece where they were, and going as fast. | That the page does nothing more when you saw, change a metal or put an entry back. **Saw for me** does, since it launches afresh. |
+| The picture shows every cut, and no current in a cut or in the air. | | On the page's pieces and on generated shapes, with generated cuts and holes, the outline takes in the middle of every cell of metal and of no cell of air, and hides no cut. Unsawn rims are within 0.2 mm of round. The canvas's pixels are read in and beside level, upright and slanting cuts, a hole of one cell and a ring, and where the glow ends, at the line of 2 A. |
+| The same metals and cuts give the same figure. | A trial stops running if sawing, mending, undoing, putting back or a new metal changes any piece. | The rule itself. A launch is worked out in steps of 2 ms, whatever the frames are. Tests compare its figures exactly at several frame rates, in slow motion, and after Freeze, Put back, a reload and a link. They also check the figures' sizes, and that catching the magnet spoils a trial. |
+| A link or a saved entry gives only pieces that sawing could have left. | Whatever cuts it lists, each piece that it gives the bench is the experiment's own blank, with cuts only in its metal, and with just the cells that uncut metal still joins to a grip. The other pieces stay as they were. The first row covers their currents. A link's code reads back as the metals and cuts that were written. | That those are the cuts that you made, that a damaged link is refused, that a link is short enough, and that the page puts nothing on the bench in any other way. |
+| No entry is lost or changed, except by Delete or to make room. | Writing an entry keeps every other as it was, except the oldest unpinned one in a notebook of 40. Delete takes only its own, and pinning and listing lose none. A notebook never has more than 40 entries or three pins, or uses a number twice. A trial writes an entry just when no like one is there. | Which trials are alike, the order of the list, and all of saving: a reload, a full or damaged store, and two tabs. |
 
 Each proof is about calls that return, and none rules out a panic. That every current is a finite number is checked as the page runs.
 
 The proofs would be just as true of a page that had no current at all, so the tests check that the currents are the right ones. On generated scraps, the currents and the force match a plain model that knows only voltages. A wide plate brakes within 2% of the textbook formula. Braking never adds energy, momentum passes between the magnet and the trolley, and one more cut never brakes harder.
 
-The rest of the motion, the timing, the goals and all that's drawn are only tested. So is what Undo and Mend bring back, which is compared with a plain list of changes in random play. The page tests read back the meters, the chart, the captions and some of the canvas's pixels. The sound is run by a test, but nobody has listened to it.
+The rest of the motion, the timing, the goals and all that's drawn are only tested. So is what Undo and Mend bring back, which is compared with a plain list of changes in random play. The page tests read back the meters, the chart, the captions, the notebook and some of the canvases' pixels. The sound is run by a test, but nobody has listened to it. If the browser won't copy a link, a dialog shows it, which was tried only by hand.
+
+A browser has no lock on its storage, so if two tabs save within a few milliseconds of each other, one change can be lost.
 
 ## What the owner has settled
 
@@ -78,7 +83,8 @@ The rest of the motion, the timing, the goals and all that's drawn are only test
 - **The magnet is a dipole** that passes 24 mm in front of the metal, so nothing collides. Only forces in the plane of the picture count. A piece feels nothing if the magnet is more than 72 mm outside the rectangle that it was cut from.
 - **A cut has no width,** and a slanting one is a staircase, which is measured along its steps.
 - **A sawn edge is drawn where the saw went,** steps and all, so that even a hole of one cell shows. The rims of the rings and the wheel, and the wheel's holes, are drawn as true circles, though the current keeps to the cells. Other edges that the saw hasn't touched are smoothed, but only so far that a cut to a painted edge still reaches the true one. The faintest line of current can dip under a smoothed edge. A bolt or the magnet may cover a cut.
+- **Saved cuts and links name seams of the pieces' grids.** So changing a piece's size or shape would change what they mean.
 - **A drop is timed** from the top of a strip to its bottom, unless the magnet is caught or the strip is changed on the way. Changing a strip clears its time. A drop by hand is timed too, so a throw or a drop down an edge can give a time that doesn't compare with the others.
 - **A goal has to be met in the way that its lesson says.** A swing by hand can ring the bell for the slots' goal, but not if it's thrown at over 50 cm/s. The magnet has to be pushing the wheel on while it turns at 120 rpm.
 
-The page uses Stet's look, icons, tabs, dialog, toasts, tooltips, shortcuts and extra/undo. It leaves out extra/data_table, since the list of pieces is a form of at most four rows, and extra/zoomable, since a drag on the picture already pulls or saws.
+The page uses Stet's look, icons, tabs, dialog, toasts, tooltips, shortcuts and extra/undo. It leaves out extra/data_table, since the list of pieces is a form of at most four rows, and the notebook is a column of cards with three fixed orders and no columns to sort by. It leaves out extra/zoomable too, since a drag on the picture already pulls or saws.
