@@ -137,11 +137,6 @@ fn toggle_pin(number: Int) {
   }
 }
 
-// The second half of a double click lands on the entry that has taken this one's place.
-fn delete(number: Int, click: PointerEvent) {
-  if click.click_count <= 1 { notes.delete(lab.experiment, number) }
-}
-
 view Actions(number: Int, design: Design) {
   live pin = @open_notebook.pins.find(number)
 
@@ -168,7 +163,11 @@ view Actions(number: Int, design: Design) {
     >
       <Icon name={icons.link}/>"Copy link"
     </button>
-    <button class="ghost small" aria-label="Delete entry {number}" on.click={delete(number, event)}>
+    <button
+      class="ghost small"
+      aria-label="Delete entry {number}"
+      on.click={notes.delete(lab.experiment, number)}
+    >
       <Icon name={icons.trash}/>"Delete"
     </button>
   </div>
