@@ -10,19 +10,19 @@ It's written in Stet, whose pages are experimental. It has been tried only in Ch
 
 ## Open questions
 
-The spec and the ticket don't settle these.
+The spec and the ticket don't settle this.
 
-- **Do cuts that fell away with an offcut make a trial new?** Today they don't. Two strokes can saw different lengths in one order and in the other, if one of them drops metal that the other crosses, and the order isn't meant to matter. So an entry stands for the shape that's left, and keeps the centimeters of its first trial, even if the shape is later made with less sawing.
-- **Should a launched drop feel the next strip?** Today it doesn't until its time is taken, since an entry holds one strip and must always give the same time. It only matters if slanting cuts steer the magnet more than 8 mm aside. The next strip may then glow without braking it.
+- **Should solder bring back metal that has fallen away?** Today it doesn't. A cut that has lost the metal on either side is an edge, with nothing to solder it to, so it stays and still counts as sawn. Closing it and leaving the metal off would make a piece that no sawing could leave, and whose entry would put back a different shape. Undo and Mend bring an offcut back.
 
 ## Using it
 
 - There are five experiments: a pendulum, four strips to drop past, a sheet on a trolley, hanging rings and a wheel. The orange button launches the magnet. Until you do something, the page plays by itself.
 - With **Hand**, drag anywhere to pull the magnet, and let go to drop or throw it. With **Saw**, drag a straight line, which snaps to level or upright if it's within about 8°. Whatever is sawn right off falls away. **Saw for me** makes a ready set of cuts, and **Undo** and **Mend** take cuts back.
+- With **Solder**, drag a line as you would with the saw, or just click. Each 4 mm step of a cut closes if its middle is within 5 mm, and a band shows that reach while you drag. A closed step is as if it had never been sawn. The left ring's gap and the wheel's holes aren't cuts, and stay open. A stroke is one step for Undo, unless it closes nothing, and then it changes nothing at all.
 - Any piece can be copper, aluminum, brass, lead or stainless steel.
 - Time runs at half speed, or a tenth in slow motion. Freeze it and saw, and the loops reroute before your eyes.
 - Ten goals suggest things to try. The browser remembers those that you've met.
-- **How it works** explains the physics and lists the keys. The hand and the saw work from the keyboard too, and the saw's cursor can stop at every seam. A shortcut that's held down acts once.
+- **How it works** explains the physics and lists the keys. All three tools work from the keyboard too, and the cursor of the saw or the solder can stop at every seam. A shortcut that's held down acts once.
 
 ## The notebook
 
@@ -36,11 +36,13 @@ Each experiment has its own.
 - Entries and pins are saved in the browser, and shared by its tabs. If it won't save them, they last the visit, and the page says so. A saved entry that's damaged is left out, and the rest are kept. If nothing can be read, the page says so, sets the text aside, and starts again from entry 1.
 - **Copy link** gives an address of at most 2,000 characters. It opens the experiment with the entry's pieces, and launches past them once, which writes no entry and meets no goal. The link stays in the address, so a reload opens it again. A link that can't be read opens the ordinary page, with a message.
 
-Three rules must always hold:
+## What must always hold
 
 1. The same metals and cuts always give exactly the same figure.
 2. Whatever a link or a saved entry holds, the bench only gets pieces that sawing could have left, and no current crosses their cuts.
 3. No entry is lost or changed, except by Delete or to make room.
+4. Solder makes no cut, and closes none that's more than 5 mm from its line.
+5. Current never crosses a cut that's still open, however near the solder came.
 
 ## The rules, and how they're checked
 
@@ -77,6 +79,8 @@ A browser has no lock on its storage, so if two tabs save within a few milliseco
 - **The glow starts when the magnet comes within reach,** so a ring jumps from nothing to about 4 A.
 - **"At rest" means at rest beside the metal.** A ring that swings past a still magnet does carry current, as a real one would. It's the ring's motion that starts it.
 - **Currents settle at once.** Their own magnetic field is left out, which is fair at a meter or two a second, and overstates the braking of a very hard throw.
+- **Cuts that fell away with an offcut don't make a trial new.** An entry stands for the shape that's left, and keeps the centimeters of its first trial, even if the shape is later made with less sawing.
+- **A launched drop doesn't feel the next strip** until its time is taken. If slanting cuts steer the magnet more than 8 mm aside, the next strip may glow without braking it.
 
 ## What I decided
 
