@@ -44,7 +44,7 @@ fn Wiring.of(sheet: Sheet, found: Loops) -> Wiring {
 
 fn Wire.across(seam: Seam, sheet: Sheet, found: Loops) -> Wire {
   (start, end) = (seam.start(sheet.columns), seam.end())
-  middle = (sheet.place_of(start) + sheet.place_of(end)) / 2.0
+  middle = sheet.middle_of_seam(seam)
   resistor = Resistor { forward: u16(found.at_corner[end]), backward: u16(found.at_corner[start]) }
   Wire { resistor, x: middle.x, y: middle.y, runs_down: seam.side == :top }
 }

@@ -71,10 +71,12 @@ pub fn Sheet.center(self) -> Int { @rows() / 2 * @columns + @columns / 2 }
 
 pub fn Sheet.is_metal(self, cell: Int) -> Bool { 0 <= cell < @metal.size and @metal[cell] }
 
-// Whether the seam has metal on both sides, and hasn't been cut.
-pub fn Sheet.conducts(self, seam: Seam) -> Bool {
-  @is_metal(seam.cell) and @is_metal(seam.neighbor(@columns)) and not @cuts.has(seam)
+// Whether the seam has metal on both sides. A cut that has lost either has become an edge.
+pub fn Sheet.is_in_metal(self, seam: Seam) -> Bool {
+  @is_metal(seam.cell) and @is_metal(seam.neighbor(@columns))
 }
+
+pub fn Sheet.conducts(self, seam: Seam) -> Bool { @is_in_metal(seam) and not @cuts.has(seam) }
 
 pub fn Sheet.seams(self) -> List<Seam> {
   claim every seam: Seam { result.has(seam) == (seam.cell < @cell_count()) }
@@ -112,6 +114,10 @@ pub fn Sheet.distance_to(self, place: Vector) -> F64 {
 
 pub fn Sheet.middle_of(self, cell: Int) -> Vector { @place_of(cell) + cell_size / 2.0 }
 
+pub fn Sheet.middle_of_seam(self, seam: Seam) -> Vector {
+  (@place_of(seam.start(@columns)) + @place_of(seam.end())) / 2.0
+}
+
 // Cutting a seam stops it from conducting, and leaves the others as they were.
 pub fn Sheet.cut(edit self, seam: Seam) {
   claim every other: Seam {
@@ -119,6 +125,11 @@ pub fn Sheet.cut(edit self, seam: Seam) {
   }
 
   if @conducts(seam) { @cuts.add(seam) }
+}
+
+// Closes a cut, unless it has become an edge, where there's nothing left to join.
+pub fn Sheet.close(edit self, seam: Seam) {
+  if @is_in_metal(seam) { @cuts.swap_remove(seam) }
 }
 
 // Takes out the metal that isn't kept, and returns it as a sheet of its own.

@@ -77,8 +77,7 @@ fn draw_wear(pen: Pen, sheet: Sheet, finish: Finish, seed: Int) {
 fn trace_cuts(pen: Pen, sheet: Sheet) {
   pen.begin_path()
   for seam in sheet.cuts {
-    // A cut that has lost the metal on one side has become an edge.
-    if not (sheet.is_metal(seam.cell) and sheet.is_metal(seam.neighbor(sheet.columns))) { continue }
+    if not sheet.is_in_metal(seam) { continue }
     (start, end) = (sheet.place_of(seam.start(sheet.columns)), sheet.place_of(seam.end()))
     pen.move_to(start.x, start.y)
     pen.line_to(end.x, end.y)
