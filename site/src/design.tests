@@ -29,6 +29,13 @@ fn lines_of(strokes: Strokes) -> List<Line> {
   )
 }
 
+// The bench's pieces, as their designs would put them back.
+fn stocks_by_design(station: Station) -> List<Stock> {
+  starts = experiments.starts(station.experiment).size
+  designs = List.filled_by(starts, start => design_of(station, start: start))
+  designs.flat_map(design => design.stocks())
+}
+
 test "a design gives back exactly the pieces that were sawn, offcuts and all" (
   experiment: Experiment,
   strokes: Strokes,
@@ -38,11 +45,21 @@ test "a design gives back exactly the pieces that were sawn, offcuts and all" (
   station.set_metal(0, metal)
   for stroke in lines_of(strokes) { _ = station.saw([stroke]) }
 
-  starts = experiments.starts(experiment).size
-  expect List
-      .filled_by(starts, start => design_of(station, start: start))
-      .flat_map(design => design.stocks())
-    == station.bench.stocks()
+  expect stocks_by_design(station) == station.bench.stocks()
+}
+
+test "a design gives back exactly the pieces that were soldered, even along an offcut's edge" (
+  experiment: Experiment,
+  strokes: Strokes,
+  soldered: Strokes,
+) {
+  set_time_limit(120s)
+  var station = Station(experiment)
+  _ = station.saw(lines_of(strokes))
+  for stroke in lines_of(soldered) { station.solder(stroke) }
+
+  if lines_of(strokes).first() is some(cut) { station.solder(cut) }
+  expect stocks_by_design(station) == station.bench.stocks()
 }
 
 test "the same strokes make like designs in either order" (strokes: Strokes) {

@@ -47,6 +47,16 @@ test "two cuts along the magnet's path are sparing, and chopping the top off isn
   expect by_launching(edit station) == [Goal.saw_slots]
 }
 
+test "a cut that's soldered shut no longer counts against sawing sparingly" {
+  var station = Station(:swing)
+  spare = line(232.0, 150.0, 232.0, 200.0)
+  _ = station.saw([line(150.0, 240.0, 288.0, 240.0), line(150.0, 256.0, 288.0, 256.0)])
+  _ = station.saw([spare, line(244.0, 150.0, 244.0, 200.0)])
+  expect by_launching(edit station) == [Goal.saw_slots]
+  station.solder(spare)
+  expect by_launching(edit station) == [Goal.saw_slots, Goal.saw_sparingly]
+}
+
 test "the bell doesn't count if the metal is swapped on the way, or the magnet is carried to it" {
   var station = Station(:swing)
   station.set_metal(0, :lead)

@@ -154,6 +154,14 @@ pub fn Station.saw(edit self, lines: [Line]) -> List<Sheet> {
   offcuts
 }
 
+// Solders every piece that's under the line, as one step.
+pub fn Station.solder(edit self, line: Line) {
+  claim @bench.moves_like(old @bench)
+  claim @spoils_if_changed(old self)
+
+  @restock(@bench.pieces.map(piece => piece.soldered(line)))
+}
+
 pub fn Station.set_metal(edit self, piece: Size, metal: Metal) {
   claim @bench.moves_like(old @bench)
   claim @spoils_if_changed(old self)

@@ -1,6 +1,8 @@
 import ./goals
+import ./physics/piece { Piece }
 import ./physics/plane { vector }
 import ./physics/saw
+import ./physics/sheet { Seam }
 
 fn slot_at(x: F64) -> Line { Line { from: vector(x, 0.0), to: vector(x, 264.0) } }
 
@@ -133,6 +135,7 @@ fn place_at(x: Spot, y: Spot) -> Vector { vector(13.0 * F64(x), 9.0 * F64(y)) }
 
 type Move =
   | saw(Spot, Spot, Spot, Spot)
+  | solder(Spot, Spot, Spot, Spot)
   | set_metal(u8, Metal)
   | mend
   | undo
@@ -141,6 +144,20 @@ type Move =
   | let_go
 
 type Moves = List<Move> where it.size <= 10
+
+fn distance_from(line: Line, place: Vector) -> F64 {
+  span = line.to - line.from
+  share = if line.to == line.from { 0.0 } else { (place - line.from).dot(span) / span.dot(span) }
+  (line.from.mix(line.to, share.clamp(0.0, 1.0)) - place).length()
+}
+
+// It measures in the picture, and allows for its own rounding.
+fn is_under_solder(piece: Piece, seam: Seam, line: Line) -> Bool {
+  sheet = piece.circuit.sheet
+  cells = [Int(seam.cell), seam.neighbor(sheet.columns)]
+  middle = piece.pose().to_world(sheet.middle_of(cells[0]).mix(sheet.middle_of(cells[1]), 0.5))
+  cells.all(cell => sheet.is_metal(cell)) and distance_from(line, middle) <= 5.0 + 1e-9
+}
 
 // It keeps every set of stocks that the bench has had, with the present one last.
 fn play(edit station: Station, edit model: List<List<Stock>>, move: Move) {
@@ -155,6 +172,16 @@ fn play(edit station: Station, edit model: List<List<Stock>>, move: Move) {
       }
 
       _ = station.saw([Line { from, to }])
+    }
+    :solder(x1, y1, x2, y2) => {
+      line = Line { from: place_at(x1, y1), to: place_at(x2, y2) }
+      for i, piece in station.bench.pieces {
+        // The piece is sawn afresh, with only the cuts that the solder missed.
+        left = stocks[i].sheet.cuts.keys().filter(seam => not is_under_solder(piece, seam, line))
+        stocks[i].sheet = saw.sawn_from(model[0][i].sheet, piece.setup.grips, left)
+      }
+
+      station.solder(line)
     }
     :set_metal(number, metal) => {
       stocks[number % stocks.size].metal = metal
@@ -190,5 +217,39 @@ test "however it's played, each piece is what the changes that stand have made i
     expect station.can_undo() == (model.size > 1)
     station.advance(0.03)
     expect station.bench.heat >= 0.0 and station.bench.force().length() < 1000.0
+  }
+}
+
+test "a stroke of solder closes cuts in every piece under it, and is one step" {
+  var station = Station(:drop)
+  _ = station.saw([slot_at(74.0), slot_at(198.0), slot_at(446.0)])
+  before = station.bench.stocks()
+  station.solder(Line { from: vector(0.0, 200.0), to: vector(400.0, 200.0) })
+  expect station.bench.stocks().map(stock => stock.sheet.sawn_length())
+    == [192.0, 192.0, 0.0, 200.0]
+  station.undo()
+  expect station.bench.stocks() == before
+}
+
+test "the left ring's gap and the wheel's holes stay open, and leave nothing to undo" {
+  (experiment, from, to) = each(
+    (Experiment.rings, vector(100.0, 246.0), vector(140.0, 246.0)),
+    (Experiment.wheel, vector(200.0, 196.0), vector(320.0, 196.0)),
+  )
+  var station = Station(experiment)
+  station.solder(Line { from, to })
+  expect station.bench.stocks() == Station(experiment).bench.stocks() and not station.can_undo()
+}
+
+test "solder takes back any cut that dropped nothing, wherever the pieces have got to" (
+  experiment: Experiment,
+  ends: (Spot, Spot, Spot, Spot),
+) {
+  var station = after_launch(Station(experiment), 0.4)
+  line = Line { from: place_at(ends.0, ends.1), to: place_at(ends.2, ends.3) }
+  offcuts = station.saw([line])
+  station.solder(line)
+  for i, stock in station.bench.stocks() {
+    expect (stock.sheet == station.blanks[i]) == offcuts[i].metal_cells().is_empty()
   }
 }

@@ -7,6 +7,7 @@ import ./mount { Mount, Pose, friction, own_inertia }
 import ./plane { Motion, Vector, gravity, turned, vector, zero }
 import ./saw { Line }
 import ./sheet { Seam, Sheet }
+import ./solder
 
 // How a piece is set up. The mount holds it at its `grips`, which are places on the sheet.
 pub data Setup { name: Text, home: Vector, mount: Mount, grips: List<Vector> }
@@ -75,6 +76,11 @@ pub fn Piece.restock(edit self, stock: Stock) {
   self = Piece { ..Piece(@setup, stock), travel: @travel, speed: @speed }
 }
 
+// Where a line in the world lies on the sheet, as the piece is now.
+fn Piece.on_sheet(self, line: Line) -> Line {
+  Line { from: @pose().to_sheet(line.from), to: @pose().to_sheet(line.to) }
+}
+
 // Saws along lines in the world, and returns the part of the sheet that falls off.
 pub fn Piece.saw(edit self, lines: [Line]) -> Sheet {
   claim @moves_like(old self) and @metal == old @metal
@@ -85,14 +91,18 @@ pub fn Piece.saw(edit self, lines: [Line]) -> Sheet {
   }
 
   var stock = @stock()
-  for line in lines {
-    on_sheet = Line { from: @pose().to_sheet(line.from), to: @pose().to_sheet(line.to) }
-    saw.cut_along(edit stock.sheet, on_sheet)
-  }
+  for line in lines { saw.cut_along(edit stock.sheet, @on_sheet(line)) }
 
   offcut = saw.drop_loose_metal(edit stock.sheet, @setup.grips)
   if stock != @stock() { @restock(stock) }
   offcut
+}
+
+// What the piece would be made of once it had been soldered along a line in the world.
+pub fn Piece.soldered(self, line: Line) -> Stock {
+  var stock = @stock()
+  solder.close_along(edit stock.sheet, @on_sheet(line))
+  stock
 }
 
 pub fn Piece.send_home(edit self) {
