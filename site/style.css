@@ -58,7 +58,7 @@ aside { gap: 1rem }
 .stage canvas { position: absolute; inset: 0; width: 100%; height: 100%; border-radius: inherit }
 #bench { touch-action: none; cursor: grab }
 #bench:active { cursor: grabbing }
-#bench.sawing { cursor: crosshair }
+#bench.marking { cursor: crosshair }
 
 /* These have room for their longest words, so that the tools under them never move. */
 .remarks { display: flex; align-items: center; gap: 0.75rem; height: 2.4em; margin-block: -0.6rem; font-size: 0.85rem; line-height: 1.15 }

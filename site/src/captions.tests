@@ -1,13 +1,11 @@
 import test_tabs { BrowserTab, css, wait }
 import ./experiments { Experiment }
-import ./helpers { color_at, drag, meters, open_lab, press_at, sawn }
+import ./helpers { captions, color_at, drag, meters, open_lab, press_at, sawn }
 import ./physics/bench { Bench }
 import ./physics/plane { vector }
 import ./station { Station }
 
 with test_tabs
-
-fn captions(tab: BrowserTab) -> List<Text> { tab.texts(css(".captions li")) }
 
 // With the drag of a strip's middle all the way, these would be 0.63, 0.41, 0.23 and 0.18 s. The
 // ends brake a little less.

@@ -16,6 +16,9 @@ pub view Tools() {
       <button aria-pressed={lab.tool == :saw} on.click={lab.choose_tool(:saw)}>
         <Icon name={icons.slice}/>"Saw"
       </button>
+      <button aria-pressed={lab.tool == :solder} on.click={lab.choose_tool(:solder)}>
+        <Icon name={icons.flame}/>"Solder"
+      </button>
     </div>
     <button on.click={lab.saw_ready_cuts()}><Icon name={icons.tally_4}/>"Saw for me"</button>
     <button class="ghost" disabled={not lab.station.can_undo()} on.click={lab.undo()}>

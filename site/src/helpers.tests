@@ -29,9 +29,20 @@ pub fn drag(tab: BrowserTab, from: (F64, F64), to: (F64, F64)) {
   tab.pointer_up()
 }
 
+pub fn captions(tab: BrowserTab) -> List<Text> { tab.texts(css(".captions li")) }
+
 pub fn color_at(tab: BrowserTab, x: F64, y: F64) -> TestColor {
   scale = pixels_a_millimeter(tab)
   tab.color_at(bench(), x * scale, y * scale)
+}
+
+// Any glow that was painted over a cut would change its color.
+pub const bare_cut = TestColor { r: 7, g: 16, b: 26, a: 255 }
+
+// Looks across the swing's eleven ready slots, and gives a bar for each that's open at that height.
+pub fn open_slots(tab: BrowserTab, y: F64) -> Text {
+  colors = List.filled_by(11, slot => color_at(tab, 172.0 + 12.0 * F64(slot), y))
+  colors.map(color => if color == bare_cut { "|" } else { " " }).join("")
 }
 
 // The speed, the strongest eddy, the drag and the heat.

@@ -5,13 +5,14 @@ import ./physics/magnet { room }
 import ./physics/plane { Vector, vector, zero }
 import ./physics/sheet { cell_size }
 
-pub type Action = launch | hand | saw | undo | freeze | slow | cancel
+pub type Action = launch | hand | saw | solder | undo | freeze | slow | cancel
 
 pub const commands: List<Command<Action>> = [
   Command { id: :launch, label: "Swing, drop or slide the magnet", keys: "g" },
   Command { id: :hand, label: "Use the hand", keys: "h" },
   Command { id: :saw, label: "Use the saw", keys: "s" },
-  Command { id: :cancel, label: "Give up a cut", keys: "escape" },
+  Command { id: :solder, label: "Use the solder", keys: "j" },
+  Command { id: :cancel, label: "Give up a line", keys: "escape" },
   Command { id: :undo, label: "Undo", keys: "mod+z" },
   Command { id: :freeze, label: "Freeze time", keys: "f" },
   Command { id: :slow, label: "Slow motion", keys: "m" },
@@ -29,6 +30,7 @@ pub fn run_shortcut(event: KeyEvent) {
     :launch => lab.launch()
     :hand => lab.choose_tool(:hand)
     :saw => lab.choose_tool(:saw)
+    :solder => lab.choose_tool(:solder)
     :cancel => lab.cancel()
     :undo => lab.undo()
     :freeze => lab.toggle_frozen()
@@ -53,11 +55,11 @@ pub fn steer(event: KeyEvent) {
   event.prevent_default()
 }
 
-// In millimeters. The saw has to be able to stop at every seam, and the hand to go fast.
+// In millimeters. A line has to be able to stop at every seam, and the hand to go fast.
 table stride(tool: Tool, has_shift: Bool) -> F64 {
-  _     | true  => 32.0
-  :hand | false => 8.0
-  :saw  | false => cell_size
+  _               | true  => 32.0
+  :hand           | false => 8.0
+  :saw or :solder | false => cell_size
 }
 
 table direction_of(key: Str) -> Vector? {

@@ -1,5 +1,5 @@
 import test_tabs { BrowserTab, css, role, wait }
-import ./helpers { bench, meters, open_lab, point, press_at, sawn }
+import ./helpers { bench, meters, open_lab, open_slots, point, press_at, sawn }
 import ./physics/sheet { cell_size }
 
 with test_tabs
@@ -100,6 +100,29 @@ fn open_saw_by_keys() -> BrowserTab {
   tab.press("s")
   tab.focus(bench())
   tab
+}
+
+test "the keys can give up a line of solder, or close one slot with it" {
+  set_time_limit(120s)
+  tab = open_lab()
+  tab.click("Saw for me")
+  tab.press("f")
+  tab.press("j")
+  tab.focus(bench())
+
+  // The cursor starts at the magnet, at (28.7, 76.2), and goes to the top of the middle slot.
+  press_times(tab, "shift+right", 6)
+  press_times(tab, "right", 3)
+  press_times(tab, "shift+down", 2)
+  tab.press("space")
+  press_times(tab, "shift+down", 6)
+  tab.press("escape")
+  expect sawn(tab) == ["151.6 cm sawn"]
+  tab.press("space")
+  press_times(tab, "shift+up", 6)
+  tab.press("space")
+  wait(1s)
+  expect sawn(tab) == ["137.6 cm sawn"] and open_slots(tab, 200.0) == "||||| |||||"
 }
 
 test "the keys can saw a single seam, as a pointer can" {

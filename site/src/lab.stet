@@ -13,7 +13,7 @@ import ./station { Station }
 const usual_pace = 0.5
 const slow_pace = 0.1
 
-pub type Tool = hand | saw
+pub type Tool = hand | saw | solder
 
 pub var station = launched(:swing)
 
@@ -24,7 +24,7 @@ pub live experiment = @station.experiment
 var shelf = Map<Experiment, Station>()
 pub var tool = Tool.hand
 
-// The line that's being marked out for the saw.
+// The line that's being marked out for the saw or the solder.
 pub var marked: Line? = none
 pub live is_in_gesture = @station.is_held() or @marked is not none
 
@@ -87,7 +87,7 @@ pub fn press(place: Vector) {
       @is_frozen = false
       @station.pull_toward(place)
     }
-    :saw => @marked = Line { from: place, to: place }
+    :saw | :solder => @marked = Line { from: place, to: place }
   }
 }
 
@@ -97,7 +97,10 @@ pub fn move(place: Vector) {
 }
 
 pub fn release() {
-  if @marked is some(line) { saw_along([line]) }
+  if @marked is some(line) {
+    if @tool == :solder { @station.solder(line) } else { saw_along([line]) }
+  }
+
   cancel()
 }
 

@@ -31,6 +31,19 @@ test "swings give the ticket's angles, to within a degree" {
   }
 }
 
+test "ready cuts that are partly soldered give the ticket's angles, to within a degree" {
+  (experiment, from, to, degrees) = each(
+    (Experiment.swing, vector(232.0, 150.0), vector(232.0, 310.0), 54.9),
+    (Experiment.swing, vector(150.0, 252.0), vector(320.0, 252.0), 44.5),
+    (Experiment.rings, vector(260.0, 284.0), vector(260.0, 284.0), 25.6),
+  )
+  var station = Station(experiment)
+  _ = station.saw(experiments.ready_cuts(experiment))
+  station.solder(Line { from, to })
+  reading = run_trial(edit station)
+  expect (F64(reading.figures[reading.main_piece()]) / 10.0).is_near(degrees, 1.0)
+}
+
 test "the trolley and the wheel give the ticket's speeds, to within 3%" {
   found = figures_of(:slide)
     + figures_of(:slide, lines: experiments.ready_cuts(:slide))

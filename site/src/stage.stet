@@ -19,7 +19,7 @@ pub view Stage() {
     <canvas aria-hidden="true" on.mount={await keep_scenery_painted(element)}></canvas>
     <canvas
       id="bench"
-      class.sawing={lab.tool == :saw}
+      class.marking={lab.tool != :hand}
       tabindex="0"
       role="application"
       aria-label="The magnet and the metal. The arrow keys move a cursor, and Space presses or lets go."

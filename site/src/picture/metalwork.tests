@@ -1,11 +1,9 @@
 import test_tabs { TestColor, wait }
-import ../helpers { color_at, drag, freeze_a_drop, open_lab }
+import ../helpers { bare_cut, color_at, drag, freeze_a_drop, open_lab }
 import ../station { Station }
 
 with test_tabs
 
-// Any glow that was painted over a cut would change its color.
-const bare_cut = TestColor { r: 7, g: 16, b: 26, a: 255 }
 const nothing = TestColor {}
 
 // Copper that has no current is never this blue, or this bright.
