@@ -83,7 +83,10 @@ fn draw(pen: Pen) {
   scene.draw(pen, lab.station, lab.clock)
   for mess in lab.debris { sawing.draw_debris(pen, mess) }
 
-  if lab.marked is some(line) { sawing.draw_mark(pen, line) }
+  if lab.marked is some(line) {
+    if lab.tool == :solder { sawing.draw_reach(pen, line) } else { sawing.draw_mark(pen, line) }
+  }
+
   if keys.cursor is some(place) { scene.draw_cursor(pen, place) }
 }
 

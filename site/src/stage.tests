@@ -1,5 +1,7 @@
 import test_tabs { BrowserTab, css, open_blank_tab, wait }
-import ./helpers { bench, drag, meters, open_lab, pixels_a_millimeter, point, press_at, sawn }
+import ./helpers {
+  bench, color_at, drag, meters, open_lab, pixels_a_millimeter, point, press_at, sawn,
+}
 
 with test_tabs
 
@@ -72,6 +74,29 @@ test "a finger saws, and a second finger doesn't bend or end its cut" {
   expect sawn(tab) == ["Not sawn"]
   tab.finger_up()
   expect sawn(tab) == ["6.0 cm sawn"]
+}
+
+// Nothing else is drawn in this part of the sky.
+test "a band shows the solder's reach round its point and its snapped line, until it's given up" {
+  tab = open_lab()
+  for button in ["Freeze", "Solder"] { tab.click(button) }
+
+  press_at(tab, 300.0, 80.0)
+  wait(50ms)
+  expect color_at(tab, 304.0, 80.0).a > 0 and color_at(tab, 306.5, 80.0).a == 0
+  point(tab, 380.0, 88.0)
+  wait(50ms)
+  for (x, y) in [(296.0, 80.0), (384.0, 80.0), (370.0, 76.0), (370.0, 84.0)] {
+    expect color_at(tab, x, y).a > 0
+  }
+
+  for (x, y) in [(293.5, 80.0), (386.5, 80.0), (370.0, 73.5), (370.0, 86.5), (384.8, 84.8)] {
+    expect color_at(tab, x, y).a == 0
+  }
+
+  tab.press("escape")
+  wait(50ms)
+  expect color_at(tab, 370.0, 84.0).a == 0
 }
 
 test "a touch that the browser cancels cuts nothing, and the next one works" {
