@@ -83,7 +83,10 @@ aside { gap: 1rem }
 }
 .captions b { color: white; font-variant-numeric: tabular-nums }
 
-.tools { display: flex; flex-wrap: wrap; align-items: center; gap: 0.5rem }
+.tools { display: flex; flex-wrap: wrap; align-items: center; gap: 0.5rem 0.375rem }
+
+/* They're snug, so that the three tools fit beside the orange button on a small phone. */
+.tools button:not(.icon) { gap: 0.25rem; padding-inline: 0.45rem }
 
 .switches { display: flex; gap: 0.25rem; margin-left: auto }
 .tools [aria-pressed=true] { color: var(--copper) }
@@ -173,4 +176,8 @@ aside { gap: 1rem }
   .experiment { grid-template-columns: minmax(0, 1fr) }
   h1 { font-size: 1.35rem }
   .remarks { font-size: 0.75rem }
+}
+
+@media (max-width: 22rem) {
+  .tools button { font-size: 0.875rem }
 }

@@ -13,8 +13,8 @@ pub view Hint() {
       "Drag a line across the metal to saw it, then press “{lab.station.experiment.launch_label}”."
     (:saw, true) => "Time is frozen. Drag a line across the loops to saw through them."
     (:solder, _) if lab.marked is not none => "Let go to close the cuts in the band."
-    (:solder, false) => "Drag along a cut to solder it shut, or across it to make a bridge."
-    (:solder, true) => "Time is frozen. Solder a cut shut, and see the loops cross it."
+    (:solder, false) => "Drag along a cut to solder it shut, or across to bridge it."
+    (:solder, true) => "Time is frozen. Solder a cut, and see the loops join up."
   }
 
   <p class="hint" role="status">{@hint}</p>
@@ -49,7 +49,7 @@ view Explanation(on.close) {
     </p>
     <h3>"Solder"</h3>
     <p>
-      "Solder closes a cut, and leaves the metal as if it had never been sawn. It reaches 5 mm from the line that you drag, or from a click, so you can close a whole slot, shorten it or bridge it. It adds no metal: the left ring’s gap and the wheel’s holes stay open, and only Undo or Mend brings back what has fallen off."
+      "Solder closes a cut, and leaves the metal as if it had never been sawn. It reaches 5 mm from the line that you drag, or from a click, so you can close a whole slot, shorten it or bridge it. It adds no metal: the left ring’s gap and the wheel’s holes stay open, and what has fallen off stays off."
     </p>
     <h3>"The notebook"</h3>
     <p>

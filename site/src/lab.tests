@@ -1,13 +1,26 @@
 // The solder, as it's used on the page. The angles here are the page's own, and reading.tests
 // checks them against those that were asked for.
-import test_tabs { wait }
+import test_tabs { css, wait }
 import ./helpers {
   bare_cut, captions, color_at, drag, findings, headings, highlighted, meters, open_lab, open_slots,
-  sawn, trial_status, try_out,
+  press_at, sawn, trial_status, try_out,
 }
 import ./physics/plane { vector }
 
 with test_tabs
+
+test "the hint and How it works explain the solder" {
+  tab = open_lab()
+  tab.press("j")
+  expect tab.attribute("Solder", "aria-pressed") == "true"
+  expect tab.has_text(css(".hint"), "solder it shut")
+  press_at(tab, 300.0, 80.0)
+  expect tab.is_visible("Let go to close the cuts in the band.")
+  tab.pointer_up()
+  expect tab.is_disabled("Undo")
+  tab.click("How it works")
+  expect tab.has_text(css(".explanation"), "It reaches 5 mm") and tab.is_visible("Use the solder")
+}
 
 test "a slot is soldered shut and undone, and after Put back every slot is bridged" {
   set_time_limit(240s)

@@ -22,6 +22,23 @@ test "every experiment fits a phone" {
   }
 }
 
+test "the three tools fit beside the orange button, even on a small phone" {
+  tab = open_phone()
+  tab.resize(each(320, 360), 640)
+  (launch, tools) = (tab.bounding_box("Swing it"), tab.bounding_box(css(".tools")))
+  for name in ["Hand", "Saw", "Solder"] {
+    tool = tab.bounding_box(name)
+    expect tool.y < launch.y + launch.height and tool.x + tool.width <= tools.x + tools.width
+    expect tool.width >= 44.0
+  }
+}
+
+test "the buttons under the picture take one row on a small laptop" {
+  tab = open_lab()
+  tab.resize(1280, 720)
+  expect tab.bounding_box(css(".tools")).height < 2.0 * tab.bounding_box("Swing it").height
+}
+
 test "a phone that's held sideways shows the whole picture, and a finger can scroll to the tools" {
   tab = open_phone()
   tab.resize(844, 390)
@@ -51,10 +68,11 @@ test "the whole picture is on the first screen, in a window of any shape" {
 }
 
 test "no hint covers any of the picture, or moves the tools" {
+  set_time_limit(120s)
   tab = if each(true, false) { open_phone() } else { open_lab() }
   tab.click("Rings")
   tools = tab.bounding_box(css(".tools"))
-  for control in ["Hand", "Freeze", "Saw", "Freeze"] {
+  for control in ["Hand", "Freeze", "Saw", "Freeze", "Solder", "Freeze"] {
     tab.click(control)
     hint = tab.bounding_box(css(".hint"))
     expect not hint.overlaps(tab.bounding_box(bench())) and not hint.overlaps(tools)
@@ -74,6 +92,24 @@ test "a finger saws, and a second finger doesn't bend or end its cut" {
   expect sawn(tab) == ["Not sawn"]
   tab.finger_up()
   expect sawn(tab) == ["6.0 cm sawn"]
+}
+
+test "a finger solders by a drag or a tap, and not if the browser cancels its touch" {
+  tab = open_phone()
+  scale = pixels_a_millimeter(tab)
+  for button in ["Saw for me", "Solder"] { tab.tap(button) }
+
+  for is_canceled in [true, false] {
+    expect sawn(tab) == ["151.6 cm sawn"]
+    tab.finger_down(bench(), 232.0 * scale, 150.0 * scale)
+    tab.finger_move(bench(), 244.0 * scale, 310.0 * scale)
+    if is_canceled { tab.cancel_touch() } else { tab.finger_up() }
+  }
+
+  expect sawn(tab) == ["137.6 cm sawn"]
+  tab.finger_down(bench(), 244.0 * scale, 252.0 * scale)
+  tab.finger_up()
+  expect sawn(tab) == ["136.8 cm sawn"]
 }
 
 // Nothing else is drawn in this part of the sky.
