@@ -158,6 +158,12 @@ pub fn Station.saw(edit self, lines: [Line]) -> List<Sheet> {
 pub fn Station.solder(edit self, line: Line) {
   claim @bench.moves_like(old @bench)
   claim @spoils_if_changed(old self)
+  claim every i, piece in (old @bench).pieces {
+    piece.is_soldered_in(@bench.pieces[i].stock(), line)
+  }
+
+  // A stroke that closes nothing spoils no trial, clears no time and leaves nothing to undo.
+  claim if @bench.stocks() == (old @bench).stocks() { identical(self, old self) }
 
   @restock(@bench.pieces.map(piece => piece.soldered(line)))
 }
@@ -218,6 +224,7 @@ pub fn Station.undo(edit self) {
 
 fn Station.restock(edit self, stocks: [Stock]) {
   claim @spoils_if_changed(old self)
+  claim if @bench.stocks() == (old @bench).stocks() { identical(self, old self) }
 
   before = @bench.stocks()
   @bench.restock(stocks)

@@ -102,6 +102,7 @@ pub fn Bench.restock(edit self, stocks: [Stock]) {
 
   claim @moves_like(old self)
   claim every i, piece in @pieces { piece.stock() == stocks[i] }
+  claim if old @stocks() == stocks { identical(self, old self) }
 
   for i, edit piece in @pieces {
     if piece.stock() != stocks[i] { piece.restock(stocks[i]) }

@@ -98,8 +98,15 @@ pub fn Piece.saw(edit self, lines: [Line]) -> Sheet {
   offcut
 }
 
+// Whether the stock is this piece's, soldered along a line in the world.
+pub spec fn Piece.is_soldered_in(self, stock: Stock, line: Line) -> Bool {
+  stock.metal == @metal and solder.is_soldered(stock.sheet, @circuit.sheet, @on_sheet(line))
+}
+
 // What the piece would be made of once it had been soldered along a line in the world.
 pub fn Piece.soldered(self, line: Line) -> Stock {
+  claim @is_soldered_in(result, line)
+
   var stock = @stock()
   solder.close_along(edit stock.sheet, @on_sheet(line))
   stock

@@ -168,6 +168,16 @@ test "sawing a piece that has turned cuts it where the line is now" {
   expect piece.travel == 1.5708
 }
 
+test "current crosses a bridge of solder, and no step of the slot on either side of it" {
+  var piece = plate_on(:clamp)
+  _ = piece.saw([Line { from: vector(100.0, 0.0), to: vector(100.0, 132.0) }])
+  slot = piece.circuit.sheet.cuts.keys()
+  piece.restock(piece.soldered(Line { from: vector(0.0, 80.0), to: vector(200.0, 80.0) }))
+  piece.stir(Motion { place: vector(90.0, 100.0), velocity: vector(1000.0, 0.0) })
+  crossed = slot.filter(seam => piece.flow.through(seam) != 0)
+  expect crossed.map(seam => piece.circuit.sheet.middle_of_seam(seam).y) == [-22.0, -18.0]
+}
+
 test "a piece feels the magnet until it's out of reach, by when the drag is next to nothing" {
   var piece = plate_on(:clamp)
   piece.stir(passing_center())
