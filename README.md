@@ -50,16 +50,17 @@ Each piece is a grid of 4 mm cells, and a cut runs along the seams between them.
 
 | Rule | Proved | Only tested |
 |-|-|-|
-| Current never crosses a cut. | No piece ever has current through a seam that's cut, or that has air on either side, even just after sawing. Sawing a piece never mends an earlier cut. | That the lines that are drawn follow the current and keep to the metal, on generated plates and rings with slanting cuts and holes. |
+| Current never crosses a cut. | No piece ever has current through a seam that's cut, or that has air on either side, even just after sawing or soldering. Sawing a piece never mends an earlier cut. | That the lines that are drawn follow the current and keep to the metal, on generated plates and rings with slanting cuts and holes. |
 | What flows into a cell equals what flows out. | It's exact for every cell. Currents are whole milliamps, and are kept in a form that can't leak. | |
 | Braking is worked out from the remaining shape. | A piece's equations are always those made from its present shape, and its weight is always the one worked out from that shape and its present metal. | That those equations, their answers and that weight are right, and that the braking and the motion use them rightly. |
 | A magnet at rest starts no new current. | While the magnet is at rest, no piece that's also at rest has any current, brakes it or makes heat. That holds because the code checks for rest before it solves, and it's only about a speed of exactly zero, as when a hand holds the magnet over clamped metal. | That current also fades to nothing as the magnet slows, or as it and the metal come to move together. A loose magnet, or a piece that has been set moving, mostly comes to rest in that way. |
 | Metal that moves past a still magnet carries current, and is braked. | Only that the check for rest doesn't hide it: each time the bench moves on, every piece in reach gets the currents that its equations give for the slip between it and the magnet. | That the slip is right on every mount, that it makes the currents that a moving magnet would, and that they brake the metal. |
 | The saw cuts the seams under your line. | On a sheet, it cuts one unbroken staircase between two corners of the grid, and nothing else. No corner of it is more than half a cell across and half a cell down from the straight line between those two. | That those two are the corners nearest to your line's ends, even on a piece that has moved or turned, and that the piece keeps the sheet as it was cut. |
+| Solder makes no cut, and closes only those within 5 mm. | A stroke leaves each piece the same metal and cells, and just the cuts that it had, less those that have metal on both sides and are measured as within 5 mm. A sheet that sawing could have left is still one afterward. A stroke that closes nothing spoils no trial, clears no time and leaves nothing to undo. | The measuring itself, even on a piece that has moved or turned, and that the line is the one you dragged. Also that a closed step looks and conducts as if it had never been sawn, and that the band shows the reach. |
 | Whatever is sawn right off falls away. | A cell of a sheet stays if uncut metal joins it to a cell that's gripped, and otherwise goes to the offcut. | Which cells a grip holds, and that this is done after each cut. |
-| A piece goes on moving when it's sawn. | Sawing, mending, undoing, putting back or changing a metal leaves the magnet and every piece where they were, and going as fast. | That the page does nothing more when you saw, change a metal or put an entry back. **Saw for me** does, since it launches afresh. |
+| A piece goes on moving when it's sawn. | Sawing, soldering, mending, undoing, putting back or changing a metal leaves the magnet and every piece where they were, and going as fast. | That the page does nothing more when you saw, solder, change a metal or put an entry back. **Saw for me** does, since it launches afresh. |
 | The picture shows every cut, and no current in a cut or in the air. | | On the page's pieces and on generated shapes, with generated cuts and holes, the outline takes in the middle of every cell of metal and of no cell of air, and hides no cut. Unsawn rims are within 0.2 mm of round. The canvas's pixels are read in and beside level, upright and slanting cuts, a hole of one cell and a ring, and where the glow ends, at the line of 2 A. |
-| The same metals and cuts give the same figure. | A trial stops running if sawing, mending, undoing, putting back or a new metal changes any piece. | The rule itself. A launch is worked out in steps of 2 ms, whatever the frames are. Tests compare its figures exactly at several frame rates, in slow motion, and after Freeze, Put back, a reload and a link. They also check the figures' sizes, and that catching the magnet spoils a trial. |
+| The same metals and cuts give the same figure. | A trial stops running if sawing, soldering, mending, undoing, putting back or a new metal changes any piece. | The rule itself. A launch is worked out in steps of 2 ms, whatever the frames are. Tests compare its figures exactly at several frame rates, in slow motion, and after Freeze, Put back, a reload and a link. They also check the figures' sizes, and that catching the magnet spoils a trial. |
 | A link or a saved entry gives only pieces that sawing could have left. | Whatever cuts it lists, each piece that it gives the bench is the experiment's own blank, with cuts only in its metal, and with just the cells that uncut metal still joins to a grip. The other pieces stay as they were. The first row covers their currents. A link's code reads back as the metals and cuts that were written. | That those are the cuts that you made, that a damaged link is refused, that a link is short enough, and that the page puts nothing on the bench in any other way. |
 | No entry is lost or changed, except by Delete or to make room. | Writing an entry keeps every other as it was, except the oldest unpinned one in a notebook of 40. Delete takes only its own, and pinning and listing lose none. A notebook never has more than 40 entries or three pins, or uses a number twice. A trial writes an entry just when no like one is there. | Which trials are alike, the order of the list, and all of saving: a reload, a full or damaged store, and two tabs. |
 
@@ -91,4 +92,4 @@ A browser has no lock on its storage, so if two tabs save within a few milliseco
 - **A drop is timed** from the top of a strip to its bottom, unless the magnet is caught or the strip is changed on the way. Changing a strip clears its time. A drop by hand is timed too, so a throw or a drop down an edge can give a time that doesn't compare with the others.
 - **A goal has to be met in the way that its lesson says.** A swing by hand can ring the bell for the slots' goal, but not if it's thrown at over 50 cm/s. The magnet has to be pushing the wheel on while it turns at 120 rpm.
 
-The page uses Stet's look, icons, tabs, dialog, toasts, tooltips, shortcuts and extra/undo. It leaves out extra/data_table, since the list of pieces is a form of at most four rows, and the notebook is a column of cards with three fixed orders and no columns to sort by. It leaves out extra/zoomable too, since a drag on the picture already pulls or saws.
+The page uses Stet's look, icons, tabs, dialog, toasts, tooltips, shortcuts and extra/undo. It leaves out extra/data_table, since the list of pieces is a form of at most four rows, and the notebook is a column of cards with three fixed orders and no columns to sort by. It leaves out extra/zoomable too, since a drag on the picture already pulls, saws or solders.
