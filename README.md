@@ -48,23 +48,25 @@ Each experiment has its own.
 
 Each piece is a grid of 4 mm cells, and a cut runs along the seams between them. At each step the page solves Kirchhoff's equations for the whole piece. That code is in site/src/physics, which has no vars or views.
 
+The proofs are about single jobs, such as braking one piece or writing one entry. That the page does each job when it should, with what you gave it, and does nothing else, is only tested.
+
 | Rule | Proved | Only tested |
 |-|-|-|
 | Current never crosses a cut. | No piece ever has current through a seam that's cut, or that has air on either side, even just after sawing or soldering. Sawing a piece never mends an earlier cut. | That the lines that are drawn follow the current and keep to the metal, on generated plates and rings with slanting cuts and holes. |
 | What flows into a cell equals what flows out. | It's exact for every cell. Currents are whole milliamps, and are kept in a form that can't leak. | |
 | Braking is worked out from the remaining shape. | A piece's equations are always those made from its present shape, and its weight is always the one worked out from that shape and its present metal. | That those equations, their answers and that weight are right, and that the braking and the motion use them rightly. |
-| A magnet at rest starts no new current. | While the magnet is at rest, no piece that's also at rest has any current, brakes it or makes heat. That holds because the code checks for rest before it solves, and it's only about a speed of exactly zero, as when a hand holds the magnet over clamped metal. | That current also fades to nothing as the magnet slows, or as it and the metal come to move together. A loose magnet, or a piece that has been set moving, mostly comes to rest in that way. |
-| Metal that moves past a still magnet carries current, and is braked. | Only that the check for rest doesn't hide it: each time the bench moves on, every piece in reach gets the currents that its equations give for the slip between it and the magnet. | That the slip is right on every mount, that it makes the currents that a moving magnet would, and that they brake the metal. |
-| The saw cuts the seams under your line. | On a sheet, it cuts one unbroken staircase between two corners of the grid, and nothing else. No corner of it is more than half a cell across and half a cell down from the straight line between those two. | That those two are the corners nearest to your line's ends, even on a piece that has moved or turned, and that the piece keeps the sheet as it was cut. |
-| Solder makes no cut, and closes only those within 5 mm. | A stroke leaves each piece the same metal and cells, and just the cuts that it had, less those that have metal on both sides and are measured as within 5 mm. A sheet that sawing could have left is still one afterward. A stroke that closes nothing spoils no trial, clears no time and leaves nothing to undo. | The measuring itself, even on a piece that has moved or turned, and that the line is the one you dragged. Also that a closed step looks and conducts as if it had never been sawn, and that the band shows the reach. |
-| Whatever is sawn right off falls away. | A cell of a sheet stays if uncut metal joins it to a cell that's gripped, and otherwise goes to the offcut. | Which cells a grip holds, and that this is done after each cut. |
-| A piece goes on moving when it's sawn. | Sawing, soldering, mending, undoing, putting back or changing a metal leaves the magnet and every piece where they were, and going as fast. | That the page does nothing more when you saw, solder, change a metal or put an entry back. **Saw for me** does, since it launches afresh. |
+| A magnet at rest starts no new current. | While the magnet and a piece are both at rest, that piece has no current, and its braking gives no push and no heat. Rest means a speed of exactly zero, as when a hand holds the magnet over clamped metal, and the code checks for it before it solves. | That current also fades to nothing as the magnet slows, or as it and the metal come to move together. A loose magnet, or a piece that has been set moving, mostly comes to rest in that way. |
+| Metal that moves past a still magnet carries current, and is braked. | A moving piece near the magnet isn't taken to be at rest. Its currents are worked out from how fast it's passing the magnet. | That its place and its speed past the magnet are measured rightly, that it gets the currents that a moving magnet would give it, and that they brake it. |
+| The saw cuts the seams under your line. | It cuts one unbroken staircase between two corners of the grid, and nothing else. The staircase strays at most 2 mm across and 2 mm down from the straight line between them. | That those are the corners nearest to your line's ends, even on a piece that has moved or turned, and that the piece then keeps those cuts. |
+| Solder makes no cut, and closes only those within 5 mm. | A stroke closes each step of a cut that's measured as within 5 mm, if it still has metal on both sides. It closes no other, makes no cut, and adds or takes away no metal. It never makes a shape that sawing couldn't. A stroke that closes nothing spoils no trial, clears no time and leaves nothing to undo. | The measuring itself, even on a piece that has moved or turned. Also that a closed step looks and conducts as if it had never been sawn, and that the band shows the reach. |
+| Whatever is sawn right off falls away. | Metal stays if uncut metal joins it to a grip, such as a bolt or a string, and otherwise falls. | Which cells a grip holds. |
+| A piece goes on moving when it's sawn. | Sawing, soldering, mending, undoing, putting back or changing a metal leaves the magnet and every piece where they were, and going as fast. **Saw for me** is different, since it also launches afresh. | |
 | The picture shows every cut, and no current in a cut or in the air. | | On the page's pieces and on generated shapes, with generated cuts and holes, the outline takes in the middle of every cell of metal and of no cell of air, and hides no cut. Unsawn rims are within 0.2 mm of round. The canvas's pixels are read in and beside level, upright and slanting cuts, a hole of one cell and a ring, and where the glow ends, at the line of 2 A. |
-| The same metals and cuts give the same figure. | A trial stops running if sawing, soldering, mending, undoing, putting back or a new metal changes any piece. | The rule itself. A launch is worked out in steps of 2 ms, whatever the frames are. Tests compare its figures exactly at several frame rates, in slow motion, and after Freeze, Put back, a reload and a link. They also check the figures' sizes, and that catching the magnet spoils a trial. |
-| A link or a saved entry gives only pieces that sawing could have left. | Whatever cuts it lists, each piece that it gives the bench is the experiment's own blank, with cuts only in its metal, and with just the cells that uncut metal still joins to a grip. The other pieces stay as they were. The first row covers their currents. A link's code reads back as the metals and cuts that were written. | That those are the cuts that you made, that a damaged link is refused, that a link is short enough, and that the page puts nothing on the bench in any other way. |
-| No entry is lost or changed, except by Delete or to make room. | Writing an entry keeps every other as it was, except the oldest unpinned one in a notebook of 40. Delete takes only its own, and pinning and listing lose none. A notebook never has more than 40 entries or three pins, or uses a number twice. A trial writes an entry just when no like one is there. | Which trials are alike, the order of the list, and all of saving: a reload, a full or damaged store, and two tabs. |
+| The same metals and cuts give the same figure. | Only that a trial stops if sawing, soldering, mending, undoing, putting back or a new metal changes any piece. | The rule itself. A launch is worked out in steps of 2 ms, whatever the frames are. Tests compare its figures exactly at several frame rates, in slow motion, and after Freeze, Put back, a reload and a link. They also check the figures' sizes, and that catching the magnet spoils a trial. |
+| A link or a saved entry gives only pieces that sawing could have left. | Whatever cuts it lists, it gives the experiment's own piece, with cuts only in its metal, less whatever they cut loose. The other pieces stay as they were. A link reads back as the same list of metals and cuts that went into it. | That your cuts are listed rightly, and are sawn again as listed. Also that a damaged link is refused, and that a link is short enough. |
+| No entry is lost or changed, except by Delete or to make room. | Writing an entry keeps every other as it was, except the oldest unpinned one in a notebook of 40. Delete takes only its own, and pinning and listing lose none. A notebook never has more than 40 entries or three pins, or uses a number twice. A result that reaches the notebook is written, unless it matches an entry that's there. | That every finished trial reaches the notebook, and no spoiled one does. Also what counts as a match, the order of the list, and all of saving: a reload, a full or damaged store, and two tabs. Saving can lose entries, if what's saved is damaged or two tabs save at once. |
 
-Each proof is about calls that return, and none rules out a panic. That every current is a finite number is checked as the page runs.
+No proof rules out the page stopping with an error. That every current is a finite number is checked as the page runs.
 
 The proofs would be just as true of a page that had no current at all, so the tests check that the currents are the right ones. On generated scraps, the currents and the force match a plain model that knows only voltages. A wide plate brakes within 2% of the textbook formula. Braking never adds energy, momentum passes between the magnet and the trolley, and one more cut never brakes harder.
 
