@@ -1,5 +1,8 @@
-import test_tabs { TestColor, css, wait }
-import ./helpers { bench, color_at, drag, freeze_a_drop, meters, open_lab, point, press_at, sawn }
+import test_tabs { BrowserTab, TestColor, css, wait }
+import ./helpers {
+  bench, color_at, drag, findings, freeze_a_drop, highlighted, meters, open_lab, point, press_at,
+  sawn, try_out,
+}
 
 with test_tabs
 
@@ -141,4 +144,38 @@ test "the slide has its bell, and the trolley is drawn where the magnet has drag
   expect color_at(tab, 170.0, 270.0).r > 60 and color_at(tab, 330.0, 270.0).r < 40
   wait(1200ms)
   expect color_at(tab, 170.0, 270.0).r < 40 and color_at(tab, 330.0, 270.0).r > 60
+}
+
+test "a slanting line that's sawn from its other end is the same trial" {
+  set_time_limit(120s)
+  tab = open_lab()
+  tab.click("Saw")
+  drag(tab, (192.0, 200.0), (272.0, 280.0))
+  try_out(tab, "Swing it")
+  tab.click("Mend")
+  drag(tab, (272.0, 280.0), (192.0, 200.0))
+  try_out(tab, "Swing it")
+  expect findings(tab) == ["Copper 16.0 cm sawn 1.7°"] and highlighted(tab) == ["Entry 1"]
+}
+
+fn there_and_back(tab: BrowserTab, from: (F64, F64), to: (F64, F64)) {
+  drag(tab, from, to)
+  drag(tab, to, from)
+}
+
+// Solder would leave a cut that had lost its metal, so "Not sawn" also shows that nothing fell.
+test "sawing back over a slanting cut changes nothing" {
+  tab = open_lab()
+  tab.click("Saw")
+  there_and_back(tab, (192.0, 200.0), (272.0, 280.0))
+  expect sawn(tab) == ["16.0 cm sawn"]
+  tab.click("Undo")
+  expect sawn(tab) == ["Not sawn"]
+  there_and_back(tab, (192.0, 200.0), (272.0, 280.0))
+  tab.click("Solder")
+  drag(tab, (192.0, 200.0), (272.0, 280.0))
+  expect sawn(tab) == ["Not sawn"]
+  tab.click("Saw")
+  there_and_back(tab, (192.0, 280.0), (264.0, 256.0))
+  expect sawn(tab) == ["9.6 cm sawn"]
 }
