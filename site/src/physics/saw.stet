@@ -44,6 +44,16 @@ pub fn cut_along(edit sheet: Sheet, line: Line) {
   }
 }
 
+// Nothing calls this. It states the rule that a line makes the same cut from either end.
+pub fn cuts_alike_from_either_end(sheet: Sheet, line: Line) -> Bool {
+  claim result
+
+  var forward = sheet, backward = sheet
+  cut_along(edit forward, line)
+  cut_along(edit backward, Line { from: line.to, to: line.from })
+  forward == backward
+}
+
 spec fn runs_along(path: [Corner], seam: Seam, sheet: Sheet) -> Bool {
   any i in 1..path.size { seam_between(sheet, path[i - 1], path[i]) == seam }
 }
