@@ -17,7 +17,7 @@ The spec and the ticket don't settle this.
 ## Using it
 
 - There are five experiments: a pendulum, four strips to drop past, a sheet on a trolley, hanging rings and a wheel. The orange button launches the magnet. Until you do something, the page plays by itself.
-- With **Hand**, drag anywhere to pull the magnet, and let go to drop or throw it. With **Saw**, drag a straight line, which snaps to level or upright if it's within about 8°. Whatever is sawn right off falls away. **Saw for me** makes a ready set of cuts, and **Undo** and **Mend** take cuts back.
+- With **Hand**, drag anywhere to pull the magnet, and let go to drop or throw it. With **Saw**, drag a straight line, which snaps to level or upright, through where it began, if it's within about 8°. Whatever is sawn right off falls away. **Saw for me** makes a ready set of cuts, and **Undo** and **Mend** take cuts back.
 - With **Solder**, drag a line as you would with the saw, or just click. Each 4 mm step of a cut closes if its middle is within 5 mm, and a band shows that reach while you drag. A closed step is as if it had never been sawn. The left ring's gap and the wheel's holes aren't cuts, and stay open. A stroke is one step for Undo, unless it closes nothing, and then it changes nothing at all.
 - Any piece can be copper, aluminum, brass, lead or stainless steel.
 - Time runs at half speed, or a tenth in slow motion. Freeze it and saw, and the loops reroute before your eyes.
@@ -43,6 +43,7 @@ Each experiment has its own.
 3. No entry is lost or changed, except by Delete or to make room.
 4. Solder makes no cut, and closes none that's more than 5 mm from its line.
 5. Current never crosses a cut that's still open, however near the solder came.
+6. A slanting line that doesn't snap makes the same cut from either end.
 
 ## The rules, and how they're checked
 
@@ -57,7 +58,7 @@ The proofs are about single jobs, such as braking one piece or writing one entry
 | Braking is worked out from the remaining shape. | A piece's equations are always those made from its present shape, and its weight is always the one worked out from that shape and its present metal. | That those equations, their answers and that weight are right, and that the braking and the motion use them rightly. |
 | A magnet at rest starts no new current. | While the magnet and a piece are both at rest, that piece has no current, and its braking gives no push and no heat. Rest means a speed of exactly zero, as when a hand holds the magnet over clamped metal, and the code checks for it before it solves. | That current also fades to nothing as the magnet slows, or as it and the metal come to move together. A loose magnet, or a piece that has been set moving, mostly comes to rest in that way. |
 | Metal that moves past a still magnet carries current, and is braked. | A moving piece near the magnet isn't taken to be at rest. Its currents are worked out from how fast it's passing the magnet. | That its place and its speed past the magnet are measured rightly, that it gets the currents that a moving magnet would give it, and that they brake it. |
-| The saw cuts the seams under your line. | It cuts one unbroken staircase between two corners of the grid, and nothing else. The staircase strays at most 2 mm across and 2 mm down from the straight line between them. | That those are the corners nearest to your line's ends, even on a piece that has moved or turned, and that the piece then keeps those cuts. |
+| The saw cuts the seams under your line. | It cuts one unbroken staircase between two corners of the grid, and nothing else. The staircase strays at most 2 mm across and 2 mm down from the straight line between them. A line makes the same cut in a sheet from either end. | That those are the corners nearest to your line's ends, even on a piece that has moved or turned, and that the piece then keeps those cuts. |
 | Solder makes no cut, and closes only those within 5 mm. | A stroke closes each step of a cut that's measured as within 5 mm, if it still has metal on both sides. It closes no other, makes no cut, and adds or takes away no metal. It never makes a shape that sawing couldn't. A stroke that closes nothing spoils no trial, clears no time and leaves nothing to undo. | The measuring itself, even on a piece that has moved or turned. Also that a closed step looks and conducts as if it had never been sawn, and that the band shows the reach. |
 | Whatever is sawn right off falls away. | Metal stays if uncut metal joins it to a grip, such as a bolt or a string, and otherwise falls. | Which cells a grip holds. |
 | A piece goes on moving when it's sawn. | Sawing, soldering, mending, undoing, putting back or changing a metal leaves the magnet and every piece where they were, and going as fast. **Saw for me** is different, since it also launches afresh. | |
@@ -88,7 +89,7 @@ A browser has no lock on its storage, so if two tabs save within a few milliseco
 ## What I decided
 
 - **The magnet is a dipole** that passes 24 mm in front of the metal, so nothing collides. Only forces in the plane of the picture count. A piece feels nothing if the magnet is more than 72 mm outside the rectangle that it was cut from.
-- **A cut has no width,** and a slanting one is a staircase, which is measured along its steps.
+- **A cut has no width,** and a slanting one is a staircase, which is measured along its steps. Where two staircases are equally near the line, it's the one that goes up or down first, from the left. A saved entry or a link keeps whichever it has.
 - **A sawn edge is drawn where the saw went,** steps and all, so that even a hole of one cell shows. The rims of the rings and the wheel, and the wheel's holes, are drawn as true circles, though the current keeps to the cells. Other edges that the saw hasn't touched are smoothed, but only so far that a cut to a painted edge still reaches the true one. The faintest line of current can dip under a smoothed edge. A bolt or the magnet may cover a cut.
 - **Saved cuts and links name seams of the pieces' grids.** So changing a piece's size or shape would change what they mean.
 - **A drop is timed** from the top of a strip to its bottom, unless the magnet is caught or the strip is changed on the way. Changing a strip clears its time. A drop by hand is timed too, so a throw or a drop down an edge can give a time that doesn't compare with the others.

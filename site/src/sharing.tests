@@ -1,6 +1,6 @@
 import test_tabs { BrowserTab, css, open_blank_tab, wait }
 import ./helpers {
-  color_at, drag, findings, headings, meters, open_lab, sawn, trial_status, try_out,
+  color_at, drag, findings, headings, highlighted, meters, open_lab, sawn, trial_status, try_out,
 }
 
 with test_tabs
@@ -93,4 +93,29 @@ test "a link with nothing left of its code, or with nonsense, opens the ordinary
 
 test "an address that isn't a link gets no message" {
   expect open_elsewhere("/?from=school").count(css(".toast")) == 0
+}
+
+// An earlier page saved these, for the two staircases from (192, 200) to (272, 280). Sawing along
+// that line now gives only the first.
+const saved_staircases = `{"notebooks":[["swing",{"entries":[{"number":1,"reading":{"design":{"experiment":"swing","start":0,"patterns":[{"metal":"copper","cuts":"AAAAAAAAAAAAAAAAAAAAAAAAAAAAAAAAAAAAAAAAAAAAAAAAAAAAAAAAAAAAAAAAAAAAAAAAAAAAAAAAAAAAAAAAAAAAAAAAAAAAAAAAAAAAAAAAAAAAAAAAAAACAAAAAAAAAAAJAAAAAAAAAAAkAAAAAAAAAACQAAAAAAAAAABAAgAAAAAAAAAACQAAAAAAAAAAJAAAAAAAAAAAkAAAAAAAAAAAQAIAAAAAAAAAAAkAAAAAAAAAACQAAAAAAAAAAJAAAAAAAAAAAEACAAAAAAAAAAAJAAAAAAAAAAAkAAAAAAAAAACQAAAAAAAAAABAAgAAAAAAAAAACQAAAAAAAAAAJAAAAAAAAAAAkAAAAAAAAAAAQA=="}]},"figures":[17],"speeds":[0,189,377,563,746,924,1095,1257,1406,1538,1651,1664,1220,850,624,485,382,295,220,160,113,77,51,32,18,8,1,4,8,10,11,12,13,13,13,12,12,12,11,11,10,10,10,9,9,8,8,7,7,7,6,6,6,5,5,5,5,4,4,4,4]}},{"number":2,"reading":{"design":{"experiment":"swing","start":0,"patterns":[{"metal":"copper","cuts":"AAAAAAAAAAAAAAAAAAAAAAAAAAAAAAAAAAAAAAAAAAAAAAAAAAAAAAAAAAAAAAAAAAAAAAAAAAAAAAAAAAAAAAAAAAAAAAAAAAAAAAAAAAAAAAAAAAAAAAAAAAAJAAAAAAAAAAAkAAAAAAAAAACQAAAAAAAAAABAAgAAAAAAAAAACQAAAAAAAAAAJAAAAAAAAAAAkAAAAAAAAAAAQAIAAAAAAAAAAAkAAAAAAAAAACQAAAAAAAAAAJAAAAAAAAAAAEACAAAAAAAAAAAJAAAAAAAAAAAkAAAAAAAAAACQAAAAAAAAAABAAgAAAAAAAAAACQAAAAAAAAAAJAAAAAAAAAAAkAAAAAAAAAAAQAI="}]},"figures":[12],"speeds":[0,189,377,563,746,924,1095,1257,1406,1538,1651,1663,1212,829,590,446,349,275,213,161,120,87,61,42,27,16,8,3,2,5,7,8,9,9,10,10,10,9,9,9,8,8,8,7,7,7,6,6,6,5,5,5,4,4,4,4,4,3,3,3,3]}}],"next_number":3,"pins":[null,null,null]}]]}`
+
+const staircase_links: List<Text> = [
+  "/?t=g6cf9GEw8KECinm5lcDmVVkVAQAAAAAAAAAAAAAAAAAAAAAAAAAAAAAAAAAAAAAAAAAAAAAAAAAAAAAAAAAAAAAAAAAAAAAAAAAAAAAAAAAAAAAAAAAAAAAAAAAAAAAAAAAAAAAAAAAAAAAAAAAAAgAAAAAAAAAACQAAAAAAAAAAJAAAAAAAAAAAkAAAAAAAAAAAQAIAAAAAAAAAAAkAAAAAAAAAACQAAAAAAAAAAJAAAAAAAAAAAEACAAAAAAAAAAAJAAAAAAAAAAAkAAAAAAAAAACQAAAAAAAAAABAAgAAAAAAAAAACQAAAAAAAAAAJAAAAAAAAAAAkAAAAAAAAAAAQAIAAAAAAAAAAAkAAAAAAAAAACQAAAAAAAAAAJAAAAAAAAAAAEAAwAxZfryUkQ",
+  "/?t=g6cf9GEw8KECinm5lcDmVVkNAQAAAAAAAAAAAAAAAAAAAAAAAAAAAAAAAAAAAAAAAAAAAAAAAAAAAAAAAAAAAAAAAAAAAAAAAAAAAAAAAAAAAAAAAAAAAAAAAAAAAAAAAAAAAAAAAAAAAAAAAAAACQAAAAAAAAAAJAAAAAAAAAAAkAAAAAAAAAAAQAIAAAAAAAAAAAkAAAAAAAAAACQAAAAAAAAAAJAAAAAAAAAAAEACAAAAAAAAAAAJAAAAAAAAAAAkAAAAAAAAAACQAAAAAAAAAABAAgAAAAAAAAAACQAAAAAAAAAAJAAAAAAAAAAAkAAAAAAAAAAAQAIAAAAAAAAAAAkAAAAAAAAAACQAAAAAAAAAAJAAAAAAAAAAAEACAMAMWQMODlQ",
+]
+
+test "a saved entry or a link keeps its own staircase" {
+  set_time_limit(120s)
+  (number, figure) = each((1, "1.7°"), (2, "1.2°"))
+  tab = open_lab()
+  tab.store(:unsent, "notebooks", saved_staircases)
+  tab.reload()
+  tab.click("Put back entry {number}")
+  try_out(tab, "Swing it")
+  expect highlighted(tab) == ["Entry {number}"] and headings(tab).size == 2
+  expect trial_status(tab) == "Entry {number} again: {figure}"
+  tab.close()
+  friend = open_elsewhere(staircase_links[number - 1])
+  try_out(friend, "Swing it")
+  expect findings(friend) == ["Copper 16.0 cm sawn {figure}"]
 }

@@ -29,16 +29,33 @@ fn nearest_corner(sheet: Sheet, place: Vector) -> Corner {
   }
 }
 
+// The corners that are nearest to a line's ends, the left or else the upper one first. Two
+// staircases can be equally near a line, and which is cut mustn't depend on where it began.
+fn ends_of(sheet: Sheet, line: Line) -> (Corner, Corner) {
+  spec nearest = (nearest_corner(sheet, line.from), nearest_corner(sheet, line.to))
+  claim result == nearest or result == (nearest.1, nearest.0)
+
+  (a, b) = (nearest_corner(sheet, line.from), nearest_corner(sheet, line.to))
+  if (b.column, b.row) < (a.column, a.row) { (b, a) } else { (a, b) }
+}
+
 // Cuts the unbroken staircase of seams that follows the line most closely, and nothing else.
 pub fn cut_along(edit sheet: Sheet, line: Line) {
   spec whole = old sheet
-  spec path = staircase(nearest_corner(whole, line.from), nearest_corner(whole, line.to))
-  claim sheet.columns == whole.columns and sheet.metal == whole.metal
+  spec ends = ends_of(whole, line)
+  spec path = staircase(ends.0, ends.1)
+  claim sheet.columns == whole.columns and sheet.metal == whole.metal and sheet.rims == whole.rims
+  claim every seam: Seam {
+    sheet.cuts.has(seam)
+      == (whole.cuts.has(seam) or (whole.conducts(seam) and not sheet.conducts(seam)))
+  }
+
   claim every seam: Seam {
     sheet.conducts(seam) == (whole.conducts(seam) and not runs_along(path, seam, whole))
   }
 
-  corners = staircase(nearest_corner(sheet, line.from), nearest_corner(sheet, line.to))
+  (start, end) = ends_of(sheet, line)
+  corners = staircase(start, end)
   for i in 1..corners.size {
     if seam_between(sheet, corners[i - 1], corners[i]) is some(seam) { sheet.cut(seam) }
   }
