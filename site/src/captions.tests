@@ -1,4 +1,4 @@
-import test_tabs { BrowserTab, css, wait }
+import test_tabs { BoundingBox, BrowserTab, css, wait }
 import ./experiments { Experiment }
 import ./helpers { captions, color_at, drag, meters, open_lab, press_at, sawn }
 import ./physics/bench { Bench }
@@ -116,4 +116,46 @@ test "the wheel goes on turning as fast when it's sawn, or made of another metal
   wait(50ms)
   expect sawn(tab) != ["Not sawn"] and before > 30.0
   expect figures(tab, " rpm")[0].is_near(before, 1.0)
+}
+
+// Whether every caption is inside the picture, and clear of the dark glow that's round each other,
+// which reaches half as far as its type is high.
+fn can_read_captions(tab: BrowserTab) -> Bool {
+  picture = tab.bounding_box(css(".stage"))
+  boxes = tab.bounding_boxes(css(".captions li"))
+  glow = max(9.92, min(0.0175 * picture.width, 15.2)) / 2.0
+  (every i in 1..boxes.size { boxes[i - 1].x + boxes[i - 1].width + glow <= boxes[i].x })
+    and boxes.all(box => is_inside(box, picture))
+}
+
+fn is_inside(box: BoundingBox, frame: BoundingBox) -> Bool {
+  frame.x <= box.x
+    and box.x + box.width <= frame.x + frame.width
+    and frame.y <= box.y
+    and box.y + box.height <= frame.y + frame.height
+}
+
+fn time_strips(tab: BrowserTab, count: Int) {
+  for _ in 0..count {
+    tab.click("Drop it")
+    wait(1300ms)
+  }
+}
+
+test "stainless steel's time can be read in full on a small phone" {
+  set_time_limit(120s)
+  tab = open_lab()
+  tab.resize(320, 640)
+  tab.click("Drop")
+  tab.type("Metal of Strip 1", "Stainless steel")
+  time_strips(tab, 2)
+  expect captions(tab)[0].ends_with("teel 0.17 s") and captions(tab)[1] == "Aluminum 0.39 s"
+  expect can_read_captions(tab)
+  for strip in [4, 3, 2] { tab.type("Metal of Strip {strip}", "Stainless steel") }
+
+  time_strips(tab, 3)
+  for width in [320, 360] {
+    tab.resize(width, 640)
+    expect captions(tab).all(text => text.ends_with("teel 0.17 s")) and can_read_captions(tab)
+  }
 }
