@@ -2,6 +2,7 @@ import test_tabs { BoundingBox, BrowserTab, css, wait }
 import ./experiments { Experiment }
 import ./helpers { captions, color_at, drag, meters, open_lab, press_at, sawn }
 import ./physics/bench { Bench }
+import ./physics/metal { Metal }
 import ./physics/plane { vector }
 import ./station { Station }
 
@@ -118,14 +119,17 @@ test "the wheel goes on turning as fast when it's sawn, or made of another metal
   expect figures(tab, " rpm")[0].is_near(before, 1.0)
 }
 
-// Whether every caption is inside the picture, and clear of the dark glow that's round each other,
-// which reaches half as far as its type is high.
+// Whether every caption is inside the picture, in type of the least size or more, and clear of the
+// dark glow round its neighbors, which reaches half as far as the type is high.
 fn can_read_captions(tab: BrowserTab) -> Bool {
   picture = tab.bounding_box(css(".stage"))
   boxes = tab.bounding_boxes(css(".captions li"))
-  glow = max(9.92, min(0.0175 * picture.width, 15.2)) / 2.0
-  (every i in 1..boxes.size { boxes[i - 1].x + boxes[i - 1].width + glow <= boxes[i].x })
-    and boxes.all(box => is_inside(box, picture))
+  type_size = (0.0175 * picture.width).clamp(9.92, 15.2)
+  boxes.all(box => is_inside(box, picture) and box.height > type_size - 0.05)
+    and tab.bounding_boxes(css(".captions b")).all(figure => figure.height > type_size - 0.05)
+    and every i in 1..boxes.size {
+      boxes[i - 1].x + boxes[i - 1].width + type_size / 2.0 <= boxes[i].x
+    }
 }
 
 fn is_inside(box: BoundingBox, frame: BoundingBox) -> Bool {
@@ -138,7 +142,7 @@ fn is_inside(box: BoundingBox, frame: BoundingBox) -> Bool {
 fn time_strips(tab: BrowserTab, count: Int) {
   for _ in 0..count {
     tab.click("Drop it")
-    wait(1300ms)
+    wait(1400ms)
   }
 }
 
@@ -157,5 +161,35 @@ test "stainless steel's time can be read in full on a small phone" {
   for width in [320, 360] {
     tab.resize(width, 640)
     expect captions(tab).all(text => text.ends_with("teel 0.17 s")) and can_read_captions(tab)
+  }
+}
+
+// A low window makes the picture narrowest, and the layout changes between 864 and 865 pixels.
+fn screens() -> List<(Int, Int)> {
+  List.filled_by(12, i => (320 + 16 * i, 640))
+    + [(320, 320), (2560, 320), (667, 375), (864, 1000), (865, 1440), (1280, 720), (2560, 1440)]
+}
+
+// Captions are centered, so no two metals come nearer than the longer one does to itself.
+test "every caption can be read in full, whatever the metals and the screen" {
+  set_time_limit(240s)
+  experiment = each(Experiment.drop, Experiment.rings, Experiment.wheel)
+  tab = open_lab()
+  tab.click(experiment.title)
+  wait(1800ms)
+  tab.click("Freeze")
+  for metal in Metal.all {
+    for blank in experiments.blanks(experiment).reversed() {
+      tab.type("Metal of {blank.setup.name}", metal.label)
+    }
+
+    if experiment == :drop { time_strips(tab, 4) }
+    expect not captions(tab).any(text => text.ends_with("–"))
+    for (width, height) in screens() {
+      tab.resize(width, height)
+      expect can_read_captions(tab)
+    }
+
+    tab.resize(320, 640)
   }
 }
