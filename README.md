@@ -19,7 +19,7 @@ The spec and the ticket don't settle this.
 - There are five experiments: a pendulum, four strips to drop past, a sheet on a trolley, hanging rings and a wheel. The orange button launches the magnet. Until you do something, the page plays by itself.
 - With **Hand**, drag anywhere to pull the magnet, and let go to drop or throw it. With **Saw**, drag a straight line, which snaps to level or upright, through where it began, if it's within about 8°. Whatever is sawn right off falls away. **Saw for me** makes a ready set of cuts, and **Undo** and **Mend** take cuts back.
 - With **Solder**, drag a line as you would with the saw, or just click. Each 4 mm step of a cut closes if its middle is within 5 mm, and a band shows that reach while you drag. A closed step is as if it had never been sawn. The left ring's gap and the wheel's holes aren't cuts, and stay open. A stroke is one step for Undo, unless it closes nothing, and then it changes nothing at all.
-- Any piece can be copper, aluminum, brass, lead or stainless steel.
+- Any piece can be copper, aluminum, brass, lead or stainless steel, which its caption calls "Steel".
 - Time runs at half speed, or a tenth in slow motion. Freeze it and saw, and the loops reroute before your eyes.
 - Ten goals suggest things to try. The browser remembers those that you've met.
 - **How it works** explains the physics and lists the keys. All three tools work from the keyboard too, and the cursor of the saw or the solder can stop at every seam. A shortcut that's held down acts once.
@@ -44,6 +44,7 @@ Each experiment has its own.
 4. Solder makes no cut, and closes none that's more than 5 mm from its line.
 5. Current never crosses a cut that's still open, however near the solder came.
 6. A slanting line that doesn't snap makes the same cut from either end.
+7. From 320 pixels up, no caption covers another, whatever the metals.
 
 ## The rules, and how they're checked
 
@@ -71,7 +72,7 @@ No proof rules out the page stopping with an error. That every current is a fini
 
 The proofs would be just as true of a page that had no current at all, so the tests check that the currents are the right ones. On generated scraps, the currents and the force match a plain model that knows only voltages. A wide plate brakes within 2% of the textbook formula. Braking never adds energy, momentum passes between the magnet and the trolley, and one more cut never brakes harder.
 
-The rest of the motion, the timing, the goals and all that's drawn are only tested. So is what Undo and Mend bring back, which is compared with a plain list of changes in random play. The page tests read back the meters, the chart, the captions, the notebook and some of the canvases' pixels. The sound is run by a test, but nobody has listened to it. If the browser won't copy a link, a dialog shows it, which was tried only by hand.
+The rest of the motion, the timing, the goals and all that's drawn are only tested. So is what Undo and Mend bring back, which is compared with a plain list of changes in random play. The page tests read back the meters, the chart, the captions, the notebook and some of the canvases' pixels. They measure each metal's captions on screens from 320 to 2,560 pixels wide, in one font. The sound is run by a test, but nobody has listened to it. If the browser won't copy a link, a dialog shows it, which was tried only by hand.
 
 A browser has no lock on its storage, so if two tabs save within a few milliseconds of each other, one change can be lost.
 

@@ -83,6 +83,12 @@ aside { gap: 1rem }
 }
 .captions b { color: white; font-variant-numeric: tabular-nums }
 
+/* A narrow picture has no room for captions side by side, unless each figure goes under its metal. */
+@container (width < 25rem) {
+  .captions li:not(:only-child) { top: auto; bottom: 0.15em; translate: -50% 0; text-align: center }
+  .captions li:not(:only-child) b { display: block }
+}
+
 .tools { display: flex; flex-wrap: wrap; align-items: center; gap: 0.5rem 0.375rem }
 
 /* They're snug, so that the three tools fit beside the orange button on a small phone. */

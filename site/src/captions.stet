@@ -1,6 +1,7 @@
 // The figures that are written on the water, under the pieces.
 import math { tau }
 import ./lab
+import ./physics/metal { Metal }
 import ./physics/piece { Piece }
 import ./picture/scenery
 
@@ -8,10 +9,15 @@ pub view Captions() {
   <ul class="captions">
     for i, piece in lab.station.bench.pieces key i {
       <li style.left="{piece.setup.home.x / scenery.size.x * 100.0}%">
-        "{piece.metal.label} " <b>{figure_for(i, piece)}</b>
+        "{name_of(piece.metal)} " <b>{figure_for(i, piece)}</b>
       </li>
     }
   </ul>
+}
+
+// On a small phone, steel's full name is as wide as a strip and the gap beside it.
+fn name_of(metal: Metal) -> Str {
+  if metal == :steel { "Steel" } else { metal.label }
 }
 
 fn figure_for(lane: Size, piece: Piece) -> Text {

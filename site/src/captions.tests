@@ -153,14 +153,13 @@ test "stainless steel's time can be read in full on a small phone" {
   tab.click("Drop")
   tab.type("Metal of Strip 1", "Stainless steel")
   time_strips(tab, 2)
-  expect captions(tab)[0].ends_with("teel 0.17 s") and captions(tab)[1] == "Aluminum 0.39 s"
-  expect can_read_captions(tab)
+  expect captions(tab)[..2] == ["Steel 0.17 s", "Aluminum 0.39 s"] and can_read_captions(tab)
   for strip in [4, 3, 2] { tab.type("Metal of Strip {strip}", "Stainless steel") }
 
   time_strips(tab, 3)
   for width in [320, 360] {
     tab.resize(width, 640)
-    expect captions(tab).all(text => text.ends_with("teel 0.17 s")) and can_read_captions(tab)
+    expect captions(tab).all(text => text == "Steel 0.17 s") and can_read_captions(tab)
   }
 }
 
