@@ -1,5 +1,6 @@
-import test_tabs { BrowserTab, css, wait }
-import ./helpers { open_lab }
+import math { tau }
+import test_tabs { BrowserTab, becomes_true, css, wait }
+import ./helpers { captions, open_lab, point, press_at, try_out }
 
 with test_tabs
 
@@ -33,4 +34,51 @@ test "saved names that aren't goals, or that come twice, aren't counted" {
   tab.store(:local, "progress", `{"goals": ["spin_the_wheel", "levitate", "spin_the_wheel"]}`)
   tab.reload()
   expect count(tab) == ["1 of 10 done"]
+}
+
+// The button is down for two frames.
+fn click_at(tab: BrowserTab, x: F64, y: F64) {
+  press_at(tab, x, y)
+  wait(100ms)
+  tab.pointer_up()
+}
+
+// Holds the magnet for that many frames, with the pointer wherever `path` says at each time.
+fn hold_along(tab: BrowserTab, frames: Int, path: fn(F64) -> (F64, F64)) {
+  for frame in 0..=frames {
+    (x, y) = path(F64(frame) / 20.0)
+    if frame == 0 { press_at(tab, x, y) } else { point(tab, x, y) }
+    wait(50ms)
+  }
+
+  tab.pointer_up()
+}
+
+fn goals_ticked(tab: BrowserTab) -> List<Text> { tab.texts(css(".goals .done span:last-child")) }
+
+test "the goal of dragging takes a drag, and not a click or a pointer that's held still" {
+  set_time_limit(120s)
+  tab = open_lab()
+  wait(1500ms)
+  click_at(tab, 480.0, 60.0)
+  expect count(tab) == ["0 of 10 done"]
+  hold_along(tab, 60, _ => (60.0, 100.0))
+  expect count(tab) == ["0 of 10 done"]
+  try_out(tab, "Swing it")
+  hold_along(tab, 10, t => (260.0 - 200.0 * t, 245.0))
+  expect goals_ticked(tab) == [Goal.feel_the_drag.text]
+}
+
+test "the goal of waving takes a wave, and not a click while a ring is swinging out" {
+  set_time_limit(240s)
+  (x, y) = each((400.0, 210.0), (500.0, 40.0))
+  tab = open_lab()
+  tab.click("Rings")
+  wait(1800ms)
+  expect captions(tab)[2] == "Aluminum 24°"
+  click_at(tab, x, y)
+  expect becomes_true(40s, () => captions(tab).all(text => text.ends_with(" 0°")))
+  expect count(tab) == ["0 of 10 done"]
+  hold_along(tab, 160, t => (400.0 + 110.0 * (tau * t / 1.8).sin(), 207.0))
+  expect goals_ticked(tab) == [Goal.swing_a_ring.text]
 }
