@@ -245,3 +245,54 @@ test "no goal is met by holding the magnet still, however the metal is sawn and 
     expect goals_met(edit station, 0.2, _ => place).is_empty()
   }
 }
+
+// An earlier hold has brought the trolley to its buffer. It's steel while the magnet gets to its
+// middle, so that it isn't pushed away first.
+fn towed() -> Station {
+  var station = Station(:slide)
+  station.set_metal(0, :steel)
+  station.pull_toward(vector(212.0, 228.0))
+  station.advance(0.2)
+  station.undo()
+  expect goals_met(edit station, 0.6, t => vector(212.0 - 300.0 * t, 228.0)).has(:tow_the_trolley)
+  station.let_go()
+  station
+}
+
+// The magnet is in the copper, the trolley is at its buffer, or a ring is 24° out.
+fn ripe_for_a_goal(experiment: Experiment) -> Station {
+  if experiment == :slide { return towed() }
+  var station = Station(experiment)
+  station.launch()
+  station.advance(if experiment == :swing { 0.3 } else { 0.9 })
+  station
+}
+
+// A place in the picture, in steps of 13 mm across and 9 mm down.
+type Spot = Int where 0 <= it <= 40
+
+// In millimeters across and down, so that it's less than 40 in all.
+type Slip = Int where -28 <= it <= 28
+type Slips = List<(Slip, Slip)> where it.size <= 3
+
+test "no goal is met by a hold that stays within 40 mm of where it began" (
+  spot: (Spot, Spot),
+  slips: Slips,
+) {
+  set_time_limit(120s)
+  var station = ripe_for_a_goal(each(Experiment.swing, Experiment.slide, Experiment.rings))
+  start = vector(13.0 * F64(spot.0), 9.0 * F64(spot.1))
+  for (x, y) in [(0, 0)] + slips {
+    expect goals_met(edit station, 0.05, _ => start + vector(F64(x), F64(y))).is_empty()
+  }
+}
+
+// The magnet is on a rail, so going up or down doesn't move it, and only the pointer counts.
+test "a hold counts once it has got 40 mm from where it began, even if it then comes back" {
+  way = each(1.0, -1.0)
+  var station = towed()
+  for (away, is_met) in [(0.0, false), (39.9, false), (-39.9, false), (40.0, true), (0.0, true)] {
+    met = goals_met(edit station, 0.01, _ => vector(60.0, 228.0 + way * away))
+    expect met.has(:tow_the_trolley) == is_met
+  }
+}
