@@ -22,6 +22,7 @@ The spec and the ticket don't settle this.
 - Any piece can be copper, aluminum, brass, lead or stainless steel, which its caption calls "Steel".
 - Time runs at half speed, or a tenth in slow motion. Freeze it and saw, and the loops reroute before your eyes.
 - Ten goals suggest things to try. The browser remembers those that you've met.
+  - Those of dragging, towing and waving count only once the pointer, or the keyboard's cursor, has got at least 40 mm from where that hold began. It may then come back.
 - **How it works** explains the physics and lists the keys. All three tools work from the keyboard too, and the cursor of the saw or the solder can stop at every seam. A shortcut that's held down acts once.
 
 ## The notebook

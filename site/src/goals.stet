@@ -39,18 +39,21 @@ pub fn Goal.is_met(self, station: Station) -> Bool {
   pieces = station.bench.pieces
   first = pieces[0]
   match self {
-    :feel_the_drag => station.is_held() and station.bench.force().length() >= 1.5
+    :feel_the_drag => is_dragging(station) and station.bench.force().length() >= 1.5
     :saw_slots => has_swung_to_bell(station) and first.metal == :copper and station.is_sawn()
     :saw_sparingly => has_launched_to_bell(station) and is_sparingly_sawn(station)
     :time_every_strip => station.stopwatch.times.all(time => time is not none)
     :outrun_brass => has_outrun_brass(station)
-    :tow_the_trolley => station.is_held() and is_at_left_buffer(first)
+    :tow_the_trolley => is_dragging(station) and is_at_left_buffer(first)
     :slip_through => has_launched_to_bell(station) and not station.is_sawn()
-    :swing_a_ring => station.is_held() and pieces.any(is_dragged_aside)
+    :swing_a_ring => is_dragging(station) and pieces.any(is_dragged_aside)
     :open_every_ring => has_swung_past_rings(station) and pieces.all(is_open_ring)
     :spin_the_wheel => is_driving_wheel(station) and first.speed.abs() >= 2.0 * tau
   }
 }
+
+// A click jerks the magnet too, and may find a piece already where a goal wants it.
+fn is_dragging(station: Station) -> Bool { station.hold is some(hold) and hold.has_dragged }
 
 fn has_launched_to_bell(station: Station) -> Bool {
   station.flight == :launched and station.has_rung

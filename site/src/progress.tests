@@ -1,6 +1,6 @@
 import math { tau }
 import test_tabs { BrowserTab, becomes_true, css, wait }
-import ./helpers { captions, open_lab, point, press_at, try_out }
+import ./helpers { bench, captions, open_lab, point, press_at, try_out }
 
 with test_tabs
 
@@ -81,4 +81,23 @@ test "the goal of waving takes a wave, and not a click while a ring is swinging 
   expect count(tab) == ["0 of 10 done"]
   hold_along(tab, 160, t => (400.0 + 110.0 * (tau * t / 1.8).sin(), 207.0))
   expect goals_ticked(tab) == [Goal.swing_a_ring.text]
+}
+
+// The cursor starts at the magnet, which the copper has caught, and each step jerks it.
+test "the keyboard's cursor drags the magnet once it has gone 40 mm" {
+  set_time_limit(120s)
+  tab = open_lab()
+  try_out(tab, "Swing it")
+  tab.focus(bench())
+  tab.press("space")
+  for key in ["shift+left", "shift+right"] {
+    tab.press(key)
+    wait(300ms)
+  }
+
+  expect count(tab) == ["0 of 10 done"]
+  for key in ["left", "shift+left"] { tab.press(key) }
+
+  wait(300ms)
+  expect goals_ticked(tab) == [Goal.feel_the_drag.text]
 }

@@ -4,6 +4,7 @@ import ./bell { Bell }
 import ./course { Course, Progress }
 import ./design { Design }
 import ./experiments { Experiment }
+import ./hold { Hold }
 import ./physics/bench { Bench }
 import ./physics/metal { Metal }
 import ./physics/piece { Stock }
@@ -27,6 +28,8 @@ pub type Station {
   pub readonly bell: Bell?,
   pub readonly flight: Flight = :let_go,
   pub readonly trial: Trial = :absent,
+  // It's none while the magnet is loose.
+  pub readonly hold: Hold? = none,
   pub readonly has_rung: Bool = false,
   pub readonly run: Run,
   pub readonly earlier_samples: List<Sample> = [],
@@ -73,6 +76,7 @@ pub fn Station.launch_for_show(edit self) {
 pub fn Station.is_held(self) -> Bool { @bench.magnet.hand is not none }
 
 pub fn Station.pull_toward(edit self, place: Vector) {
+  if edit @hold is some(hold) { hold.move_to(place) } else { @hold = Hold(place) }
   @bench.pull_toward(place)
   @disturb()
 }
@@ -94,6 +98,7 @@ fn Station.begin_run(edit self, flight: Flight) {
   if @run.samples.size > 5 { @earlier_samples = @run.samples }
   @run = Run(@bench.magnet)
   @flight = flight
+  @hold = none
   @has_rung = false
   @stopwatch.abandon()
 }
