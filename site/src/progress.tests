@@ -1,6 +1,6 @@
 import math { tau }
 import test_tabs { BrowserTab, becomes_true, css, wait }
-import ./helpers { bench, captions, open_lab, point, press_at, try_out }
+import ./helpers { bench, captions, drag, open_lab, point, press_at, try_out }
 
 with test_tabs
 
@@ -100,4 +100,23 @@ test "the keyboard's cursor drags the magnet once it has gone 40 mm" {
 
   wait(300ms)
   expect goals_ticked(tab) == [Goal.feel_the_drag.text]
+}
+
+test "copper doesn't beat brass because a drop by hand has made the brass look slow" {
+  set_time_limit(120s)
+  tab = open_lab()
+  tab.click("Drop")
+  for _ in 0..2 { try_out(tab, "Drop it") }
+
+  expect captions(tab)[2] == "Brass 0.23 s"
+  tab.click("Saw")
+  drag(tab, (74.0, 50.0), (74.0, 240.0))
+  try_out(tab, "Drop it")
+  tab.click("Hand")
+  hold_along(tab, 30, _ => (322.0, 60.0))
+  wait(1s)
+  expect captions(tab) == ["Copper 0.26 s", "Aluminum 0.39 s", "Brass 0.27 s", "Lead –"]
+  expect count(tab) == ["0 of 10 done"]
+  try_out(tab, "Saw for me")
+  expect captions(tab)[0] == "Copper 0.18 s" and goals_ticked(tab) == [Goal.outrun_brass.text]
 }
