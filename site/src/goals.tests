@@ -296,3 +296,36 @@ test "a hold counts once it has got 40 mm from where it began, even if it then c
     expect met.has(:tow_the_trolley) == is_met
   }
 }
+
+fn time_by_launching(edit station: Station, lane: Size) -> F64 {
+  station.launch_from(lane)
+  station.advance(0.8)
+  station.stopwatch.times[lane]?.seconds else panic("a straight drop is timed")
+}
+
+// Copper with one slot loses to brass, and with two or three it depends on their length.
+type Slots = Int where 1 <= it <= 3
+type SlotEnd = Int where 18 <= it <= 28
+
+test "copper beats brass just if it does with Drop it, however the brass is then dropped by hand" (
+  slots: Slots,
+  end: SlotEnd,
+  aside: Slip,
+  height: Down,
+  pace: Pace,
+) {
+  set_time_limit(120s)
+  var station = Station(:drop)
+  var twin = copy station
+  _ = station.saw(List.filled_by(slots, i => {
+    line(58.0 + 16.0 * F64(i), 50.0, 58.0 + 16.0 * F64(i), 10.0 * F64(end))
+  }))
+
+  is_faster = time_by_launching(edit station, 0) < time_by_launching(edit twin, 2)
+  if each(true, false) { _ = time_by_launching(edit station, 2) }
+  place = vector(322.0 + F64(aside), 20.0 + 5.0 * F64(height))
+  velocity = vector(0.0, 300.0 * F64(pace))
+  _ = by_throwing(edit station, place - velocity * 0.1, velocity)
+  is_brass_timed = station.stopwatch.times[2] is not none
+  expect Goal.outrun_brass.is_met(station) == (is_faster and is_brass_timed)
+}
