@@ -23,6 +23,7 @@ The spec and the ticket don't settle this.
 - Time runs at half speed, or a tenth in slow motion. Freeze it and saw, and the loops reroute before your eyes.
 - Ten goals suggest things to try. The browser remembers those that you've met.
   - Those of dragging, towing and waving count only once the pointer, or the keyboard's cursor, has got at least 40 mm from where that hold began. It may then come back.
+  - Sawn copper has to beat the time that Drop it gives whole brass, whatever time the brass's caption shows. Whole brass must have been timed, but a drop by hand will do for that.
 - **How it works** explains the physics and lists the keys. All three tools work from the keyboard too, and the cursor of the saw or the solder can stop at every seam. A shortcut that's held down acts once.
 
 ## The notebook

@@ -1,8 +1,11 @@
 // The things to try in each experiment, and how to tell that one has been done.
 import math { tau }
+import ./course { Course }
 import ./experiments { Experiment }
+import ./physics/bench { Bench }
 import ./physics/metal { Metal }
 import ./physics/piece { Piece }
+import ./pieces { strip }
 import ./station { Station }
 import ./stopwatch { Timing }
 
@@ -83,11 +86,22 @@ fn has_dropped_nothing(station: Station) -> Bool {
   station.bench.pieces[0].circuit.sheet.metal == station.blanks[0].metal
 }
 
+// The brass's caption may hold a time by hand, so it only shows that the brass has been timed.
 fn has_outrun_brass(station: Station) -> Bool {
-  brass = times_for(station, :brass, is_sawn: false)
-  times_for(station, :copper, is_sawn: true).any(copper => {
-    copper.was_launched and brass.any(time => copper.seconds < time.seconds)
-  })
+  not times_for(station, :brass, is_sawn: false).is_empty()
+    and times_for(station, :copper, is_sawn: true)
+      .any(copper => copper.was_launched and copper.seconds < brass_seconds)
+}
+
+// What Drop it gives whole brass, in any lane. It's worked out as the page is built.
+const brass_seconds = time_whole_brass()
+
+fn time_whole_brass() -> F64 {
+  blank = strip(0, :brass)
+  bench = Bench(:free, experiments.starts(:drop)[0].place, [Piece(blank.setup, blank.stock)])
+  var course = Course(:drop, 0, bench)
+  course.advance(1.0)
+  course.progress.time() else panic("a drop past a whole strip is timed")
 }
 
 fn times_for(station: Station, metal: Metal, is_sawn: Bool = false) -> List<Timing> {
