@@ -120,3 +120,30 @@ test "copper doesn't beat brass because a drop by hand has made the brass look s
   try_out(tab, "Saw for me")
   expect captions(tab)[0] == "Copper 0.18 s" and goals_ticked(tab) == [Goal.outrun_brass.text]
 }
+
+fn wheel_rpm(tab: BrowserTab) -> Int {
+  captions(tab)[0].words().list()[1].to_int() else panic("the wheel's caption has its speed")
+}
+
+test "the goal of stirring takes a stir, and not a click on a wheel that toppled and was mended" {
+  set_time_limit(240s)
+  (slip, way) = each((0.0, 1.0), (1.0, -1.0))
+  tab = open_lab()
+  tab.click("Wheel")
+  hold_along(tab, 20, _ => (480.0, 336.0))
+  expect becomes_true(60s, () => wheel_rpm(tab) == 0)
+  tab.click("Saw")
+  drag(tab, (100.0, 190.0), (420.0, 240.0))
+  tab.click("Hand")
+  expect becomes_true(2s, () => wheel_rpm(tab) > 130)
+  tab.press("f")
+  tab.click("Undo")
+  hold_along(tab, 3, t => (14.0, if t > 0.0 { 336.0 - slip } else { 336.0 }))
+  expect count(tab) == ["0 of 10 done"]
+  hold_along(tab, 100, t => {
+    angle = way * 1.5 * tau * t
+    (260.0 + 80.0 * angle.cos(), 196.0 + 80.0 * angle.sin())
+  })
+
+  expect goals_ticked(tab) == [Goal.spin_the_wheel.text]
+}
