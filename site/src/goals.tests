@@ -329,3 +329,92 @@ test "copper beats brass just if it does with Drop it, however the brass is then
   is_brass_timed = station.stopwatch.times[2] is not none
   expect Goal.outrun_brass.is_met(station) == (is_faster and is_brass_timed)
 }
+
+const hub = vector(260.0, 196.0)
+
+// The wheel is past 120 rpm, and the magnet, which has just been let go, is still pushing it on. So
+// while no time passes, the goal hangs on the next hold alone.
+fn spinning() -> Station {
+  var station = Station(:wheel)
+  for frame in 0..100 {
+    station.pull_toward(hub + turned(vector(70.0, 0.0), 0.25 * F64(frame)))
+    station.advance(0.01)
+    if frame > 30 and Goal.spin_the_wheel.is_met(station) { break }
+  }
+
+  expect Goal.spin_the_wheel.is_met(station)
+  station.let_go()
+  station
+}
+
+// In twelfths of a circle, and in tens of millimeters from the hub.
+type Turn = Int where -5 <= it <= 5
+type Radius = Int where 5 <= it <= 18
+type Stirring = go_round(Turn, Radius) | let_go | drop_metal | mend
+
+// Plays the steps, and expects the goal just when the hold has gone right round a whole wheel.
+fn stir(take station: Station, steps: [Stirring]) -> Bool {
+  var hour = 0, hours = List<Int>(), is_whole = true, has_gone_round = false
+  for step in steps {
+    match step {
+      :go_round(turn, radius) => {
+        hour += turn
+        station.pull_toward(hub + turned(vector(10.0 * F64(radius), 0.0), tau * F64(hour) / 12.0))
+        if not is_whole { hours.clear() }
+        hours.push(hour)
+        if hours.any(earlier => (hour - earlier).abs() >= 12) { has_gone_round = true }
+      }
+      :let_go => {
+        station.let_go()
+        hours.clear()
+        has_gone_round = false
+      }
+      :drop_metal => {
+        _ = station.saw([line(100.0, 290.0, 420.0, 290.0)])
+        is_whole = false
+      }
+      :mend => {
+        station.mend()
+        station.advance(0.0)
+        is_whole = true
+      }
+    }
+
+    expect Goal.spin_the_wheel.is_met(station) == (has_gone_round and is_whole)
+  }
+
+  has_gone_round
+}
+
+type Stirrings = List<Stirring> where it.size <= 8
+
+// Each begins three quarters of the way round, so that many get all the way.
+test "the wheel is stirred just when one hold has gone right round it, with all its metal on" (
+  steps: Stirrings,
+  is_clockwise: Bool,
+) {
+  set_time_limit(120s)
+  _ = stir(
+    spinning(),
+    List.filled(4, Stirring.go_round(if is_clockwise { 3 } else { -3 }, 8)) + steps,
+  )
+}
+
+test "a circle counts after a false start the other way, but not if it began on a lopsided wheel" {
+  station = spinning()
+  quarters = List.filled(4, Stirring.go_round(3, 8))
+  expect stir(station, List.filled(3, Stirring.go_round(-3, 8)) + quarters)
+  expect not stir(station, [Stirring.drop_metal] + quarters + [:mend] + quarters[..3])
+  expect stir(station, [Stirring.drop_metal] + quarters + [:mend] + quarters)
+}
+
+test "a pointer that trembles on the hub, or goes to and fro across it, hasn't gone round it" {
+  (across, down) = each((1.0, 1.0), (5.0, 5.0), (80.0, 0.0), (80.0, 2.0))
+  var station = spinning()
+  for _ in 0..3 {
+    for (x, y) in [(across, down), (-across, down), (-across, -down), (across, -down)] {
+      station.pull_toward(hub + vector(x, y))
+      expect not Goal.spin_the_wheel.is_met(station)
+    }
+  }
+}
