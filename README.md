@@ -23,6 +23,8 @@ The spec and the ticket don't settle this.
 - Time runs at half speed, or a tenth in slow motion. Freeze it and saw, and the loops reroute before your eyes.
 - Ten goals suggest things to try. The browser remembers those that you've met.
   - Those of dragging, towing and waving count only once the pointer, or the keyboard's cursor, has got at least 40 mm from where that hold began. It may then come back.
+  - That of stirring counts only once the pointer or cursor has gone right round the hub in that hold, either way, with all the wheel's metal on it.
+  - The page can't always tell what made a piece move, and those two rules don't try to. So once a hold has gone that far, a goal can be met with motion that came from elsewhere, such as a launch or a toppling wheel, and even while the pointer rests.
   - Sawn copper has to beat the time that Drop it gives whole brass, whatever time the brass's caption shows. Whole brass must have been timed, but a drop by hand will do for that.
 - **How it works** explains the physics and lists the keys. All three tools work from the keyboard too, and the cursor of the saw or the solder can stop at every seam. A shortcut that's held down acts once.
 
@@ -47,6 +49,7 @@ Each experiment has its own.
 5. Current never crosses a cut that's still open, however near the solder came.
 6. A slanting line that doesn't snap makes the same cut from either end.
 7. From 320 pixels up, no caption covers another, whatever the metals.
+8. A click, or a pointer that's held still, never meets a goal of dragging, towing, waving or stirring.
 
 ## The rules, and how they're checked
 
@@ -97,5 +100,6 @@ A browser has no lock on its storage, so if two tabs save within a few milliseco
 - **Saved cuts and links name seams of the pieces' grids.** So changing a piece's size or shape would change what they mean.
 - **A drop is timed** from the top of a strip to its bottom, unless the magnet is caught or the strip is changed on the way. Changing a strip clears its time. A drop by hand is timed too, so a throw or a drop down an edge can give a time that doesn't compare with the others.
 - **A goal has to be met in the way that its lesson says.** A swing by hand can ring the bell for the slots' goal, but not if it's thrown at over 50 cm/s. The magnet has to be pushing the wheel on while it turns at 120 rpm.
+- **A pointer that comes within 10 mm of the wheel's center has gone over the hub,** and its circle begins again. Otherwise one that trembled on the hub, or went to and fro across it, would have gone round.
 
 The page uses Stet's look, icons, tabs, dialog, toasts, tooltips, shortcuts and extra/undo. It leaves out extra/data_table, since the list of pieces is a form of at most four rows, and the notebook is a column of cards with three fixed orders and no columns to sort by. It leaves out extra/zoomable too, since a drag on the picture already pulls, saws or solders.

@@ -1,5 +1,5 @@
 // A bell that the magnet rings by brushing past it.
-import ./physics/plane { Vector, distance }
+import ./physics/plane { Vector, distance, nearest_approach }
 
 // The magnet touches the bell when their middles are this near.
 const reach = 24.0
@@ -8,6 +8,7 @@ pub data Bell { place: Vector, seconds_since_struck: F64? = none }
 
 // Follows the magnet from one place to the next, and returns true if it struck the bell.
 pub fn Bell.follow(edit self, from: Vector, to: Vector, seconds: F64) -> Bool {
+  // A fast magnet can go right past between two frames, so this looks at the whole of its move.
   is_struck = distance(from, @place) > reach and nearest_approach(from, to, @place) <= reach
   @seconds_since_struck = if is_struck {
     0.0
@@ -16,13 +17,6 @@ pub fn Bell.follow(edit self, from: Vector, to: Vector, seconds: F64) -> Bool {
   }
 
   is_struck
-}
-
-// A fast magnet can go right past between two frames, so this looks at the whole of its move.
-fn nearest_approach(from: Vector, to: Vector, place: Vector) -> F64 {
-  heading = (to - from).normalize_or_zero()
-  along = (place - from).dot(heading).clamp(0.0, distance(from, to))
-  distance(from + heading * along, place)
 }
 
 test "a bell is struck once as the magnet arrives, however fast" {

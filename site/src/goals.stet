@@ -79,11 +79,7 @@ fn is_sparingly_sawn(station: Station) -> Bool {
   piece = station.bench.pieces[0]
   piece.metal == :copper
     and piece.circuit.sheet.sawn_length() <= 300.0
-    and has_dropped_nothing(station)
-}
-
-fn has_dropped_nothing(station: Station) -> Bool {
-  station.bench.pieces[0].circuit.sheet.metal == station.blanks[0].metal
+    and station.has_dropped_nothing()
 }
 
 // The brass's caption may hold a time by hand, so it only shows that the brass has been timed.
@@ -132,12 +128,15 @@ fn has_swung_past_rings(station: Station) -> Bool {
   station.flight != :disturbed and across.any(x => x < 200.0) and across.any(x => x > 380.0)
 }
 
-// A lopsided wheel turns by its own weight, and keeps that speed if it's mended. So the wheel has
-// to have all its metal, and the magnet has to be pushing it on.
+// A lopsided wheel turns by its own weight, and keeps that speed if it's mended. So this hold has
+// to have gone right round it, with all its metal on, and the magnet has to be pushing it on.
 fn is_driving_wheel(station: Station) -> Bool {
   wheel = station.bench.pieces[0]
   torque = (station.bench.magnet.motion.place - wheel.setup.home).cross(-wheel.force)
-  station.is_held() and has_dropped_nothing(station) and torque * wheel.speed > 0.0
+  station.hold is some(hold)
+    and hold.has_circled
+    and station.has_dropped_nothing()
+    and torque * wheel.speed > 0.0
 }
 
 fn is_open_ring(ring: Piece) -> Bool { not ring.circuit.can_circle(ring.circuit.sheet.center()) }

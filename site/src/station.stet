@@ -76,7 +76,8 @@ pub fn Station.launch_for_show(edit self) {
 pub fn Station.is_held(self) -> Bool { @bench.magnet.hand is not none }
 
 pub fn Station.pull_toward(edit self, place: Vector) {
-  if edit @hold is some(hold) { hold.move_to(place) } else { @hold = Hold(place) }
+  has_all_metal = @has_dropped_nothing()
+  if edit @hold is some(hold) { hold.move_to(place, has_all_metal) } else { @hold = Hold(place) }
   @bench.pull_toward(place)
   @disturb()
 }
@@ -213,6 +214,10 @@ pub fn Station.put_back(edit self, design: Design) {
 }
 
 pub fn Station.is_sawn(self) -> Bool { @bench.pieces.any(piece => piece.is_sawn()) }
+
+pub fn Station.has_dropped_nothing(self) -> Bool {
+  every i, piece in @bench.pieces { piece.circuit.sheet.metal == @blanks[i].metal }
+}
 
 pub fn Station.can_undo(self) -> Bool { @history.can_undo() }
 

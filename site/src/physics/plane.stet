@@ -17,6 +17,13 @@ pub fn turned(arrow: Vector, angle: F64) -> Vector {
 
 pub fn distance(a: Vector, b: Vector) -> F64 { (a - b).length() }
 
+// How near a straight move comes to a place.
+pub fn nearest_approach(from: Vector, to: Vector, place: Vector) -> F64 {
+  heading = (to - from).normalize_or_zero()
+  along = (place - from).dot(heading).clamp(0.0, distance(from, to))
+  distance(from + heading * along, place)
+}
+
 // It's in whole millimeters, so that sheets which have circles can be compared exactly.
 pub data Circle { x: Int = 0, y: Int = 0, diameter: Int }
 
