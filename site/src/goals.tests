@@ -24,6 +24,16 @@ fn line(x1: F64, y1: F64, x2: F64, y2: F64) -> Line {
   Line { from: vector(x1, y1), to: vector(x2, y2) }
 }
 
+const hub = vector(260.0, 196.0)
+
+// Takes the pointer right round the picture in no time, so that the hold counts as a drag and a
+// stir, and only a goal's other conditions can refuse it.
+fn flourish(edit station: Station) {
+  for quarter in 0..=5 {
+    station.pull_toward(hub + turned(vector(150.0, 0.0), tau * F64(quarter) / 4.0))
+  }
+}
+
 test "no goal is met just by watching" {
   var station = Station(Experiment.all[each(0..5)])
   station.launch()
@@ -72,6 +82,7 @@ test "the bell doesn't count if the metal is swapped on the way, or the magnet i
 test "the drag is felt by pulling the magnet across the sheet, and not by holding it there" {
   var station = Station(:swing)
   station.advance(2.0)
+  flourish(edit station)
   expect goals_met(edit station, 0.5, _ => vector(260.0, 252.0)).is_empty()
   expect goals_met(edit station, 0.5, t => vector(260.0 - 500.0 * t, 220.0)) == [Goal.feel_the_drag]
 }
@@ -91,6 +102,7 @@ test "the trolley can be towed, and lead lets the magnet through within a second
   var station = Station(:slide)
   station.launch()
   station.advance(2.0)
+  flourish(edit station)
   expect goals_met(edit station, 1.0, _ => vector(410.0, 0.0)).is_empty()
   expect goals_met(edit station, 2.0, t => vector(410.0 - 250.0 * t, 0.0)) == [Goal.tow_the_trolley]
   station.set_metal(0, :brass)
@@ -207,6 +219,7 @@ test "no way of letting go meets a goal for sawing, if the saw has made no diffe
 
 test "a wheel that's sawn lopsided, and turns by its own weight, hasn't been stirred" {
   var station = Station(:wheel)
+  flourish(edit station)
   _ = goals_met(edit station, 1.0, _ => vector(30.0, 330.0))
   _ = station.saw([line(100.0, 150.0, 420.0, 270.0)])
   expect goals_met(edit station, 3.0, _ => vector(30.0, 330.0)).is_empty()
@@ -214,6 +227,7 @@ test "a wheel that's sawn lopsided, and turns by its own weight, hasn't been sti
 
 test "a lopsided wheel that's given one shove as it topples hasn't been stirred" {
   var station = Station(:wheel)
+  flourish(edit station)
   _ = goals_met(edit station, 1.0, _ => vector(338.0, 336.0))
   _ = station.saw([line(100.0, 150.0, 420.0, 270.0)])
   for _ in 0..20 {
@@ -235,6 +249,7 @@ test "no goal is met by holding the magnet still, however the metal is sawn and 
   set_time_limit(120s)
   var station = Station(each(Experiment.wheel, Experiment.rings))
   place = vector(F64(hand.0), F64(hand.1)) * 10.0
+  flourish(edit station)
   station.pull_toward(place)
   station.advance(1.0)
   _ = station.saw([line(100.0, 10.0 * F64(cut.0), 420.0, 10.0 * F64(cut.1))])
@@ -330,8 +345,6 @@ test "copper beats brass just if it does with Drop it, however the brass is then
   expect Goal.outrun_brass.is_met(station) == (is_faster and is_brass_timed)
 }
 
-const hub = vector(260.0, 196.0)
-
 // The wheel is past 120 rpm, and the magnet, which has just been let go, is still pushing it on. So
 // while no time passes, the goal hangs on the next hold alone.
 fn spinning() -> Station {
@@ -371,6 +384,7 @@ fn stir(take station: Station, steps: [Stirring]) -> Bool {
       }
       :drop_metal => {
         _ = station.saw([line(100.0, 290.0, 420.0, 290.0)])
+        station.advance(0.0)
         is_whole = false
       }
       :mend => {
