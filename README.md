@@ -8,12 +8,6 @@ A magnet won't stick to copper, and yet copper can stop it dead. On this page yo
 
 It's written in Stet, whose pages are experimental. It has been tried only in Chromium, and needs Node 22.15 or later to build.
 
-## Open questions
-
-The spec and the ticket don't settle this.
-
-- **Should solder bring back metal that has fallen away?** Today it doesn't. A cut that has lost the metal on either side is an edge, with nothing to solder it to, so it stays and still counts as sawn. Closing it and leaving the metal off would make a piece that no sawing could leave, and whose entry would put back a different shape. Undo and Mend bring an offcut back.
-
 ## Using it
 
 - There are five experiments: a pendulum, four strips to drop past, a sheet on a trolley, hanging rings and a wheel. The orange button launches the magnet. Until you do something, the page plays by itself.
@@ -37,7 +31,7 @@ Each experiment has its own.
 - Entries are listed newest first, by greatest figure (the middle ring's) or by least sawn. Figures are compared as they're shown, and ties go newest first.
 - **Put back** gives the pieces an entry's metals and cuts, as one step for Undo, and launches nothing. In Drop it changes one strip, which gets the next drop.
 - **Pin** draws an entry's speeds on the chart, and a fourth pin is refused. **Delete** is final, and a double click deletes only one entry. A notebook holds 40 entries, and then the oldest that isn't pinned makes room.
-- Entries and pins are saved in the browser, and shared by its tabs. If it won't save them, they last the visit, and the page says so. A saved entry that's damaged is left out, and the rest are kept. If nothing can be read, the page says so, sets the text aside, and starts again from entry 1.
+- Entries and pins are saved in the browser, and shared by its tabs. If it won't save them, they last the visit, and the page says so. A tab that couldn't save may stay out of step with another tab, even once there's room again. A saved entry that's damaged is left out, and the rest are kept. If nothing can be read, the page says so, sets the text aside, and starts again from entry 1.
 - **Copy link** gives an address of at most 2,000 characters. It opens the experiment with the entry's pieces, and launches past them once, which writes no entry and meets no goal. The link stays in the address, so a reload opens it again. A link that can't be read opens the ordinary page, with a message.
 
 ## What must always hold
@@ -77,7 +71,7 @@ No proof rules out the page stopping with an error. That every current is a fini
 
 The proofs would be just as true of a page that had no current at all, so the tests check that the currents are the right ones. On generated scraps, the currents and the force match a plain model that knows only voltages. A wide plate brakes within 2% of the textbook formula. Braking never adds energy, momentum passes between the magnet and the trolley, and one more cut never brakes harder.
 
-The rest of the motion, the timing, the goals and all that's drawn are only tested. So is what Undo and Mend bring back, which is compared with a plain list of changes in random play. The page tests read back the meters, the chart, the captions, the notebook and some of the canvases' pixels. They measure each metal's captions on screens from 320 to 2,560 pixels wide, in one font. The sound is run by a test, but nobody has listened to it. If the browser won't copy a link, a dialog shows it, which was tried only by hand.
+The rest of the motion, the timing, the goals and all that's drawn are only tested. So is what Undo and Mend bring back, which is compared with a plain list of changes in random play. The goals' rules for holds and for brass are compared with plain models, on generated holds, slots and drops. The page tests read back the meters, the chart, the captions, the notebook and some of the canvases' pixels. They measure each metal's captions on screens from 320 to 2,560 pixels wide, in one font. The sound is run by a test, but nobody has listened to it. If the browser won't copy a link, a dialog shows it, which was tried only by hand.
 
 A browser has no lock on its storage, so if two tabs save within a few milliseconds of each other, one change can be lost.
 
@@ -86,11 +80,14 @@ A browser has no lock on its storage, so if two tabs save within a few milliseco
 - **An ordinary visit begins with whole metal.** Cuts outlast a reload only in the notebook.
 - **There's no Redo.** The last 200 changes in each experiment can be undone.
 - **An offcut falls unbraked,** and has no current.
+- **Solder doesn't bring back fallen metal.** A cut that has lost the metal on either side is an edge, with nothing to solder it to, so it stays and still counts as sawn. Undo and Mend bring an offcut back.
 - **The glow starts when the magnet comes within reach,** so a ring jumps from nothing to about 4 A.
 - **"At rest" means at rest beside the metal.** A ring that swings past a still magnet does carry current, as a real one would. It's the ring's motion that starts it.
 - **Currents settle at once.** Their own magnetic field is left out, which is fair at a meter or two a second, and overstates the braking of a very hard throw.
 - **Cuts that fell away with an offcut don't make a trial new.** An entry stands for the shape that's left, and keeps the centimeters of its first trial, even if the shape is later made with less sawing.
 - **A launched drop doesn't feel the next strip** until its time is taken. If slanting cuts steer the magnet more than 8 mm aside, the next strip may glow without braking it.
+- **Saving keeps its limits.** Two tabs that save at once can lose an entry, a damaged entry goes without a word, and a tab that couldn't save may stay out of step with another.
+- **While a list of metals has the focus, letters go to the list,** and not to the shortcuts.
 
 ## What I decided
 
