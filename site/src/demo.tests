@@ -1,5 +1,5 @@
-import test_tabs { css, open_blank_tab, wait }
-import ./helpers { meters, open_lab, point, press_at }
+import test_tabs { open_blank_tab, wait }
+import ./helpers { goals_done, meters, open_lab, point, press_at }
 
 with test_tabs
 
@@ -9,7 +9,7 @@ test "the demo keeps the eddies going, meets no goal, and stops for the player" 
   wait(4s)
   expect meters(tab)[1] > 30.0
   wait(5s)
-  expect meters(tab)[0] > 100.0 and tab.texts(css(".goals small")) == ["0 of 10 done"]
+  expect meters(tab)[0] > 100.0 and goals_done(tab) == "0 of 10 done"
   tab.click("Hand")
   wait(4s)
   expect meters(tab)[1] < 10.0

@@ -1,9 +1,9 @@
 // The figures here are the page's own. reading.tests checks them against those that were asked for.
-import codec
-import test_tabs { BrowserTab, TestColor, css, open_blank_tab, wait }
+import test_tabs { BrowserTab, TestColor, css, wait }
 import ./helpers {
-  color_at, drag, meters, sawn, findings, headings, highlighted, open_lab, open_with_entries,
-  pin_labels, saved_entry, point, press_at, trial_status, try_out,
+  captions, color_at, drag, findings, goals_done, headings, highlighted, meters, open_lab,
+  open_phone, open_with_entries, pin_labels, point, press_at, saved_entry, saved_entry_with, sawn,
+  trial_status, try_out,
 }
 
 with test_tabs
@@ -184,15 +184,15 @@ test "a drop's entry holds just its strip, with the time in its caption" {
 
   written: List<Text> = ["Aluminum Not sawn 0.39 s", "Copper 110.0 cm sawn 0.18 s"]
   expect headings(tab) == ["Entry 2 Strip 2", "Entry 1 Strip 1"] and findings(tab) == written
-  expect tab.texts(css(".captions li"))[..2] == ["Copper 0.18 s", "Aluminum 0.39 s"]
+  expect captions(tab)[..2] == ["Copper 0.18 s", "Aluminum 0.39 s"]
   tab.click("Mend")
   tab.type("Metal of Strip 2", "Lead")
   tab.click("Put back entry 1")
   expect sawn(tab)[..2] == ["110.0 cm sawn", "Not sawn"]
-  expect tab.texts(css(".captions li"))[..2] == ["Copper –", "Lead –"]
+  expect captions(tab)[..2] == ["Copper –", "Lead –"]
   tab.click("Drop it")
   wait(1s)
-  expect tab.texts(css(".captions li"))[0] == "Copper 0.18 s"
+  expect captions(tab)[0] == "Copper 0.18 s"
   expect findings(tab) == written and highlighted(tab) == ["Entry 1 Strip 1"]
 }
 
@@ -261,10 +261,9 @@ test "a saved entry that's damaged is left out, and the others keep their number
   expect tab.stored(:unsent, "notebooks")?.contains(`"next_number":4`) == true
 }
 
+// A saved design has room for 841 bytes of cuts, which is more than the sheet has seams for.
 test "a saved entry with every seam cut, even in the air, leaves only the metal that's gripped" {
-  cuts = codec.base64(List.filled(841, u8(255)))
-  (start, _) = saved_entry(1).cut_text("AAAA")
-  tab = open_with_entries(["{start}{cuts}{saved_entry(1)[start.size + 268..]}"])
+  tab = open_with_entries([saved_entry_with(1, List.filled(841, u8(255)))])
   tab.click("Put back entry 1")
   wait(400ms)
   expect color_at(tab, 232.0, 244.0).a == 0 and meters(tab)[1] == 0.0
@@ -279,7 +278,7 @@ test "if nothing that's saved can be read, the page says so, and keeps the text 
   tab.reload()
   expect tab.has_text(css(".notebook"), "couldn’t be read")
   try_out(tab, "Swing it")
-  expect headings(tab) == ["Entry 1"] and tab.texts(css(".goals small")) == ["1 of 10 done"]
+  expect headings(tab) == ["Entry 1"] and goals_done(tab) == "1 of 10 done"
   expect tab.stored(:unsent, "notebooks.unread") == `{"notebooks":[["swi`
 }
 
@@ -322,11 +321,7 @@ test "an entry that's tried again is scrolled to the top of the list, and the pa
 
 test "the widest entries fit a small phone, and a finger can work them" {
   set_time_limit(120s)
-  tab = open_blank_tab()
-  tab.add_touch_screen()
-  tab.resize(320, 640)
-  tab.set_frame_rate(20)
-  tab.visit("/")
+  tab = open_phone(width: 320, height: 640)
   tab.tap("Rings")
   try_out(tab, "Saw for me")
   tab.tap("Pin entry 1")

@@ -1,11 +1,20 @@
 // What the page tests share. They give places in the picture's millimeters.
 import codec
-import test_tabs { BrowserTab, TestColor, css, open_tab, wait }
+import test_tabs { BrowserTab, TestColor, css, open_blank_tab, open_tab, wait }
 
 // Frames are slow to paint in a test, and this is as few as keep the page's clock true.
 pub fn open_lab() -> BrowserTab {
   tab = open_tab("/")
   tab.set_frame_rate(20)
+  tab
+}
+
+pub fn open_phone(width: Int = 360, height: Int = 740) -> BrowserTab {
+  tab = open_blank_tab()
+  tab.add_touch_screen()
+  tab.resize(width, height)
+  tab.set_frame_rate(20)
+  tab.visit("/")
   tab
 }
 
@@ -52,6 +61,9 @@ pub fn meters(tab: BrowserTab) -> List<F64> {
 
 pub fn sawn(tab: BrowserTab) -> List<Text> { tab.texts(css(".pieces small")) }
 
+// The count of goals that have been met, in every experiment.
+pub fn goals_done(tab: BrowserTab) -> Text { tab.texts(css(".goals small")).join("") }
+
 // In the middle of the copper strip, where the magnet sinks steadily at 36 cm/s.
 pub fn freeze_a_drop() -> BrowserTab {
   tab = open_lab()
@@ -78,13 +90,17 @@ pub fn findings(tab: BrowserTab) -> List<Text> { tab.texts(css(".findings > div"
 
 pub fn highlighted(tab: BrowserTab) -> List<Text> { tab.texts(css(".notebook [aria-current] h3")) }
 
-// An entry as it's saved. Its sheet is lead, and its only cuts are the bits of its number.
-pub fn saved_entry(number: Int) -> Text {
-  cuts = codec.base64(List.filled(200, u8(0)) + [u8(number)])
+// An entry as it's saved. Its sheet is lead, and has the cuts whose bits these are.
+pub fn saved_entry_with(number: Int, cuts: [u8]) -> Text {
   design = `{"experiment":"swing","start":0,"patterns":[{"metal":"lead","cuts":"CUTS"}]}`
   `{"number":NUMBER,"reading":{"design":DESIGN,"figures":[500],"speeds":[0,3500,900]}}`
     .replace("NUMBER", "{number}")
-    .replace("DESIGN", design.replace("CUTS", cuts))
+    .replace("DESIGN", design.replace("CUTS", codec.base64(cuts)))
+}
+
+// Its only cuts are the bits of its number, so no two are alike.
+pub fn saved_entry(number: Int) -> Text {
+  saved_entry_with(number, List.filled(200, u8(0)) + [u8(number)])
 }
 
 pub fn open_with_entries(entries: [Text], pins: Str = "null,null,null") -> BrowserTab {

@@ -1,21 +1,19 @@
 import math { tau }
 import test_tabs { BrowserTab, becomes_true, css, wait }
-import ./helpers { bench, captions, drag, open_lab, point, press_at, try_out }
+import ./helpers { bench, captions, drag, goals_done, open_lab, point, press_at, try_out }
 
 with test_tabs
 
-fn count(tab: BrowserTab) -> List<Text> { tab.texts(css(".goals small")) }
-
 test "a goal is ticked and explained once, and it's remembered" {
   tab = open_lab()
-  expect count(tab) == ["0 of 10 done"] and tab.count(css(".goals li")) == 3
+  expect goals_done(tab) == "0 of 10 done" and tab.count(css(".goals li")) == 3
   tab.click("Saw for me")
   wait(1s)
   tab.click("Swing it")
   wait(1s)
   expect tab.count(css(".toast")) == 1 and tab.has_text(css(".toast"), "Ding!")
   tab.reload()
-  expect count(tab) == ["1 of 10 done"] and tab.has_text(css(".goals .done"), "Saw slots")
+  expect goals_done(tab) == "1 of 10 done" and tab.has_text(css(".goals .done"), "Saw slots")
   tab.click("Drop")
   expect tab.count(css(".goals li")) == 2 and tab.count(css(".goals .done")) == 0
 }
@@ -25,7 +23,7 @@ test "a goal is ticked even if the browser can't save it" {
   tab.set_storage_full(true)
   tab.click("Saw for me")
   wait(2s)
-  expect count(tab) == ["1 of 10 done"]
+  expect goals_done(tab) == "1 of 10 done"
   expect tab.texts(css(".toast")).count(text => text.contains("Ding!")) == 1
 }
 
@@ -33,7 +31,7 @@ test "saved names that aren't goals, or that come twice, aren't counted" {
   tab = open_lab()
   tab.store(:local, "progress", `{"goals": ["spin_the_wheel", "levitate", "spin_the_wheel"]}`)
   tab.reload()
-  expect count(tab) == ["1 of 10 done"]
+  expect goals_done(tab) == "1 of 10 done"
 }
 
 // The button is down for two frames.
@@ -61,9 +59,9 @@ test "the goal of dragging takes a drag, and not a click or a pointer that's hel
   tab = open_lab()
   wait(1500ms)
   click_at(tab, 480.0, 60.0)
-  expect count(tab) == ["0 of 10 done"]
+  expect goals_done(tab) == "0 of 10 done"
   hold_along(tab, 60, _ => (60.0, 100.0))
-  expect count(tab) == ["0 of 10 done"]
+  expect goals_done(tab) == "0 of 10 done"
   try_out(tab, "Swing it")
   hold_along(tab, 10, t => (260.0 - 200.0 * t, 245.0))
   expect goals_ticked(tab) == [Goal.feel_the_drag.text]
@@ -78,7 +76,7 @@ test "the goal of waving takes a wave, and not a click while a ring is swinging 
   expect captions(tab)[2] == "Aluminum 24°"
   click_at(tab, x, y)
   expect becomes_true(40s, () => captions(tab).all(text => text.ends_with(" 0°")))
-  expect count(tab) == ["0 of 10 done"]
+  expect goals_done(tab) == "0 of 10 done"
   hold_along(tab, 160, t => (400.0 + 110.0 * (tau * t / 1.8).sin(), 207.0))
   expect goals_ticked(tab) == [Goal.swing_a_ring.text]
 }
@@ -95,7 +93,7 @@ test "the keyboard's cursor drags the magnet once it has gone 40 mm" {
     wait(300ms)
   }
 
-  expect count(tab) == ["0 of 10 done"]
+  expect goals_done(tab) == "0 of 10 done"
   for key in ["left", "shift+left"] { tab.press(key) }
 
   wait(300ms)
@@ -116,7 +114,7 @@ test "copper doesn't beat brass because a drop by hand has made the brass look s
   hold_along(tab, 30, _ => (322.0, 60.0))
   wait(1s)
   expect captions(tab) == ["Copper 0.26 s", "Aluminum 0.39 s", "Brass 0.27 s", "Lead –"]
-  expect count(tab) == ["0 of 10 done"]
+  expect goals_done(tab) == "0 of 10 done"
   try_out(tab, "Saw for me")
   expect captions(tab)[0] == "Copper 0.18 s" and goals_ticked(tab) == [Goal.outrun_brass.text]
 }
@@ -139,7 +137,7 @@ test "the goal of stirring takes a stir, and not a click on a wheel that toppled
   tab.press("f")
   tab.click("Undo")
   hold_along(tab, 3, t => (14.0, if t > 0.0 { 336.0 - slip } else { 336.0 }))
-  expect count(tab) == ["0 of 10 done"]
+  expect goals_done(tab) == "0 of 10 done"
   hold_along(tab, 100, t => {
     angle = way * 1.5 * tau * t
     (260.0 + 80.0 * angle.cos(), 196.0 + 80.0 * angle.sin())

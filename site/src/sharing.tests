@@ -1,6 +1,7 @@
 import test_tabs { BrowserTab, css, open_blank_tab, wait }
 import ./helpers {
-  color_at, drag, findings, headings, highlighted, meters, open_lab, sawn, trial_status, try_out,
+  captions, color_at, drag, findings, goals_done, headings, highlighted, meters, open_lab, sawn,
+  trial_status, try_out,
 }
 
 with test_tabs
@@ -20,8 +21,6 @@ fn open_elsewhere(address: Str, frames_a_second: Int = 20) -> BrowserTab {
   tab
 }
 
-fn goals_done(tab: BrowserTab) -> List<Text> { tab.texts(css(".goals small")) }
-
 test "a link opens its pieces and swings once, and there they give the same figure" {
   set_time_limit(120s)
   tab = open_lab()
@@ -40,7 +39,7 @@ test "a link opens its pieces and swings once, and there they give the same figu
   // By now the demo would have stirred the magnet, and swung it again.
   wait(8600ms)
   expect meters(friend)[0] < 5.0 and headings(friend).is_empty() and trial_status(friend) == ""
-  expect goals_done(friend) == ["0 of 10 done"]
+  expect goals_done(friend) == "0 of 10 done"
   try_out(friend, "Swing it")
   expect findings(friend) == written
   friend.visit(address[..address.size - 10])
@@ -58,9 +57,9 @@ test "a link's swing rings the bell without meeting the goal, which the player's
   wait(3s)
   friend.click("Hand")
   wait(100ms)
-  expect goals_done(friend) == ["0 of 10 done"]
+  expect goals_done(friend) == "0 of 10 done"
   try_out(friend, "Swing it")
-  expect goals_done(friend) == ["1 of 10 done"]
+  expect goals_done(friend) == "1 of 10 done"
 }
 
 test "a link opens the wheel with all its cuts" {
@@ -82,8 +81,7 @@ test "a drop's link changes just its strip, and drops past that" {
   wait(1200ms)
   friend = open_elsewhere(copied_link(tab))
   wait(2s)
-  expect friend.texts(css(".captions li"))
-    == ["Copper –", "Aluminum –", "Aluminum 0.39 s", "Lead –"]
+  expect captions(friend) == ["Copper –", "Aluminum –", "Aluminum 0.39 s", "Lead –"]
 }
 
 test "a link with nothing left of its code, or with nonsense, opens the ordinary page and says so" {

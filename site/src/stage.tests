@@ -1,18 +1,9 @@
-import test_tabs { BrowserTab, css, open_blank_tab, wait }
+import test_tabs { css, wait }
 import ./helpers {
-  bench, color_at, drag, meters, open_lab, pixels_a_millimeter, point, press_at, sawn,
+  bench, color_at, drag, meters, open_lab, open_phone, pixels_a_millimeter, point, press_at, sawn,
 }
 
 with test_tabs
-
-fn open_phone() -> BrowserTab {
-  tab = open_blank_tab()
-  tab.add_touch_screen()
-  tab.resize(360, 740)
-  tab.set_frame_rate(20)
-  tab.visit("/")
-  tab
-}
 
 test "every experiment fits a phone" {
   tab = open_phone()
