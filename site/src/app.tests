@@ -70,6 +70,22 @@ test "each experiment keeps its own cuts and its own Undo" {
   expect sawn(tab)[1] == "1.6 cm sawn" and tab.value("Metal of Left ring") == "lead"
 }
 
+test "Undo takes back the last 200 changes, and no more" {
+  set_time_limit(240s)
+  tab = open_lab()
+  tab.type("Metal of Sheet", "Aluminum")
+  for change in 0..200 {
+    tab.type("Metal of Sheet", if change % 2 == 0 { "Lead" } else { "Brass" })
+  }
+
+  for _ in 0..200 {
+    expect not tab.is_disabled("Undo")
+    tab.click("Undo")
+  }
+
+  expect tab.is_disabled("Undo") and tab.value("Metal of Sheet") == "aluminum"
+}
+
 // The magnet weighs 2.16 N. It has fallen about 145 mm, and 14 mJ of that is still in its speed.
 test "the meters show a steady drop, in which the drag bears the magnet's weight" {
   [speed, eddy, force, heat] = meters(freeze_a_drop()) else panic("there are four meters")

@@ -1,9 +1,11 @@
 // The figures here are the page's own. reading.tests checks them against those that were asked for.
 import test_tabs { BrowserTab, TestColor, css, wait }
+import ./experiments { Experiment }
+import ./goals { Goal }
 import ./helpers {
-  captions, color_at, drag, findings, goals_done, headings, highlighted, meters, open_lab,
-  open_phone, open_with_entries, pin_labels, point, press_at, saved_entry, saved_entry_with, sawn,
-  trial_status, try_out,
+  captions, color_at, drag, findings, goals_done, goals_ticked, headings, highlighted, meters,
+  open_lab, open_phone, open_with_entries, pin_labels, point, press_at, saved_entry,
+  saved_entry_with, sawn, trial_status, try_out,
 }
 
 with test_tabs
@@ -128,6 +130,25 @@ test "the slide, the rings and the wheel each have their own entries, which outl
   ]
 }
 
+test "each metal gives its own figure, with nothing sawn" {
+  set_time_limit(120s)
+  (experiment, metal, figure) = each(
+    (Experiment.swing, "Aluminum", "3.7°"),
+    (Experiment.swing, "Lead", "61.1°"),
+    (Experiment.swing, "Stainless steel", "69.9°"),
+    (Experiment.slide, "Aluminum", "49.1 cm/s"),
+    (Experiment.slide, "Brass", "20.8 cm/s"),
+    (Experiment.slide, "Lead", "6.5 cm/s"),
+    (Experiment.wheel, "Brass", "14.5 rpm"),
+    (Experiment.wheel, "Lead", "3.5 rpm"),
+  )
+  tab = open_lab()
+  tab.click(experiment.title)
+  tab.type("Metal of {experiments.blanks(experiment)[0].setup.name}", metal)
+  try_out(tab, experiment.launch_label)
+  expect findings(tab) == ["{metal} Not sawn {figure}"]
+}
+
 test "entries that the browser won't save last the visit, and the page says so" {
   set_time_limit(120s)
   tab = open_lab()
@@ -194,6 +215,37 @@ test "a drop's entry holds just its strip, with the time in its caption" {
   wait(1s)
   expect captions(tab)[0] == "Copper 0.18 s"
   expect findings(tab) == written and highlighted(tab) == ["Entry 1 Strip 1"]
+}
+
+test "the page's own drop counts toward timing every strip, and a cut clears only its strips' times" {
+  set_time_limit(120s)
+  tab = open_lab()
+  try_out(tab, "Drop")
+  expect captions(tab)[0] == "Copper 0.60 s" and headings(tab).is_empty()
+  for _ in 0..3 { try_out(tab, "Drop it") }
+
+  expect headings(tab) == ["Entry 3 Strip 4", "Entry 2 Strip 3", "Entry 1 Strip 2"]
+  expect goals_ticked(tab) == [Goal.time_every_strip.text]
+  tab.click("Saw")
+  drag(tab, (150.0, 200.0), (338.0, 200.0))
+  expect sawn(tab) == ["Not sawn", "8.8 cm sawn", "6.0 cm sawn", "Not sawn"]
+  expect captions(tab) == ["Copper 0.60 s", "Aluminum –", "Brass –", "Lead 0.18 s"]
+  try_out(tab, "Drop it")
+  expect captions(tab)[1] == "Aluminum 0.19 s" and headings(tab)[0] == "Entry 4 Strip 2"
+}
+
+test "changing another strip spoils a drop's trial, but the drop still gets its time" {
+  set_time_limit(120s)
+  tab = open_lab()
+  try_out(tab, "Drop")
+  tab.click("Drop it")
+  wait(300ms)
+  tab.type("Metal of Strip 4", "Copper")
+  wait(1s)
+  expect trial_status(tab) == "Trial spoiled" and headings(tab).is_empty()
+  expect captions(tab)[1] == "Aluminum 0.39 s"
+  try_out(tab, "Drop it")
+  expect headings(tab) == ["Entry 1 Strip 4"] and findings(tab) == ["Copper Not sawn 0.60 s"]
 }
 
 // The sheet's grid is 168 mm high, and its center is at (232, 244).

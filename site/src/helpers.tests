@@ -38,6 +38,17 @@ pub fn drag(tab: BrowserTab, from: (F64, F64), to: (F64, F64)) {
   tab.pointer_up()
 }
 
+// Holds the magnet for that many frames, with the pointer wherever `path` says at each time.
+pub fn hold_along(tab: BrowserTab, frames: Int, path: fn(F64) -> (F64, F64)) {
+  for frame in 0..=frames {
+    (x, y) = path(F64(frame) / 20.0)
+    if frame == 0 { press_at(tab, x, y) } else { point(tab, x, y) }
+    wait(50ms)
+  }
+
+  tab.pointer_up()
+}
+
 pub fn captions(tab: BrowserTab) -> List<Text> { tab.texts(css(".captions li")) }
 
 pub fn color_at(tab: BrowserTab, x: F64, y: F64) -> TestColor {
@@ -63,6 +74,9 @@ pub fn sawn(tab: BrowserTab) -> List<Text> { tab.texts(css(".pieces small")) }
 
 // The count of goals that have been met, in every experiment.
 pub fn goals_done(tab: BrowserTab) -> Text { tab.texts(css(".goals small")).join("") }
+
+// The texts of those that have been met in this experiment.
+pub fn goals_ticked(tab: BrowserTab) -> List<Text> { tab.texts(css(".goals .done span:last-child")) }
 
 // In the middle of the copper strip, where the magnet sinks steadily at 36 cm/s.
 pub fn freeze_a_drop() -> BrowserTab {

@@ -1,6 +1,9 @@
 import math { tau }
 import test_tabs { BrowserTab, becomes_true, css, wait }
-import ./helpers { bench, captions, drag, goals_done, open_lab, point, press_at, try_out }
+import ./helpers {
+  bench, captions, drag, goals_done, goals_ticked, headings, hold_along, open_lab, point, press_at,
+  try_out,
+}
 
 with test_tabs
 
@@ -41,19 +44,6 @@ fn click_at(tab: BrowserTab, x: F64, y: F64) {
   tab.pointer_up()
 }
 
-// Holds the magnet for that many frames, with the pointer wherever `path` says at each time.
-fn hold_along(tab: BrowserTab, frames: Int, path: fn(F64) -> (F64, F64)) {
-  for frame in 0..=frames {
-    (x, y) = path(F64(frame) / 20.0)
-    if frame == 0 { press_at(tab, x, y) } else { point(tab, x, y) }
-    wait(50ms)
-  }
-
-  tab.pointer_up()
-}
-
-fn goals_ticked(tab: BrowserTab) -> List<Text> { tab.texts(css(".goals .done span:last-child")) }
-
 test "the goal of dragging takes a drag, and not a click or a pointer that's held still" {
   set_time_limit(120s)
   tab = open_lab()
@@ -65,6 +55,40 @@ test "the goal of dragging takes a drag, and not a click or a pointer that's hel
   try_out(tab, "Swing it")
   hold_along(tab, 10, t => (260.0 - 200.0 * t, 245.0))
   expect goals_ticked(tab) == [Goal.feel_the_drag.text]
+}
+
+// Takes the pointer across the sheet, to the next of these places at each frame.
+fn move_through(tab: BrowserTab, places: [F64]) {
+  for x in places {
+    point(tab, x, 245.0)
+    wait(50ms)
+  }
+}
+
+test "two short drags don't add up to the goal of dragging, which takes 40 mm in one hold" {
+  set_time_limit(120s)
+  tab = open_lab()
+  try_out(tab, "Swing it")
+  hold_along(tab, 13, t => (260.0 - 200.0 * max(t - 0.5, 0.0), 245.0))
+  press_at(tab, 230.0, 245.0)
+  move_through(tab, [220.0, 210.0, 200.0])
+  expect goals_done(tab) == "0 of 10 done"
+  move_through(tab, [190.0, 180.0])
+  expect goals_ticked(tab) == [Goal.feel_the_drag.text]
+}
+
+test "a drop by hand times the brass for the goal of beating it, and writes no entry" {
+  set_time_limit(120s)
+  tab = open_lab()
+  tab.click("Drop")
+  try_out(tab, "Saw for me")
+  expect captions(tab)[0] == "Copper 0.18 s" and goals_done(tab) == "0 of 10 done"
+  hold_along(tab, 40, _ => (322.0, 40.0))
+  wait(1s)
+  expect captions(tab)[2] == "Brass 0.23 s" and goals_ticked(tab) == [Goal.outrun_brass.text]
+  expect headings(tab) == ["Entry 1 Strip 1"]
+  try_out(tab, "Drop it")
+  expect headings(tab) == ["Entry 2 Strip 2", "Entry 1 Strip 1"]
 }
 
 test "the goal of waving takes a wave, and not a click while a ring is swinging out" {

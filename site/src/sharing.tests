@@ -1,7 +1,8 @@
 import test_tabs { BrowserTab, css, open_blank_tab, wait }
+import ./goals { Goal }
 import ./helpers {
-  captions, color_at, drag, findings, goals_done, headings, highlighted, meters, open_lab, sawn,
-  trial_status, try_out,
+  captions, color_at, drag, findings, goals_done, goals_ticked, headings, highlighted, meters,
+  open_lab, sawn, trial_status, try_out,
 }
 
 with test_tabs
@@ -82,6 +83,26 @@ test "a drop's link changes just its strip, and drops past that" {
   friend = open_elsewhere(copied_link(tab))
   wait(2s)
   expect captions(friend) == ["Copper –", "Aluminum –", "Aluminum 0.39 s", "Lead –"]
+}
+
+test "a link's drop times its strip, but only the player's own drop there can beat brass" {
+  set_time_limit(120s)
+  tab = open_lab()
+  tab.click("Drop")
+  try_out(tab, "Saw for me")
+  address = copied_link(tab)
+  tab.close()
+  friend = open_elsewhere(address)
+  wait(1s)
+  expect captions(friend)[0] == "Copper 0.18 s" and headings(friend).is_empty()
+  for _ in 0..2 { try_out(friend, "Drop it") }
+
+  expect captions(friend)[2] == "Brass 0.23 s" and goals_done(friend) == "0 of 10 done"
+  try_out(friend, "Drop it")
+  expect goals_ticked(friend) == [Goal.time_every_strip.text]
+  try_out(friend, "Drop it")
+  expect headings(friend)[0] == "Entry 4 Strip 1"
+  expect goals_ticked(friend) == [Goal.time_every_strip.text, Goal.outrun_brass.text]
 }
 
 test "a link with nothing left of its code, or with nonsense, opens the ordinary page and says so" {
