@@ -1,5 +1,4 @@
-import ./physics/plane { vector }
-import ./physics/saw { Line }
+import ./physics/plane { Line, vector }
 import ./station { Station }
 
 fn course_of(take station: Station, start: Size = 0) -> Course {

@@ -3,8 +3,8 @@
 import bytes { Bytes }
 import ./experiments { Experiment }
 import ./physics/metal { Metal }
+import ./physics/offcuts
 import ./physics/piece { Stock }
-import ./physics/saw
 import ./physics/sheet { Seam }
 import ./pieces { strip_count }
 
@@ -57,7 +57,7 @@ pub fn Design.stocks(self) -> List<Stock> {
   claim every i, stock in result {
     blank = experiments.blanks(@experiment)[@start + i]
     stock.metal == @patterns[i].metal
-      and saw.could_be_left(stock.sheet, blank.stock.sheet, blank.setup.grips)
+      and offcuts.could_be_left(stock.sheet, blank.stock.sheet, blank.setup.grips)
   }
 
   blanks = experiments.blanks(@experiment)
@@ -65,7 +65,7 @@ pub fn Design.stocks(self) -> List<Stock> {
     blank = blanks[@start + i]
     Stock {
       metal: @patterns[i].metal,
-      sheet: saw.sawn_from(blank.stock.sheet, blank.setup.grips, @patterns[i].seams()),
+      sheet: offcuts.sawn_from(blank.stock.sheet, blank.setup.grips, @patterns[i].seams()),
     }
   })
 }

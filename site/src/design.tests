@@ -1,6 +1,5 @@
 import random
-import ./physics/plane { vector }
-import ./physics/saw { Line }
+import ./physics/plane { Line, vector }
 import ./station { Station }
 
 fn line(x1: F64, y1: F64, x2: F64, y2: F64) -> Line {

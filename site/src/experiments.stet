@@ -2,8 +2,7 @@
 import ./physics/bench { Bench }
 import ./physics/magnet { Tether }
 import ./physics/piece { Piece }
-import ./physics/plane { Motion, Vector, turned, vector }
-import ./physics/saw { Line }
+import ./physics/plane { Line, Motion, Vector, turned, vector }
 import ./pieces { Blank, beam_height, hanging_ring, strip, strip_count, strip_middle, wheel_center }
 
 pub table Experiment | title: Str | launch_label: Str {

@@ -1,5 +1,4 @@
-import ./physics/plane { Vector, turned, vector }
-import ./physics/saw { Line }
+import ./physics/plane { Line, Vector, turned, vector }
 
 // Runs the bench, with the hand wherever `aim` says at each time, and lists the goals that are met.
 fn goals_met(edit station: Station, seconds: F64, aim: fn(F64) -> Vector?) -> List<Goal> {

@@ -76,7 +76,9 @@ pub fn sawn(tab: BrowserTab) -> List<Text> { tab.texts(css(".pieces small")) }
 pub fn goals_done(tab: BrowserTab) -> Text { tab.texts(css(".goals small")).join("") }
 
 // The texts of those that have been met in this experiment.
-pub fn goals_ticked(tab: BrowserTab) -> List<Text> { tab.texts(css(".goals .done span:last-child")) }
+pub fn goals_ticked(tab: BrowserTab) -> List<Text> {
+  tab.texts(css(".goals .done span:last-child"))
+}
 
 // In the middle of the copper strip, where the magnet sinks steadily at 36 cm/s.
 pub fn freeze_a_drop() -> BrowserTab {

@@ -4,8 +4,7 @@ import ./design { Design }
 import ./experiments { Experiment }
 import ./notes
 import ./physics/metal { Metal }
-import ./physics/plane { Vector }
-import ./physics/saw { Line }
+import ./physics/plane { Line, Vector }
 import ./sound
 import ./station { Station }
 

@@ -1,8 +1,7 @@
 import ./design { Pattern }
 import ./experiments { Experiment }
 import ./physics/metal { Metal }
-import ./physics/plane { vector }
-import ./physics/saw { Line }
+import ./physics/plane { Line, vector }
 import ./station { Station }
 
 fn sawn_everywhere(experiment: Experiment) -> Design {

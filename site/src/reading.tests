@@ -1,6 +1,5 @@
 import ./physics/metal { Metal }
-import ./physics/plane { vector }
-import ./physics/saw { Line }
+import ./physics/plane { Line, vector }
 import ./station { Station }
 
 fn run_trial(edit station: Station, frame: F64 = 0.05) -> Reading {

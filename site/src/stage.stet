@@ -5,6 +5,7 @@ import ./demo
 import ./keys
 import ./lab
 import ./physics/plane { Vector, vector }
+import ./picture/marks
 import ./picture/sawing
 import ./picture/scene
 import ./picture/scenery
@@ -84,7 +85,11 @@ fn draw(pen: Pen) {
   for mess in lab.debris { sawing.draw_debris(pen, mess) }
 
   if lab.marked is some(line) {
-    if lab.tool == :solder { sawing.draw_reach(pen, line) } else { sawing.draw_mark(pen, line) }
+    if lab.tool == :solder {
+      marks.draw_solder_band(pen, line)
+    } else {
+      marks.draw_saw_line(pen, line)
+    }
   }
 
   if keys.cursor is some(place) { scene.draw_cursor(pen, place) }

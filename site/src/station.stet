@@ -8,8 +8,7 @@ import ./hold { Hold }
 import ./physics/bench { Bench }
 import ./physics/metal { Metal }
 import ./physics/piece { Stock }
-import ./physics/plane { Vector }
-import ./physics/saw { Line }
+import ./physics/plane { Line, Vector }
 import ./physics/sheet { Sheet }
 import ./reading { Reading }
 import ./run { Run, Sample }

@@ -1,4 +1,5 @@
 import ./goals
+import ./physics/offcuts { drop_loose_metal, sawn_from }
 import ./physics/piece { Piece }
 import ./physics/plane { vector }
 import ./physics/saw
@@ -168,7 +169,7 @@ fn play(edit station: Station, edit model: List<List<Stock>>, move: Move) {
       for i, piece in station.bench.pieces {
         line = Line { from: piece.pose().to_sheet(from), to: piece.pose().to_sheet(to) }
         saw.cut_along(edit stocks[i].sheet, line)
-        _ = saw.drop_loose_metal(edit stocks[i].sheet, piece.setup.grips)
+        _ = drop_loose_metal(edit stocks[i].sheet, piece.setup.grips)
       }
 
       _ = station.saw([Line { from, to }])
@@ -178,7 +179,7 @@ fn play(edit station: Station, edit model: List<List<Stock>>, move: Move) {
       for i, piece in station.bench.pieces {
         // The piece is sawn afresh, with only the cuts that the solder missed.
         left = stocks[i].sheet.cuts.keys().filter(seam => not is_under_solder(piece, seam, line))
-        stocks[i].sheet = saw.sawn_from(model[0][i].sheet, piece.setup.grips, left)
+        stocks[i].sheet = sawn_from(model[0][i].sheet, piece.setup.grips, left)
       }
 
       station.solder(line)

@@ -1,8 +1,7 @@
 // One magnet and the pieces of metal round it, moving together through time.
 import ./magnet { Magnet, Tether }
 import ./piece { Piece, Stock }
-import ./plane { Motion, Vector, zero }
-import ./saw { Line }
+import ./plane { Line, Motion, Vector, zero }
 import ./sheet { Sheet }
 
 // In seconds. A fast magnet moves about one cell in this time.

@@ -4,8 +4,9 @@ import ./field
 import ./flow { Flow }
 import ./metal { Metal }
 import ./mount { Mount, Pose, friction, own_inertia }
-import ./plane { Motion, Vector, gravity, turned, vector, zero }
-import ./saw { Line }
+import ./offcuts
+import ./plane { Line, Motion, Vector, gravity, turned, vector, zero }
+import ./saw
 import ./sheet { Seam, Sheet }
 import ./solder
 
@@ -93,7 +94,7 @@ pub fn Piece.saw(edit self, lines: [Line]) -> Sheet {
   var stock = @stock()
   for line in lines { saw.cut_along(edit stock.sheet, @on_sheet(line)) }
 
-  offcut = saw.drop_loose_metal(edit stock.sheet, @setup.grips)
+  offcut = offcuts.drop_loose_metal(edit stock.sheet, @setup.grips)
   if stock != @stock() { @restock(stock) }
   offcut
 }

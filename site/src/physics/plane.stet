@@ -24,6 +24,16 @@ pub fn nearest_approach(from: Vector, to: Vector, place: Vector) -> F64 {
   distance(from + heading * along, place)
 }
 
+pub data Line { from: Vector, to: Vector }
+
+// A line that's within about 8 degrees of level or upright is made exactly so.
+pub fn Line.straightened(self) -> Line {
+  span = (@to - @from).abs()
+  if span.x < span.y / 7.0 { return Line { ..self, to: vector(@from.x, @to.y) } }
+  if span.y < span.x / 7.0 { return Line { ..self, to: vector(@to.x, @from.y) } }
+  self
+}
+
 // It's in whole millimeters, so that sheets which have circles can be compared exactly.
 pub data Circle { x: Int = 0, y: Int = 0, diameter: Int }
 

@@ -1,3 +1,6 @@
+import ./offcuts { drop_loose_metal }
+import ./plane { distance, vector }
+
 // It's 10 cells square, and so reaches 20 mm each way from its center.
 fn plate() -> Sheet { Sheet.plate(40.0, 40.0) }
 

@@ -1,6 +1,6 @@
 // Closing the cuts that are near a line.
-import ./plane { Vector }
-import ./saw { Line, could_be_left }
+import ./offcuts { could_be_left }
+import ./plane { Line, Vector }
 import ./sheet { Seam, Sheet }
 
 // In millimeters. It's far enough to close all of the staircase that the same line would saw.

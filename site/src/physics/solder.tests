@@ -1,5 +1,6 @@
+import ./offcuts { drop_loose_metal }
 import ./plane { vector }
-import ./saw { cut_along, drop_loose_metal }
+import ./saw { cut_along }
 import ./sheet { Seam }
 
 fn line(x1: F64, y1: F64, x2: F64, y2: F64) -> Line {

@@ -1,5 +1,7 @@
 import ../physics/circuit { Circuit }
-import ../physics/saw { Line, cut_along, drop_loose_metal }
+import ../physics/offcuts { drop_loose_metal }
+import ../physics/plane { Line }
+import ../physics/saw { cut_along }
 import ../physics/sheet { Seam }
 import ../pieces
 

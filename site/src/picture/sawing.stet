@@ -1,33 +1,11 @@
-// Draws the line that's marked for the saw or the solder, and the saw's sparks and offcuts.
+// Draws the saw's sparks and offcuts.
 import browser
 import math { tau }
 import ../debris { Debris, lifetime }
 import ../physics/mount { Pose }
 import ../physics/plane { gravity, turned, vector }
-import ../physics/saw { Line }
-import ../physics/solder
 import ./metalwork { draw_sheet, in_pose }
-import ./strokes { Pen, dot, fill, line, scatter, stroke }
-
-pub fn draw_mark(pen: Pen, mark: Line) {
-  line(pen, mark.from, mark.to, 2.6, "rgb(0 0 0 / 0.5)")
-  pen.set_line_dash([3.0, 3.0])
-  stroke(pen, 1.2, "white")
-  pen.set_line_dash(List<F64>())
-  for end in [mark.from, mark.to] { dot(pen, end, 2.0, "white") }
-}
-
-// The band takes in all that the solder would reach. It's faint, so that the cuts show through it.
-pub fn draw_reach(pen: Pen, mark: Line) {
-  span = mark.to - mark.from
-  left = span.y.atan2(span.x) - tau / 4.0
-  pen.begin_path()
-  pen.arc(mark.to.x, mark.to.y, solder.reach, left, left + tau / 2.0)
-  pen.arc(mark.from.x, mark.from.y, solder.reach, left + tau / 2.0, left + tau)
-  pen.close_path()
-  fill(pen, "rgb(225 238 255 / 0.3)")
-  stroke(pen, 0.8, "white")
-}
+import ./strokes { Pen, scatter, stroke }
 
 pub fn draw_debris(pen: Pen, debris: Debris) {
   // It falls at half speed, as things on the bench usually do.
