@@ -1,10 +1,7 @@
 import random
-import ./physics/plane { Line, vector }
+import ./physics/plane { Line }
+import ./physics/shapes { Strokes, line, lines_of }
 import ./station { Station }
-
-fn line(x1: F64, y1: F64, x2: F64, y2: F64) -> Line {
-  Line { from: vector(x1, y1), to: vector(x2, y2) }
-}
 
 fn design_of(station: Station, start: Size = 0) -> Design {
   Design.of(station.experiment, start, station.bench.stocks())
@@ -15,17 +12,6 @@ fn sawn_sheet(lines: [Line]) -> Station {
   for stroke in lines { _ = station.saw([stroke]) }
 
   station
-}
-
-// In tens of millimeters.
-type Across = Int where 3 <= it <= 48
-type Down = Int where 6 <= it <= 33
-type Strokes = List<(Across, Down, Across, Down)> where it.size <= 5
-
-fn lines_of(strokes: Strokes) -> List<Line> {
-  strokes.map(
-    ((x1, y1, x2, y2)) => line(10.0 * F64(x1), 10.0 * F64(y1), 10.0 * F64(x2), 10.0 * F64(y2))
-  )
 }
 
 // The bench's pieces, as their designs would put them back.

@@ -1,4 +1,5 @@
 import ./physics/plane { Line, Vector, turned, vector }
+import ./physics/shapes { Spot, line, place_at }
 
 // Runs the bench, with the hand wherever `aim` says at each time, and lists the goals that are met.
 fn goals_met(edit station: Station, seconds: F64, aim: fn(F64) -> Vector?) -> List<Goal> {
@@ -17,10 +18,6 @@ fn goals_met(edit station: Station, seconds: F64, aim: fn(F64) -> Vector?) -> Li
 fn by_launching(edit station: Station) -> List<Goal> {
   station.launch()
   goals_met(edit station, 1.0, _ => none)
-}
-
-fn line(x1: F64, y1: F64, x2: F64, y2: F64) -> Line {
-  Line { from: vector(x1, y1), to: vector(x2, y2) }
 }
 
 const hub = vector(260.0, 196.0)
@@ -197,13 +194,13 @@ test "dropping the magnet down the copper's edge isn't sawing it until it beats 
   expect station.stopwatch.times[0] is some(time) and time.seconds < 0.22
 }
 
-// In tens of millimeters, and in half meters a second.
-type Across = Int where 2 <= it <= 16
-type Down = Int where 2 <= it <= 8
+// Where a throw begins, in tens of millimeters, and its pace, in half meters a second.
+type ThrowColumn = Int where 2 <= it <= 16
+type ThrowRow = Int where 2 <= it <= 8
 type Pace = Int where -2 <= it <= 6
 
 test "no way of letting go meets a goal for sawing, if the saw has made no difference" (
-  place: (Across, Down),
+  place: (ThrowColumn, ThrowRow),
   velocity: (Pace, Pace),
 ) {
   set_time_limit(120s)
@@ -282,9 +279,6 @@ fn ripe_for_a_goal(experiment: Experiment) -> Station {
   station
 }
 
-// A place in the picture, in steps of 13 mm across and 9 mm down.
-type Spot = Int where 0 <= it <= 40
-
 // In millimeters across and down, so that it's less than 40 in all.
 type Slip = Int where -28 <= it <= 28
 type Slips = List<(Slip, Slip)> where it.size <= 3
@@ -295,7 +289,7 @@ test "no goal is met by a hold that stays within 40 mm of where it began" (
 ) {
   set_time_limit(120s)
   var station = ripe_for_a_goal(each(Experiment.swing, Experiment.slide, Experiment.rings))
-  start = vector(13.0 * F64(spot.0), 9.0 * F64(spot.1))
+  start = place_at(spot.0, spot.1)
   for (x, y) in [(0, 0)] + slips {
     expect goals_met(edit station, 0.05, _ => start + vector(F64(x), F64(y))).is_empty()
   }
@@ -325,7 +319,7 @@ test "copper beats brass just if it does with Drop it, however the brass is then
   slots: Slots,
   end: SlotEnd,
   aside: Slip,
-  height: Down,
+  height: ThrowRow,
   pace: Pace,
 ) {
   set_time_limit(120s)

@@ -1,5 +1,6 @@
 import ./physics/metal { Metal }
 import ./physics/plane { Line, vector }
+import ./physics/shapes { Strokes, lines_of }
 import ./station { Station }
 
 fn run_trial(edit station: Station, frame: F64 = 0.05) -> Reading {
@@ -60,11 +61,6 @@ test "a figure is rounded as a caption is, and is never minus zero" {
   ) == ["0.0°", "−1.4°", "60.0°"]
 }
 
-// In tens of millimeters.
-type Across = Int where 3 <= it <= 48
-type Down = Int where 6 <= it <= 33
-type Strokes = List<(Across, Down, Across, Down)> where it.size <= 3
-
 // The first bench is sawn while it's moving, and the second has been played with.
 test "a design that's put back on another bench reads the same, at another frame rate" (
   experiment: Experiment,
@@ -76,11 +72,7 @@ test "a design that's put back on another bench reads the same, at another frame
   first.launch()
   first.advance(0.2)
   first.set_metal(0, metal)
-  for (x1, y1, x2, y2) in strokes {
-    _ = first.saw([
-      Line { from: vector(F64(x1), F64(y1)) * 10.0, to: vector(F64(x2), F64(y2)) * 10.0 },
-    ])
-  }
+  for stroke in lines_of(strokes) { _ = first.saw([stroke]) }
 
   reading = run_trial(edit first)
   second.pull_toward(vector(250.0, 230.0))

@@ -3,6 +3,7 @@ import ./physics/offcuts { drop_loose_metal, sawn_from }
 import ./physics/piece { Piece }
 import ./physics/plane { vector }
 import ./physics/saw
+import ./physics/shapes { Spot, distance_from, place_at }
 import ./physics/sheet { Seam }
 
 fn slot_at(x: F64) -> Line { Line { from: vector(x, 0.0), to: vector(x, 264.0) } }
@@ -129,11 +130,6 @@ test "a magnet that's held on the turning wheel is a brake" {
   expect left_alone.bench.pieces[0].speed > 3.0 and braked.bench.pieces[0].speed.abs() < 0.1
 }
 
-// A place in the picture, in steps of 13 mm across and 9 mm down.
-type Spot = Int where 0 <= it <= 40
-
-fn place_at(x: Spot, y: Spot) -> Vector { vector(13.0 * F64(x), 9.0 * F64(y)) }
-
 type Move =
   | saw(Spot, Spot, Spot, Spot)
   | solder(Spot, Spot, Spot, Spot)
@@ -145,12 +141,6 @@ type Move =
   | let_go
 
 type Moves = List<Move> where it.size <= 10
-
-fn distance_from(line: Line, place: Vector) -> F64 {
-  span = line.to - line.from
-  share = if line.to == line.from { 0.0 } else { (place - line.from).dot(span) / span.dot(span) }
-  (line.from.mix(line.to, share.clamp(0.0, 1.0)) - place).length()
-}
 
 // It measures in the picture, and allows for its own rounding.
 fn is_under_solder(piece: Piece, seam: Seam, line: Line) -> Bool {

@@ -1,4 +1,5 @@
 import math { pi }
+import ./shapes { Cell, ring_of }
 
 // A cell of copper that's 4 mm thick.
 const copper = 238_400.0
@@ -36,7 +37,7 @@ test "slots take away most of the braking, though no metal is gone" {
 }
 
 test "one slit stops the current that goes round a ring" {
-  var ring = Sheet.ring(28.0, 44.0)
+  var ring = ring_of(28.0, 44.0)
   hole = 12 * 24 + 12
   magnet = vector(-30.0, 0.0)
   expect Circuit(ring).flow(magnet, meter_a_second, copper).height(hole) < -100_000
@@ -49,8 +50,6 @@ test "a sheet with no loops, or no metal, doesn't brake" {
   expect drag_in_middle(Sheet.shaped(8.0, 8.0, _ => false)).yy == 0.0
 }
 
-// A cell of a sheet that's 6 cells square, and has 8 columns with its border.
-type Cell = Int where 0 <= it < 64
 type Offset = Int where -40 <= it <= 40
 
 data Scrap { holes: List<Cell>, top_cuts: List<Cell>, left_cuts: List<Cell> }

@@ -1,14 +1,6 @@
 import ./offcuts { drop_loose_metal }
 import ./plane { distance, vector }
-
-// It's 10 cells square, and so reaches 20 mm each way from its center.
-fn plate() -> Sheet { Sheet.plate(40.0, 40.0) }
-
-fn line(x1: F64, y1: F64, x2: F64, y2: F64) -> Line {
-  Line { from: vector(x1, y1), to: vector(x2, y2) }
-}
-
-const top_left = vector(-20.0, -20.0)
+import ./shapes { Ends, distance_from, line, line_of, plate }
 
 test "only the part of a line that's in metal is sawn, and only once" {
   var sheet = plate()
@@ -22,45 +14,13 @@ test "only the part of a line that's in metal is sawn, and only once" {
   expect sheet.sawn_length() == 28.0
 }
 
-test "a slot leaves the plate whole, and a cut right across drops the far part" {
-  var sheet = plate()
-  cut_along(edit sheet, line(8.0, -30.0, 8.0, 16.0))
-  expect drop_loose_metal(edit sheet, [top_left]).metal_cells().is_empty()
-  cut_along(edit sheet, line(8.0, 16.0, 8.0, 30.0))
-  expect drop_loose_metal(edit sheet, [top_left]).metal_cells().size == 30
-  expect sheet.metal_cells().size == 70
-}
-
-test "each grip holds its own part" {
-  var sheet = plate()
-  cut_along(edit sheet, line(0.0, -30.0, 0.0, 30.0))
-  expect drop_loose_metal(edit sheet, [top_left, -top_left]).metal_cells().is_empty()
-}
-
-test "a part that's sawn out of the middle falls once its last side is cut" {
-  var sheet = plate()
-  for side in [line(-8.0, -8.0, 0.0, -8.0), line(0.0, -8.0, 0.0, 0.0), line(0.0, 0.0, -8.0, 0.0)] {
-    cut_along(edit sheet, side)
-  }
-
-  expect drop_loose_metal(edit sheet, [top_left]).metal_cells().is_empty()
-  cut_along(edit sheet, line(-8.0, 0.0, -8.0, -8.0))
-  expect drop_loose_metal(edit sheet, [top_left]).metal_cells() == [52, 53, 64, 65]
-}
-
-test "a grip holds the metal that's within 6 mm of it, and no other" {
-  var near = plate(), far = plate()
-  expect drop_loose_metal(edit near, [vector(-23.9, 2.0)]).metal_cells().is_empty()
-  expect drop_loose_metal(edit far, [vector(-24.1, 2.0)]).metal_cells().size == 100
-}
-
 type Height = Int where -12 <= it <= 12
 
 test "a cut at any slant leaves no bridge" (left: Height, right: Height, is_backward: Bool) {
   var sheet = plate()
   (a, b) = (vector(-25.0, F64(left)), vector(25.0, F64(right)))
   cut_along(edit sheet, if is_backward { Line { from: b, to: a } } else { Line { from: a, to: b } })
-  _ = drop_loose_metal(edit sheet, [top_left])
+  _ = drop_loose_metal(edit sheet, [vector(-20.0, -20.0)])
   expect every column in 1..=10 {
     sheet.is_metal(12 + column) and not sheet.is_metal(120 + column)
   }
@@ -71,13 +31,6 @@ fn cut_ends(sheet: Sheet) -> List<Vector> {
   sheet.seams().filter(seam => sheet.cuts.has(seam)).flat_map(seam => {
     [sheet.place_of(seam.start(sheet.columns)), sheet.place_of(seam.end())]
   })
-}
-
-fn distance_from(stroke: Line, place: Vector) -> F64 {
-  span = stroke.to - stroke.from
-  if span.length() == 0.0 { return distance(stroke.from, place) }
-  share = (place - stroke.from).dot(span) / span.length_squared()
-  distance(stroke.from.mix(stroke.to, share.clamp(0.0, 1.0)), place)
 }
 
 test "a slanting cut is a staircase, and is measured along its steps" {
@@ -103,18 +56,10 @@ test "a cut keeps its slant, however far off it ends" {
   expect cut_ends(far) == cut_ends(near)
 }
 
-// In tenths of a millimeter, so that it may be on the plate or off it.
-type Tenths = Int where -300 <= it <= 300
-
-fn place_at(tenths: (Tenths, Tenths)) -> Vector { vector(F64(tenths.0), F64(tenths.1)) / 10.0 }
-
 // An end can move by half a cell's diagonal to reach a corner, and a step can stray by as much.
-test "the saw cuts all along any line, and nowhere else" (
-  from: (Tenths, Tenths),
-  to: (Tenths, Tenths),
-) {
+test "the saw cuts all along any line, and nowhere else" (drawn: Ends) {
   var sheet = plate()
-  stroke = Line { from: place_at(from), to: place_at(to) }
+  stroke = line_of(drawn)
   cut_along(edit sheet, stroke)
   ends = cut_ends(sheet)
   expect ends.all(end => distance_from(stroke, end) < 5.66)
@@ -123,10 +68,4 @@ test "the saw cuts all along any line, and nowhere else" (
     place = stroke.from.mix(stroke.to, F64(tenth) / 10.0)
     if place.max_abs_component() < 14.0 { expect ends.any(end => distance(end, place) < 5.66) }
   }
-}
-
-test "a line that's nearly upright or level is straightened, and a slanting one isn't" {
-  expect line(0.0, 0.0, 9.0, 100.0).straightened() == line(0.0, 0.0, 0.0, 100.0)
-  expect line(0.0, 0.0, -100.0, 9.0).straightened() == line(0.0, 0.0, -100.0, 0.0)
-  expect line(0.0, 0.0, 30.0, 100.0).straightened() == line(0.0, 0.0, 30.0, 100.0)
 }

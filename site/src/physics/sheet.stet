@@ -55,11 +55,6 @@ fn cells_across(length: F64) -> Int { 2 * (length / cell_size / 2.0).ceil().to_i
 
 pub fn Sheet.plate(width: F64, height: F64) -> Sheet { Sheet.shaped(width, height, _ => true) }
 
-pub fn Sheet.ring(inner_radius: F64, outer_radius: F64) -> Sheet {
-  width = 2.0 * outer_radius
-  Sheet.shaped(width, width, place => inner_radius <= place.length() <= outer_radius)
-}
-
 pub fn Sheet.with_rims(take self, take rims: List<Circle>) -> Sheet { Sheet { ..self, rims } }
 
 pub fn Sheet.cell_count(self) -> Size { @metal.size }

@@ -1,15 +1,11 @@
 import ./offcuts { drop_loose_metal }
 import ./plane { vector }
 import ./saw { cut_along }
+import ./shapes { Ends, line, line_of, plate }
 import ./sheet { Seam }
 
-fn line(x1: F64, y1: F64, x2: F64, y2: F64) -> Line {
-  Line { from: vector(x1, y1), to: vector(x2, y2) }
-}
-
-// It's 10 cells square, and so reaches 20 mm each way from its center.
 fn plate_with(cuts: [Line]) -> Sheet {
-  var sheet = Sheet.plate(40.0, 40.0)
+  var sheet = plate()
   for cut in cuts { cut_along(edit sheet, cut) }
 
   sheet
@@ -52,14 +48,6 @@ test "an offcut's edge stays, and so do the cuts that fell with it" {
   // Of the slot, 12 mm is still in metal.
   after = soldered(sheet, slot)
   expect after.metal == sheet.metal and after.sawn_length() == sheet.sawn_length() - 12.0
-}
-
-// In tenths of a millimeter, so that it may be on the plate or off it.
-type Tenths = Int where -300 <= it <= 300
-type Ends = (Tenths, Tenths, Tenths, Tenths)
-
-fn line_of(ends: Ends) -> Line {
-  line(F64(ends.0) / 10.0, F64(ends.1) / 10.0, F64(ends.2) / 10.0, F64(ends.3) / 10.0)
 }
 
 test "soldering along the line of any cut leaves the plate as it was" (ends: Ends) {

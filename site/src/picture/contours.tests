@@ -2,6 +2,7 @@ import ../physics/circuit { Circuit }
 import ../physics/offcuts { drop_loose_metal }
 import ../physics/plane { Line }
 import ../physics/saw { cut_along }
+import ../physics/shapes { Cell, ring_of }
 import ../physics/sheet { Seam }
 import ../pieces
 
@@ -11,7 +12,7 @@ fn area(curve: Curve) -> F64 {
 }
 
 test "a ring has two outlines, near its two radii" {
-  [outer, inner] = outlines(Sheet.ring(28.0, 44.0)) else panic("a ring has two edges")
+  [outer, inner] = outlines(ring_of(28.0, 44.0)) else panic("a ring has two edges")
   expect every point in outer { point.length().is_near(44.0, 1.5) }
   expect every point in inner { point.length().is_near(28.0, 1.5) }
   expect outlines(Sheet.shaped(8.0, 8.0, _ => false)).is_empty()
@@ -75,7 +76,7 @@ type Blank = plate | ring | broken_ring | pierced
 // Each is 48 mm across, and has metal at its top.
 table sheet_of(blank: Blank) -> Sheet {
   :plate       => Sheet.plate(48.0, 48.0)
-  :ring        => Sheet.ring(10.0, 24.0)
+  :ring        => ring_of(10.0, 24.0)
   :broken_ring => Sheet.shaped(48.0, 48.0, place => 10.0 <= place.length() <= 24.0 and (place.y < 0.0 or place.x.abs() > 4.0))
   :pierced     => Sheet.shaped(48.0, 48.0, place => (place.abs() - 10.0).length() > 6.0)
 }
@@ -95,9 +96,9 @@ fn Stroke.lines(self) -> List<Line> {
   }
 }
 
-type Strokes = List<Stroke> where it.size <= 5
+type Sawing = List<Stroke> where it.size <= 5
 
-data Scrap { blank: Blank, strokes: Strokes }
+data Scrap { blank: Blank, strokes: Sawing }
 
 fn Scrap.sheet(self) -> Sheet {
   var sheet = sheet_of(@blank)
@@ -151,7 +152,7 @@ test "the lines follow the current and keep to the metal, round slanting cuts, h
 }
 
 test "a line goes right round the hole of a ring, until the ring is slit at a slant" {
-  var ring = Sheet.ring(28.0, 44.0)
+  var ring = ring_of(28.0, 44.0)
   (magnet, velocity, hole) = (vector(-30.0, 0.0), vector(1000.0, 0.0), vector(0.0, 0.0))
   whole = current_lines(Circuit(ring).flow(magnet, velocity, 238_400.0), ring, -2000)
   expect windings(whole, hole) == -1
@@ -233,7 +234,7 @@ fn expect_true_outlines(sheet: Sheet) {
 }
 
 test "on any of the page's pieces, the outlines show the metal, the air and the cuts" (
-  strokes: Strokes,
+  strokes: Sawing,
   spot: u8,
 ) {
   piece = each(
@@ -257,13 +258,10 @@ test "on any of the page's pieces, the outlines show the metal, the air and the 
   expect_true_outlines(sheet)
 }
 
-// A cell of a sheet that's 6 cells square, and has 8 columns with its border.
-type Cell = Int where 0 <= it < 64
-
 test "the outlines are true to any other shape too, however ragged" (
   cells: List<Cell>,
   are_holes: Bool,
-  strokes: Strokes,
+  strokes: Sawing,
 ) {
   whole = Sheet.plate(24.0, 24.0)
   var sheet = Sheet.shaped(24.0, 24.0, place => cells.has(cell_at(whole, place)) != are_holes)
