@@ -1,4 +1,5 @@
-// The figures here are the page's own. reading.tests checks them against those that were asked for.
+// The figures here are the page's own. reading.tests checks the page against a separate model of
+// voltages.
 import test_tabs { BrowserTab, TestColor, css, wait }
 import ./experiments { Experiment }
 import ./goals { Goal }

@@ -19,7 +19,10 @@ fn figures_of(experiment: Experiment, metal: Metal? = none, lines: [Line] = []) 
 
 const top_off = Line { from: vector(150.0, 240.0), to: vector(320.0, 240.0) }
 
-test "swings give the ticket's angles, to within a degree" {
+// The figures that the next three tests expect weren't read off the page. They came from a separate
+// model, which solves for voltages where the page solves for loops of current. So they'd show up a
+// mistake in the physics that the page's own figures would only repeat.
+test "swings give a separate model's angles, to within a degree" {
   found = figures_of(:swing)
     + figures_of(:swing, metal: :brass)
     + figures_of(:swing, lines: experiments.ready_cuts(:swing))
@@ -31,7 +34,7 @@ test "swings give the ticket's angles, to within a degree" {
   }
 }
 
-test "ready cuts that are partly soldered give the ticket's angles, to within a degree" {
+test "ready cuts that are partly soldered give a separate model's angles, to within a degree" {
   (experiment, from, to, degrees) = each(
     (Experiment.swing, vector(232.0, 150.0), vector(232.0, 310.0), 54.9),
     (Experiment.swing, vector(150.0, 252.0), vector(320.0, 252.0), 44.5),
@@ -44,7 +47,7 @@ test "ready cuts that are partly soldered give the ticket's angles, to within a 
   expect (F64(reading.figures[reading.main_piece()]) / 10.0).is_near(degrees, 1.0)
 }
 
-test "the trolley and the wheel give the ticket's speeds, to within 3%" {
+test "the trolley and the wheel give a separate model's speeds, to within 3%" {
   found = figures_of(:slide)
     + figures_of(:slide, lines: experiments.ready_cuts(:slide))
     + figures_of(:wheel)

@@ -1,11 +1,13 @@
 // The solder, as it's used on the page. The angles here are the page's own, and reading.tests
-// checks them against those that were asked for.
+// checks them against a separate model of voltages.
 import test_tabs { css, wait }
+import ./experiments
 import ./helpers {
   bare_cut, captions, color_at, drag, findings, headings, highlighted, meters, open_lab, open_slots,
   press_at, sawn, trial_status, try_out,
 }
 import ./physics/plane { vector }
+import ./station { Station }
 
 with test_tabs
 
