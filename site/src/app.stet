@@ -3,11 +3,11 @@ import widgets/toasts
 import widgets/tooltips
 import ./chart { SpeedChart }
 import ./controls { Pieces, Tools }
-import ./entries { Entries, TrialStatus }
 import ./experiments { Experiment }
 import ./help { Hint, Key }
 import ./keys
 import ./lab
+import ./notebook_view { Entries, TrialStatus }
 import ./progress { Goals }
 import ./sharing { UncopiedLink }
 import ./stage { Stage }

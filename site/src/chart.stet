@@ -1,7 +1,6 @@
 // A chart of the magnet's speed in this run and the one before, and in the entries that are pinned.
-import ./entries
 import ./lab
-import ./notebook { Notebook }
+import ./notebook_rules { Notebook }
 import ./physics/plane { Vector, vector }
 import ./run { Sample, duration, interval }
 
@@ -14,7 +13,7 @@ const height = 90.0
 pub view SpeedChart() {
   live samples = lab.station.run.samples
   live earlier = lab.station.earlier_samples
-  live pinned = pinned_lines(entries.open_notebook)
+  live pinned = pinned_lines(lab.open_notebook)
   live top_speed = top_speed_for(@samples + @earlier, @pinned)
 
   <figure class="chart">

@@ -2,7 +2,7 @@
 import ./debris { Debris, lifetime }
 import ./design { Design }
 import ./experiments { Experiment }
-import ./notes
+import ./notebook_saving
 import ./physics/metal { Metal }
 import ./physics/plane { Line, Vector }
 import ./sound
@@ -16,8 +16,9 @@ pub type Tool = hand | saw | solder
 
 pub var station = launched(:swing)
 
-// What reads this isn't worked out again at every frame.
+// What reads these isn't worked out again at every frame.
 pub live experiment = @station.experiment
+pub live open_notebook = notebook_saving.notebook_of(@experiment)
 
 // The experiments that the player has left, which wait as they were.
 var shelf = Map<Experiment, Station>()
@@ -40,7 +41,7 @@ pub var clock = 0.0
 pub fn advance(real_seconds: F64) {
   was_running = @station.trial is :running
   if @station.advance(real_seconds * @pace) { sound.ding() }
-  if was_running and @station.trial is :finished(reading) { notes.write(reading) }
+  if was_running and @station.trial is :finished(reading) { notebook_saving.write(reading) }
   if not @is_frozen { sound.hum(@station.bench.strongest_eddy()) }
   @clock += real_seconds
   for edit mess in @debris { mess.age += real_seconds }

@@ -5,18 +5,16 @@ import widgets/toasts
 import ./controls { sawn_text }
 import ./design { Design }
 import ./lab
-import ./notebook { Entry, Mention, Order }
-import ./notes
+import ./notebook_rules { Entry, Mention, Order }
+import ./notebook_saving
 import ./physics/piece { Stock }
 import ./picture/metalwork
 import ./reading
 import ./sharing
 
-pub live open_notebook = notes.notebook_of(lab.experiment)
-
 // The entry for the trial that has just finished, unless it has gone since.
-live mention: Mention? = match (lab.station.trial, notes.mentions.get(lab.experiment)) {
-  (:finished(_), some(last)) if @open_notebook.entry(last.number) is not none => last
+live mention: Mention? = match (lab.station.trial, notebook_saving.mentions.get(lab.experiment)) {
+  (:finished(_), some(last)) if lab.open_notebook.entry(last.number) is not none => last
   else => none
 }
 
@@ -27,7 +25,7 @@ const unsaved_warning =
 
 // The notebook says so too, but it may be out of sight.
 task warn_if_unsaved {
-  run while notes.is_unsaved
+  run while notebook_saving.is_unsaved
 
   toasts.show(unsaved_warning, kind: :warning)
 }
@@ -54,15 +52,15 @@ pub view TrialStatus() {
 pub view Entries() {
   <section class="notebook" tabindex="-1" aria-label="Notebook">
     <h2>"Notebook" <small>{reading.scale(lab.experiment).meaning}</small></h2>
-    if notes.is_unsaved {
+    if notebook_saving.is_unsaved {
       <p class="alert warning">{unsaved_warning}</p>
     }
-    if notes.is_unreadable {
+    if notebook_saving.is_unreadable {
       <p class="alert warning" role="alert">
         "The notebook that this browser had saved couldn’t be read."
       </p>
     }
-    if @open_notebook.entries.is_empty() {
+    if lab.open_notebook.entries.is_empty() {
       <p class="muted">
         "No trials yet. Press “{lab.experiment.launch_label}” and let it finish, and the result is written here."
       </p>
@@ -73,7 +71,7 @@ pub view Entries() {
         }
       </div>
       <ol id="entries" key={lab.experiment}>
-        for entry in @open_notebook.listed(@order) { <Row entry={entry}/> }
+        for entry in lab.open_notebook.listed(@order) { <Row entry={entry}/> }
       </ol>
     }
   </section>
@@ -130,15 +128,15 @@ view Miniature(stock: Stock) {
 }
 
 fn toggle_pin(number: Int) {
-  if @open_notebook.is_pinned(number) {
-    notes.unpin(lab.experiment, number)
-  } else if not notes.pin(lab.experiment, number) {
+  if lab.open_notebook.is_pinned(number) {
+    notebook_saving.unpin(lab.experiment, number)
+  } else if not notebook_saving.pin(lab.experiment, number) {
     toasts.show("The chart has three pins already. Take one out first.", kind: :warning)
   }
 }
 
 view Actions(number: Int, design: Design) {
-  live pin = @open_notebook.pins.find(number)
+  live pin = lab.open_notebook.pins.find(number)
 
   <div class="actions">
     <button
@@ -166,7 +164,7 @@ view Actions(number: Int, design: Design) {
     <button
       class="ghost small"
       aria-label="Delete entry {number}"
-      on.click={notes.delete(lab.experiment, number)}
+      on.click={notebook_saving.delete(lab.experiment, number)}
     >
       <Icon name={icons.trash}/>"Delete"
     </button>

@@ -2,7 +2,7 @@
 import json { Json }
 import storage
 import ./experiments { Experiment }
-import ./notebook { Mention, Notebook }
+import ./notebook_rules { Mention, Notebook }
 import ./reading { Reading }
 
 data Notes { notebooks: Map<Experiment, Notebook> = Map() }
