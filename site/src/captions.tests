@@ -63,7 +63,7 @@ test "a drop by hand is timed too" {
 // The same experiment, without the page.
 fn bench_after(experiment: Experiment, seconds: F64) -> Bench {
   var station = Station(experiment)
-  station.launch()
+  station.launch(:opening)
   station.advance(seconds)
   station.bench
 }

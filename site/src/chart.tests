@@ -47,7 +47,7 @@ test "letting go by hand begins a new run" {
 fn swing_speeds(is_slotted: Bool) -> List<F64> {
   var station = Station(:swing), found = List<F64>()
   if is_slotted { _ = station.saw(experiments.ready_cuts(:swing)) }
-  station.launch()
+  station.launch(:opening)
   for _ in 0..=60 {
     found.push(station.bench.magnet.speed() / 10.0)
     station.advance(0.02)

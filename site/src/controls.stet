@@ -6,7 +6,7 @@ import ./sound
 
 pub view Tools() {
   <div class="tools">
-    <button class="primary" on.click={lab.launch()}>
+    <button class="primary" on.click={lab.launch(:by_player)}>
       <Icon name={icons.play}/>{lab.station.experiment.launch_label}
     </button>
     <div class="segmented" role="group" aria-label="Tool">

@@ -2,7 +2,7 @@ import ./physics/plane { Line, vector }
 import ./station { Station }
 
 fn course_of(take station: Station, start: Size = 0) -> Course {
-  station.launch_from(start)
+  station.launch_from(start, :opening)
   Course(station.experiment, start, station.bench)
 }
 
@@ -38,7 +38,7 @@ test "a course lasts as long as the chart, but a drop's ends at the bottom of it
 
 test "the magnet moves at every frame, even if frames are shorter than steps" {
   var station = Station(:wheel)
-  station.launch()
+  station.launch(:opening)
   for _ in 0..30 {
     before = station.bench.magnet.motion.place.y
     station.advance(0.1 / 144.0)
@@ -74,7 +74,7 @@ test "the stopwatch has a launch's exact time, at any frame rate" {
   frame = each(0.025, 0.0083, 0.0007)
   var station = Station(:drop)
   exact = end_of(course_of(station), [2.0]).time()
-  station.launch()
+  station.launch(:opening)
   while station.run.seconds < 0.8 { station.advance(frame) }
 
   expect station.stopwatch.times[0]?.seconds == exact
@@ -82,7 +82,7 @@ test "the stopwatch has a launch's exact time, at any frame rate" {
 
 test "a trial that gets no time has nothing to write" {
   var station = steered_drop(40)
-  station.launch(is_trial: true)
+  station.launch(:by_player)
   station.advance(1.0)
   expect station.trial == :untimed and station.stopwatch.times[1] is none
 }

@@ -3,7 +3,7 @@ import browser
 import ./lab
 import ./physics/plane { Vector, turned, vector }
 
-pub var is_showing = true
+var is_showing = true
 
 // The listeners capture, so that the demo has let go before the player takes hold.
 task notice_the_player {
@@ -25,13 +25,13 @@ task show_off {
   while not Window.matches_media("(prefers-reduced-motion: reduce)") {
     await sleep(2500ms)
     await stir(6.0)
-    lab.launch(is_trial: false)
+    lab.launch(:for_show)
   }
 }
 
 fn stir(seconds: F64) {
   began = lab.clock
-  lab.press(hand_place(0.0))
+  lab.hold_for_show(hand_place(0.0))
   while lab.clock < began + seconds {
     _ = await Window.next_frame()
     lab.move(hand_place(lab.clock - began))

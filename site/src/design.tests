@@ -90,7 +90,7 @@ test "any bits at all leave pieces that the bench can run" (
   patterns = List.filled(experiments.pieces_passed(experiment), Pattern { metal: :copper, cuts })
   var station = Station(experiment)
   station.put_back(Design { experiment, patterns })
-  station.launch()
+  station.launch(:opening)
   station.advance(0.25)
   expect station.bench.heat >= 0.0 and station.bench.force().length() < 1000.0
 
@@ -110,7 +110,7 @@ test "putting a strip back is one step, changes no other, and gives it the next 
   for _ in 0..2 {
     station.put_back(design)
     expect station.bench.stocks() == [before[0], before[1], strip, before[3]]
-    station.launch()
+    station.launch(:opening)
     expect station.bench.magnet.motion.place.x == 322.0
   }
 

@@ -38,7 +38,7 @@ pub table lesson(goal: Goal) -> Str {
 }
 
 pub fn Goal.is_met(self, station: Station) -> Bool {
-  if station.experiment != @experiment or station.flight == :for_show { return false }
+  if station.experiment != @experiment or not station.flight.counts_for_goals() { return false }
   pieces = station.bench.pieces
   first = pieces[0]
   match self {
@@ -56,10 +56,10 @@ pub fn Goal.is_met(self, station: Station) -> Bool {
 }
 
 // A click jerks the magnet too, and may find a piece already where a goal wants it.
-fn is_dragging(station: Station) -> Bool { station.hold is some(hold) and hold.has_dragged }
+fn is_dragging(station: Station) -> Bool { station.flight is :held(hold) and hold.has_dragged }
 
 fn has_launched_to_bell(station: Station) -> Bool {
-  station.flight == :launched and station.has_rung
+  station.flight is :launched(_) and station.has_rung
 }
 
 // In millimeters a second. A magnet that's let go any faster has been thrown, and might fly right
@@ -70,7 +70,7 @@ const gentle_speed = 500.0
 fn has_swung_to_bell(station: Station) -> Bool {
   start = station.run.samples[0]
   station.has_rung
-    and station.flight != :disturbed
+    and station.flight.is_undisturbed()
     and start.place.x < 160.0
     and start.speed <= gentle_speed
 }
@@ -125,7 +125,7 @@ fn is_dragged_aside(ring: Piece) -> Bool {
 
 fn has_swung_past_rings(station: Station) -> Bool {
   across = station.run.samples.map(sample => sample.place.x)
-  station.flight != :disturbed and across.any(x => x < 200.0) and across.any(x => x > 380.0)
+  station.flight.is_undisturbed() and across.any(x => x < 200.0) and across.any(x => x > 380.0)
 }
 
 // A lopsided wheel turns by its own weight, and keeps that speed if it's mended. So this hold has
@@ -133,7 +133,7 @@ fn has_swung_past_rings(station: Station) -> Bool {
 fn is_driving_wheel(station: Station) -> Bool {
   wheel = station.bench.pieces[0]
   torque = (station.bench.magnet.motion.place - wheel.setup.home).cross(-wheel.force)
-  station.hold is some(hold)
+  station.flight is :held(hold)
     and hold.has_circled
     and station.has_dropped_nothing()
     and torque * wheel.speed > 0.0

@@ -1,3 +1,4 @@
+import ./flight { Launch }
 import ./physics/plane { Line, Vector, turned, vector }
 import ./physics/shapes { Spot, line, place_at }
 
@@ -16,7 +17,7 @@ fn goals_met(edit station: Station, seconds: F64, aim: fn(F64) -> Vector?) -> Li
 }
 
 fn by_launching(edit station: Station) -> List<Goal> {
-  station.launch()
+  station.launch(:by_player)
   goals_met(edit station, 1.0, _ => none)
 }
 
@@ -32,8 +33,29 @@ fn flourish(edit station: Station) {
 
 test "no goal is met just by watching" {
   var station = Station(Experiment.all[each(0..5)])
-  station.launch()
+  station.launch(:opening)
   expect goals_met(edit station, 3.0, _ => none).is_empty()
+}
+
+test "only the player's launch is a trial, and only one that's for show meets no goal" {
+  (launch, is_trial, is_met) = each(
+    (Launch.by_player, true, true),
+    (Launch.opening, false, true),
+    (Launch.for_show, false, false),
+  )
+  var station = Station(:slide)
+  station.set_metal(0, :lead)
+  station.launch(launch)
+  expect goals_met(edit station, 1.3, _ => none).has(:slip_through) == is_met and station.has_rung
+  expect (station.trial is :finished(_)) == is_trial
+}
+
+test "a drag that meets a goal for the player meets none for the demo" {
+  is_demo = each(true, false)
+  var station = Station(:swing)
+  station.advance(2.0)
+  if is_demo { station.hold_for_show(vector(260.0, 220.0)) }
+  expect goals_met(edit station, 0.5, t => vector(260.0 - 500.0 * t, 220.0)).is_empty() == is_demo
 }
 
 test "six slots ring the bell, and three don't" {
@@ -67,11 +89,11 @@ test "the bell doesn't count if the metal is swapped on the way, or the magnet i
   var station = Station(:swing)
   station.set_metal(0, :lead)
   _ = station.saw([line(260.0, 150.0, 260.0, 200.0)])
-  station.launch()
+  station.launch(:opening)
   station.advance(0.36)
   station.set_metal(0, :copper)
   expect goals_met(edit station, 0.5, _ => none).is_empty() and station.has_rung
-  station.launch()
+  station.launch(:opening)
   expect goals_met(edit station, 1.0, _ => vector(430.0, 180.0)).is_empty() and station.has_rung
 }
 
@@ -96,7 +118,7 @@ test "the strips can all be timed, and sawn copper can beat brass" {
 
 test "the trolley can be towed, and lead lets the magnet through within a second, unlike brass" {
   var station = Station(:slide)
-  station.launch()
+  station.launch(:opening)
   station.advance(2.0)
   flourish(edit station)
   expect goals_met(edit station, 1.0, _ => vector(410.0, 0.0)).is_empty()
@@ -121,7 +143,7 @@ test "both whole rings have to be slit right through" {
   var station = Station(:rings)
   _ = station.saw([line(260.0, 252.0, 260.0, 320.0), line(399.0, 207.0, 399.0, 246.0)])
   expect by_launching(edit station).is_empty()
-  station.launch()
+  station.launch(:opening)
   _ = station.saw([line(399.0, 207.0, 399.0, 280.0)])
   expect by_launching(edit station) == [Goal.open_every_ring]
 
@@ -159,7 +181,7 @@ fn nicked(experiment: Experiment) -> Station {
   top = station.bench.pieces[0].pose().to_world(sheet.place_of(sheet.columns / 2))
   _ = station.saw([Line { from: top, to: top + vector(0.0, 8.0) }])
   if experiment == :drop {
-    station.launch_from(2)
+    station.launch_from(2, :opening)
     _ = goals_met(edit station, 0.35, _ => none)
     expect station.stopwatch.times[2] is not none
   }
@@ -274,7 +296,7 @@ fn towed() -> Station {
 fn ripe_for_a_goal(experiment: Experiment) -> Station {
   if experiment == :slide { return towed() }
   var station = Station(experiment)
-  station.launch()
+  station.launch(:opening)
   station.advance(if experiment == :swing { 0.3 } else { 0.9 })
   station
 }
@@ -306,7 +328,7 @@ test "a hold counts once it has got 40 mm from where it began, even if it then c
 }
 
 fn time_by_launching(edit station: Station, lane: Size) -> F64 {
-  station.launch_from(lane)
+  station.launch_from(lane, :opening)
   station.advance(0.8)
   station.stopwatch.times[lane]?.seconds else panic("a straight drop is timed")
 }

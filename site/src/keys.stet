@@ -27,7 +27,7 @@ pub fn run_shortcut(event: KeyEvent) {
   action = @listener.press(event, commands) else return
   if event.repeat { return }
   match action {
-    :launch => lab.launch()
+    :launch => lab.launch(:by_player)
     :hand => lab.choose_tool(:hand)
     :saw => lab.choose_tool(:saw)
     :solder => lab.choose_tool(:solder)

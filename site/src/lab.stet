@@ -2,6 +2,7 @@
 import ./debris { Debris, lifetime }
 import ./design { Design }
 import ./experiments { Experiment }
+import ./flight { Launch }
 import ./notebook_saving
 import ./physics/metal { Metal }
 import ./physics/plane { Line, Vector }
@@ -58,7 +59,7 @@ pub fn toggle_frozen() {
 
 fn launched(experiment: Experiment) -> Station {
   var fresh = Station(experiment)
-  fresh.launch()
+  fresh.launch(:opening)
   fresh
 }
 
@@ -70,9 +71,9 @@ pub fn visit(experiment: Experiment) {
   @station = @shelf.swap_remove(experiment) else launched(experiment)
 }
 
-pub fn launch(is_trial: Bool = true) {
+pub fn launch(kind: Launch) {
   @is_frozen = false
-  @station.launch(is_trial: is_trial)
+  @station.launch(kind)
 }
 
 pub fn choose_tool(chosen: Tool) {
@@ -90,6 +91,9 @@ pub fn press(place: Vector) {
     :saw | :solder => @marked = Line { from: place, to: place }
   }
 }
+
+// The demo's gesture begins with this in place of a press.
+pub fn hold_for_show(place: Vector) { @station.hold_for_show(place) }
 
 pub fn move(place: Vector) {
   if @station.is_held() { @station.pull_toward(place) }
@@ -111,9 +115,9 @@ pub fn cancel() {
 
 // The first launch puts the pieces where the cuts expect them, and the second tries the result.
 pub fn saw_ready_cuts() {
-  launch(is_trial: false)
+  launch(:for_show)
   saw_along(experiments.ready_cuts(@station.experiment))
-  @station.launch_from(0, is_trial: true)
+  @station.launch_from(0, :by_player)
 }
 
 fn saw_along(lines: [Line]) {
@@ -138,5 +142,5 @@ pub fn put_back(design: Design) {
 
 pub fn show(design: Design) {
   put_back(design)
-  @station.launch_for_show()
+  @station.launch(:for_show)
 }

@@ -4,7 +4,7 @@ import ./physics/shapes { Strokes, lines_of }
 import ./station { Station }
 
 fn run_trial(edit station: Station, frame: F64 = 0.05) -> Reading {
-  station.launch(is_trial: true)
+  station.launch(:by_player)
   while station.trial is :running { station.advance(frame) }
   :finished(reading) = station.trial else panic("the trial finishes")
   reading
@@ -72,7 +72,7 @@ test "a design that's put back on another bench reads the same, at another frame
 ) {
   set_time_limit(120s)
   var first = Station(experiment), second = Station(experiment)
-  first.launch()
+  first.launch(:opening)
   first.advance(0.2)
   first.set_metal(0, metal)
   for stroke in lines_of(strokes) { _ = first.saw([stroke]) }
@@ -89,7 +89,7 @@ test "catching the magnet or changing a piece spoils a trial, but a change of no
   whole = run_trial(edit station)
   _ = station.saw([top_off])
   reading = run_trial(edit station)
-  station.launch(is_trial: true)
+  station.launch(:by_player)
   station.advance(1.1)
   var left_alone = copy station
   _ = left_alone.saw([top_off])
@@ -117,9 +117,9 @@ test "catching the magnet or changing a piece spoils a trial, but a change of no
 
 test "the page's own launch isn't a trial, and puts an end to one" {
   var station = Station(:swing)
-  station.launch(is_trial: true)
+  station.launch(:by_player)
   station.advance(1.1)
-  station.launch()
+  station.launch(:opening)
   station.advance(1.3)
   expect station.trial == :absent
 }

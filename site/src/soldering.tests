@@ -102,7 +102,7 @@ test "a slot of the wheel is soldered where it has turned to, and the wheel goes
   // This twin of the page's wheel says how far it has turned.
   var twin = Station(:wheel)
   _ = twin.saw(experiments.ready_cuts(:wheel))
-  twin.launch()
+  twin.launch(:opening)
   twin.advance(0.5)
   wheel = twin.bench.pieces[0]
   expect 20.0 < wheel.travel.to_degrees() < 70.0

@@ -1,7 +1,6 @@
 // The canvas that the bench is drawn on, and the pointer that works it.
 import browser
 import ./captions { Captions }
-import ./demo
 import ./keys
 import ./lab
 import ./physics/plane { Vector, vector }
@@ -74,7 +73,7 @@ fn animate(canvas: HTMLCanvasElement) {
     // A hidden tab gets no frames, so a long gap counts as a short one.
     lab.advance(min(now - last_frame, 50.0) / 1000.0)
     last_frame = now
-    if not demo.is_showing { progress.check() }
+    progress.check()
     _ = fit(canvas, pen)
     draw(pen)
   }

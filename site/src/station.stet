@@ -4,6 +4,7 @@ import ./bell { Bell }
 import ./course { Course, Progress }
 import ./design { Design }
 import ./experiments { Experiment }
+import ./flight { Flight, Launch }
 import ./hold { Hold }
 import ./physics/bench { Bench }
 import ./physics/metal { Metal }
@@ -14,10 +15,6 @@ import ./reading { Reading }
 import ./run { Run, Sample }
 import ./stopwatch { Stopwatch, Timing }
 
-// How the magnet was set off. A flight is disturbed once the magnet is caught or the metal is
-// changed. One that's only for show meets no goal.
-pub type Flight = launched | for_show | let_go | disturbed
-
 // What has come of the last launch, if it was the player's.
 pub type Trial = absent | running | spoiled | untimed | finished(Reading)
 
@@ -27,8 +24,6 @@ pub type Station {
   pub readonly bell: Bell?,
   pub readonly flight: Flight = :let_go,
   pub readonly trial: Trial = :absent,
-  // It's none while the magnet is loose.
-  pub readonly hold: Hold? = none,
   pub readonly has_rung: Bool = false,
   pub readonly run: Run,
   pub readonly earlier_samples: List<Sample> = [],
@@ -54,35 +49,36 @@ pub fn Station.new(experiment: Experiment) -> Station {
   }
 }
 
-pub fn Station.launch(edit self, is_trial: Bool = false) {
-  @launch_from(@next_start, is_trial: is_trial)
-}
+pub fn Station.launch(edit self, launch: Launch) { @launch_from(@next_start, launch) }
 
-pub fn Station.launch_from(edit self, start: Size, is_trial: Bool = false) {
+pub fn Station.launch_from(edit self, start: Size, launch: Launch) {
   starts = experiments.starts(@experiment)
   @bench.launch(starts[start])
   @next_start = (start + 1) % starts.size
-  @begin_run(:launched)
+  @begin_run(:launched(launch))
   @course = Course(@experiment, start, @bench)
-  @trial = if is_trial { :running } else { :absent }
-}
-
-pub fn Station.launch_for_show(edit self) {
-  @launch()
-  @flight = :for_show
+  @trial = if launch.is_trial { :running } else { :absent }
 }
 
 pub fn Station.is_held(self) -> Bool { @bench.magnet.hand is not none }
 
 pub fn Station.pull_toward(edit self, place: Vector) {
+  if not @is_held() { return @take_hold(place, :held(Hold(place))) }
   has_all_metal = @has_dropped_nothing()
-  if edit @hold is some(hold) { hold.move_to(place, has_all_metal) } else { @hold = Hold(place) }
+  if edit @flight is :held(hold) { hold.move_to(place, has_all_metal) }
   @bench.pull_toward(place)
+}
+
+pub fn Station.hold_for_show(edit self, place: Vector) { @take_hold(place, :held_for_show) }
+
+fn Station.take_hold(edit self, place: Vector, take held: Flight) {
   @disturb()
+  @flight = held
+  @bench.pull_toward(place)
 }
 
 fn Station.disturb(edit self) {
-  @flight = :disturbed
+  @flight.disturb()
   @course = none
   if @trial is :running { @trial = :spoiled }
 }
@@ -98,7 +94,6 @@ fn Station.begin_run(edit self, flight: Flight) {
   if @run.samples.size > 5 { @earlier_samples = @run.samples }
   @run = Run(@bench.magnet)
   @flight = flight
-  @hold = none
   @has_rung = false
   @stopwatch.abandon()
 }
@@ -117,7 +112,7 @@ pub fn Station.advance(edit self, seconds: F64) -> ignorable Bool {
   if not @is_held() {
     @run.extend(from, to, seconds)
     if @experiment == :drop {
-      @stopwatch.follow(from.place, to.place, seconds, @flight == :launched)
+      @stopwatch.follow(from.place, to.place, seconds, @is_launch_that_counts())
     }
   }
 
@@ -130,10 +125,14 @@ pub fn Station.advance(edit self, seconds: F64) -> ignorable Bool {
   false
 }
 
+fn Station.is_launch_that_counts(self) -> Bool {
+  @flight is :launched(launch) and launch.counts_for_goals
+}
+
 fn Station.finish(edit self, take end: Progress) {
   @course = none
   if end.time() is some(seconds) {
-    @stopwatch.correct(end.start, Timing { seconds, was_launched: @flight == :launched })
+    @stopwatch.correct(end.start, Timing { seconds, was_launched: @is_launch_that_counts() })
   }
 
   if @trial is :running {

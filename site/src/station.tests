@@ -40,7 +40,7 @@ test "mending brings back metal that fell off" {
 // How far to the right the magnet gets in one swing.
 fn furthest_reach(take station: Station) -> F64 {
   var furthest = 0.0
-  station.launch()
+  station.launch(:opening)
   for _ in 0..70 {
     station.advance(0.01)
     furthest = max(furthest, station.bench.magnet.motion.place.x)
@@ -57,7 +57,7 @@ test "whole copper stops the magnet before the bottom of its swing, and slots le
 }
 
 fn after_launch(take station: Station, seconds: F64) -> Station {
-  station.launch_from(0)
+  station.launch_from(0, :opening)
   station.advance(seconds)
   station
 }
@@ -86,7 +86,7 @@ test "a sliding magnet carries the trolley along with it" {
 // In radians, for each piece.
 fn widest_swings(take station: Station, hundredths: Int = 55) -> List<F64> {
   var widest = [0.0, 0.0, 0.0]
-  station.launch()
+  station.launch(:opening)
   for _ in 0..hundredths {
     station.advance(0.01)
     for i, piece in station.bench.pieces { widest[i] = max(widest[i], piece.travel.abs()) }
@@ -188,7 +188,7 @@ fn play(edit station: Station, edit model: List<List<Stock>>, move: Move) {
       station.undo()
       return
     }
-    :launch => station.launch()
+    :launch => station.launch(:opening)
     :pull(x, y) => station.pull_toward(place_at(x, y))
     :let_go => station.let_go()
   }

@@ -92,7 +92,7 @@ test "a piece is painted as the metal that it now is" {
 test "the glow reaches as far as the line of 2 A, and no further" {
   set_time_limit(120s)
   var station = Station(:drop)
-  station.launch()
+  station.launch(:opening)
   station.advance(0.35)
   station.set_metal(0, :steel)
   station.advance(0.0)
