@@ -23,7 +23,7 @@ fn name_of(metal: Metal) -> Str {
 fn figure_for(lane: Size, piece: Piece) -> Text {
   match lab.station.experiment {
     :swing | :slide => ""
-    :drop => lab.station.stopwatch.times[lane].map(it => "{it.seconds.to_fixed(2)} s") else "–"
+    :drop => lab.station.times[lane].map(it => "{it.fall.seconds.to_fixed(2)} s") else "–"
     :rings => "{piece.travel.abs().to_degrees().to_fixed(0)}°"
     :wheel => "{(piece.speed.abs() / tau * 60.0).to_fixed(0)} rpm"
   }

@@ -1,21 +1,24 @@
 import ./physics/plane { Line, vector }
 import ./station { Station }
 
-fn course_of(take station: Station, start: Size = 0) -> Course {
-  station.launch_from(start, :opening)
+fn course_of(station: Station, start: Size = 0) -> Course {
   Course(station.experiment, start, station.bench)
 }
 
 // Runs the course to its end, with frames of these lengths in turn.
-fn end_of(take course: Course, frames: [F64]) -> Progress {
-  while not course.progress.is_over() {
+fn end_of(take course: Course, frames: [F64]) -> Course {
+  while not course.is_over() {
     for seconds in frames { course.advance(seconds) }
   }
 
-  course.progress
+  course
 }
 
-fn results(end: Progress) -> (List<F64>, F64?, List<F64>) { (end.peaks, end.time(), end.speeds) }
+fn results(end: Course) -> (List<F64>?, List<F64>) { (end.gauge.figures(), end.speeds) }
+
+fn time_of(end: Course) -> F64? {
+  if end.gauge is :timed(fall) { fall.seconds } else { none }
+}
 
 test "a launch gives exactly the same figures and speeds, however its time is cut into frames" {
   set_time_limit(120s)
@@ -28,11 +31,11 @@ test "a launch gives exactly the same figures and speeds, however its time is cu
 test "a course lasts as long as the chart, but a drop's ends at the bottom of its strip" {
   var swing = course_of(Station(:swing))
   swing.advance(1.199)
-  expect not swing.progress.is_over()
+  expect not swing.is_over()
   swing.advance(0.001)
-  expect swing.progress.is_over() and swing.progress.speeds.size == 61
+  expect swing.is_over() and swing.speeds.size == 61
   drop = end_of(course_of(Station(:drop), start: 3), [2.0])
-  expect drop.time() is some(seconds) and seconds.to_fixed(2) == "0.18"
+  expect time_of(drop) is some(seconds) and seconds.to_fixed(2) == "0.18"
   expect 304.0 < drop.bench.magnet.motion.place.y < 310.0
 }
 
@@ -60,29 +63,29 @@ fn steered_drop(first_slot: Int) -> Station {
 test "a drop that's steered toward the next strip takes the same time, whatever that's made of" {
   var station = steered_drop(180)
   beside_brass = end_of(course_of(station, start: 1), [2.0])
-  expect beside_brass.time() is not none and beside_brass.bench.magnet.motion.place.x > 210.0
+  expect time_of(beside_brass) is not none and beside_brass.bench.magnet.motion.place.x > 210.0
   station.set_metal(2, :copper)
   expect results(end_of(course_of(station, start: 1), [2.0])) == results(beside_brass)
 }
 
 test "a drop that's steered off its strip ends there, with no time" {
   end = end_of(course_of(steered_drop(40), start: 1), [2.0])
-  expect end.time() is none and 242.0 < end.bench.magnet.motion.place.x < 245.0
+  expect time_of(end) is none and 242.0 < end.bench.magnet.motion.place.x < 245.0
 }
 
-test "the stopwatch has a launch's exact time, at any frame rate" {
+test "a strip gets its launch's exact time, at any frame rate" {
   frame = each(0.025, 0.0083, 0.0007)
   var station = Station(:drop)
-  exact = end_of(course_of(station), [2.0]).time()
+  exact = time_of(end_of(course_of(station), [2.0]))
   station.launch(:opening)
   while station.run.seconds < 0.8 { station.advance(frame) }
 
-  expect station.stopwatch.times[0]?.seconds == exact
+  expect station.times[0]?.fall.seconds == exact
 }
 
 test "a trial that gets no time has nothing to write" {
   var station = steered_drop(40)
   station.launch(:by_player)
   station.advance(1.0)
-  expect station.trial == :untimed and station.stopwatch.times[1] is none
+  expect station.trial == :untimed and station.times[1] is none
 }

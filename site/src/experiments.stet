@@ -4,6 +4,7 @@ import ./physics/magnet { Tether }
 import ./physics/piece { Piece }
 import ./physics/plane { Line, Motion, Vector, turned, vector }
 import ./pieces { Blank, beam_height, hanging_ring, strip, strip_count, strip_middle, wheel_center }
+import ./stopwatch { Stopwatch }
 
 pub table Experiment | title: Str | launch_label: Str {
   swing              | "Swing"    | "Swing it"
@@ -53,6 +54,12 @@ pub table bell_place(experiment: Experiment) -> Vector? {
   :swing => on_rope(-0.72)
   :slide => vector(486.0, rail_height - 16.0)
   else   => none
+}
+
+// For the falls that aren't on a launch's course, such as those by hand.
+pub table stopwatch_for(experiment: Experiment) -> Stopwatch? {
+  :drop => Stopwatch()
+  else  => none
 }
 
 // The experiment as it's first found, with the magnet at its start.

@@ -2,12 +2,11 @@
 import math { tau }
 import ./course { Course }
 import ./experiments { Experiment }
-import ./physics/bench { Bench }
+import ./flight { Timing }
 import ./physics/metal { Metal }
 import ./physics/piece { Piece }
-import ./pieces { strip }
+import ./run
 import ./station { Station }
-import ./stopwatch { Timing }
 
 // The names are saved in the browser, so they mustn't change.
 pub table Goal     | experiment: Experiment | text: Str {
@@ -45,7 +44,7 @@ pub fn Goal.is_met(self, station: Station) -> Bool {
     :feel_the_drag => is_dragging(station) and station.bench.force().length() >= 1.5
     :saw_slots => has_swung_to_bell(station) and first.metal == :copper and station.is_sawn()
     :saw_sparingly => has_launched_to_bell(station) and is_sparingly_sawn(station)
-    :time_every_strip => station.stopwatch.times.all(time => time is not none)
+    :time_every_strip => station.times.all(time => time is not none)
     :outrun_brass => has_outrun_brass(station)
     :tow_the_trolley => is_dragging(station) and is_at_left_buffer(first)
     :slip_through => has_launched_to_bell(station) and not station.is_sawn()
@@ -85,27 +84,27 @@ fn is_sparingly_sawn(station: Station) -> Bool {
 // The brass's caption may hold a time by hand, so it only shows that the brass has been timed.
 fn has_outrun_brass(station: Station) -> Bool {
   not times_for(station, :brass, is_sawn: false).is_empty()
-    and times_for(station, :copper, is_sawn: true)
-      .any(copper => copper.was_launched and copper.seconds < brass_seconds)
+    and times_for(station, :copper, is_sawn: true).any(
+      copper => copper.launch?.counts_for_goals == true and copper.fall.seconds < brass_seconds
+    )
 }
 
 // What Drop it gives whole brass, in any lane. It's worked out as the page is built.
 const brass_seconds = time_whole_brass()
 
 fn time_whole_brass() -> F64 {
-  blank = strip(0, :brass)
-  bench = Bench(:free, experiments.starts(:drop)[0].place, [Piece(blank.setup, blank.stock)])
-  var course = Course(:drop, 0, bench)
-  course.advance(1.0)
-  course.progress.time() else panic("a drop past a whole strip is timed")
+  bench = experiments.new_bench(:drop)
+  lane = bench.pieces.find_where(strip => strip.metal == :brass) else panic("a strip is brass")
+  var course = Course(:drop, lane, bench)
+  course.advance(run.duration)
+  :timed(fall) = course.gauge else panic("a drop past a whole strip is timed")
+  fall.seconds
 }
 
 fn times_for(station: Station, metal: Metal, is_sawn: Bool = false) -> List<Timing> {
   var times = List<Timing>()
   for lane, strip in station.bench.pieces {
-    if strip.metal == metal
-        and strip.is_sawn() == is_sawn
-        and station.stopwatch.times[lane] is some(time) {
+    if strip.metal == metal and strip.is_sawn() == is_sawn and station.times[lane] is some(time) {
       times.push(time)
     }
   }

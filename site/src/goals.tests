@@ -183,7 +183,7 @@ fn nicked(experiment: Experiment) -> Station {
   if experiment == :drop {
     station.launch_from(2, :opening)
     _ = goals_met(edit station, 0.35, _ => none)
-    expect station.stopwatch.times[2] is not none
+    expect station.times[2] is not none
   }
 
   station
@@ -213,7 +213,7 @@ test "a swing by hand through the ready cuts counts, even if the hand was still 
 test "dropping the magnet down the copper's edge isn't sawing it until it beats brass" {
   var station = nicked(:drop)
   expect by_throwing(edit station, vector(110.0, 40.0), vector(0.0, 0.0)).is_empty()
-  expect station.stopwatch.times[0] is some(time) and time.seconds < 0.22
+  expect station.times[0] is some(time) and time.fall.seconds < 0.22
 }
 
 // Where a throw begins, in tens of millimeters, and its pace, in half meters a second.
@@ -330,7 +330,7 @@ test "a hold counts once it has got 40 mm from where it began, even if it then c
 fn time_by_launching(edit station: Station, lane: Size) -> F64 {
   station.launch_from(lane, :opening)
   station.advance(0.8)
-  station.stopwatch.times[lane]?.seconds else panic("a straight drop is timed")
+  station.times[lane]?.fall.seconds else panic("a straight drop is timed")
 }
 
 // Copper with one slot loses to brass, and with two or three it depends on their length.
@@ -356,7 +356,7 @@ test "copper beats brass just if it does with Drop it, however the brass is then
   place = vector(322.0 + F64(aside), 20.0 + 5.0 * F64(height))
   velocity = vector(0.0, 300.0 * F64(pace))
   _ = by_throwing(edit station, place - velocity * 0.1, velocity)
-  is_brass_timed = station.stopwatch.times[2] is not none
+  is_brass_timed = station.times[2] is not none
   expect Goal.outrun_brass.is_met(station) == (is_faster and is_brass_timed)
 }
 

@@ -1,5 +1,5 @@
 // What a finished trial found.
-import ./course { Progress }
+import ./course { Course }
 import ./design { Design }
 import ./experiments { Experiment }
 import ./run { most_samples }
@@ -20,8 +20,8 @@ pub table scale(experiment: Experiment) -> Scale {
 }
 
 // It's none for a drop that got no time.
-pub fn Reading.of(end: Progress) -> Reading? {
-  measures: List<F64> = if end.experiment == :drop { [try end.time()] } else { end.peaks }
+pub fn Reading.of(end: Course) -> Reading? {
+  measures = try end.gauge.figures()
   Reading {
     design: Design.of(end.experiment, end.start, end.bench.stocks()),
     figures: measures.map(measure => digits_of(measure, scale(end.experiment).places)),

@@ -1,10 +1,10 @@
 // An experiment as the player has left it: its bench, and the changes that can be undone.
 import extra/undo
 import ./bell { Bell }
-import ./course { Course, Progress }
+import ./course { Course }
 import ./design { Design }
 import ./experiments { Experiment }
-import ./flight { Flight, Launch }
+import ./flight { Flight, Launch, Launched, Timing }
 import ./hold { Hold }
 import ./physics/bench { Bench }
 import ./physics/metal { Metal }
@@ -13,7 +13,6 @@ import ./physics/plane { Line, Vector }
 import ./physics/sheet { Sheet }
 import ./reading { Reading }
 import ./run { Run, Sample }
-import ./stopwatch { Stopwatch, Timing }
 
 // What has come of the last launch, if it was the player's.
 pub type Trial = absent | running | spoiled | untimed | finished(Reading)
@@ -22,18 +21,17 @@ pub type Station {
   pub readonly experiment: Experiment,
   pub readonly bench: Bench,
   pub readonly bell: Bell?,
-  pub readonly flight: Flight = :let_go,
+  pub readonly flight: Flight,
   pub readonly trial: Trial = :absent,
   pub readonly has_rung: Bool = false,
   pub readonly run: Run,
   pub readonly earlier_samples: List<Sample> = [],
-  pub readonly stopwatch: Stopwatch = Stopwatch(),
+  // The last drop that was timed past each piece, since it was changed.
+  pub readonly times: List<Timing?>,
   // Each piece's sheet before any sawing.
   pub readonly blanks: List<Sheet>,
   history: undo.History<List<Stock>>,
   next_start: Size = 0,
-  // The bench follows this from a launch, until it's over or the flight is disturbed.
-  course: Course? = none,
 }
 
 pub fn Station.new(experiment: Experiment) -> Station {
@@ -43,7 +41,9 @@ pub fn Station.new(experiment: Experiment) -> Station {
     experiment,
     bench,
     bell: experiments.bell_place(experiment).map(place => Bell { place }),
+    flight: :let_go(experiments.stopwatch_for(experiment)),
     run: Run(bench.magnet),
+    times: List.filled(bench.pieces.size, none),
     blanks,
     history: undo.History.new(max_steps: 200),
   }
@@ -52,11 +52,11 @@ pub fn Station.new(experiment: Experiment) -> Station {
 pub fn Station.launch(edit self, launch: Launch) { @launch_from(@next_start, launch) }
 
 pub fn Station.launch_from(edit self, start: Size, launch: Launch) {
-  starts = experiments.starts(@experiment)
-  @bench.launch(starts[start])
-  @next_start = (start + 1) % starts.size
-  @begin_run(:launched(launch))
-  @course = Course(@experiment, start, @bench)
+  @disturb()
+  course = Course(@experiment, start, @bench)
+  @bench = course.bench
+  @next_start = (start + 1) % experiments.starts(@experiment).size
+  @begin_run(:launched(Launched { kind: launch, course }))
   @trial = if launch.is_trial { :running } else { :absent }
 }
 
@@ -78,66 +78,44 @@ fn Station.take_hold(edit self, place: Vector, take held: Flight) {
 }
 
 fn Station.disturb(edit self) {
-  @flight.disturb()
-  @course = none
+  if @flight.disturb() is some(timing) { @times[timing.fall.lane] = timing }
   if @trial is :running { @trial = :spoiled }
 }
 
 pub fn Station.let_go(edit self) {
   if not @is_held() { return }
   @bench.let_go()
-  @begin_run(:let_go)
+  @begin_run(:let_go(experiments.stopwatch_for(@experiment)))
 }
 
 // A run that had hardly begun isn't worth comparing with.
-fn Station.begin_run(edit self, flight: Flight) {
+fn Station.begin_run(edit self, take flight: Flight) {
   if @run.samples.size > 5 { @earlier_samples = @run.samples }
   @run = Run(@bench.magnet)
   @flight = flight
   @has_rung = false
-  @stopwatch.abandon()
 }
 
 // It returns true if the bell was struck.
 pub fn Station.advance(edit self, seconds: F64) -> ignorable Bool {
   from = @bench.magnet.motion
-  if edit @course is some(course) {
-    course.advance(seconds)
-    @bench = course.bench_now()
-  } else {
-    @bench.advance(seconds)
-  }
-
+  if @flight.advance(edit @bench, seconds) is some(timing) { @times[timing.fall.lane] = timing }
   to = @bench.magnet.motion
-  if not @is_held() {
-    @run.extend(from, to, seconds)
-    if @experiment == :drop {
-      @stopwatch.follow(from.place, to.place, seconds, @is_launch_that_counts())
+  if not @is_held() { @run.extend(from, to, seconds) }
+  if @trial is :running and @flight is :launched(launched) and launched.course.is_over() {
+    @trial = if Reading.of(launched.course) is some(reading) {
+      :finished(reading)
+    } else {
+      :untimed
     }
   }
 
-  if @course is some(course) and course.progress.is_over() { @finish(course.progress) }
   if edit @bell is some(bell) and bell.follow(from.place, to.place, seconds) {
     @has_rung = true
     return true
   }
 
   false
-}
-
-fn Station.is_launch_that_counts(self) -> Bool {
-  @flight is :launched(launch) and launch.counts_for_goals
-}
-
-fn Station.finish(edit self, take end: Progress) {
-  @course = none
-  if end.time() is some(seconds) {
-    @stopwatch.correct(end.start, Timing { seconds, was_launched: @is_launch_that_counts() })
-  }
-
-  if @trial is :running {
-    @trial = if Reading.of(end) is some(reading) { :finished(reading) } else { :untimed }
-  }
 }
 
 // A trial goes on only if every piece is as it was.
@@ -254,7 +232,8 @@ fn Station.forget_results(edit self, before: [Stock]) {
   @disturb()
   for i, stock in reverse @bench.stocks() {
     if stock != before[i] {
-      @stopwatch.forget(i)
+      @times[i] = none
+      @flight.abandon_fall(i)
       @next_start = i % experiments.starts(@experiment).size
     }
   }

@@ -2,13 +2,14 @@ import ./physics/plane { vector }
 
 // Moves the magnet through these places, and takes a second over each move.
 fn timed(places: [(F64, F64)]) -> List<F64?> {
-  var stopwatch = Stopwatch()
+  var stopwatch = Stopwatch(), times: List<F64?> = List.filled(4, none)
   for i in 1..places.size {
     (from, to) = (places[i - 1], places[i])
-    stopwatch.follow(vector(from.0, from.1), vector(to.0, to.1), 1.0, true)
+    move = Move { from: vector(from.0, from.1), to: vector(to.0, to.1), seconds: 1.0 }
+    if stopwatch.follow(move) is some(fall) { times[fall.lane] = fall.seconds }
   }
 
-  stopwatch.times.map(time => time?.seconds)
+  times
 }
 
 test "a fall is timed from 64 mm down to 304, even between frames" {
