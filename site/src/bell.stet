@@ -4,7 +4,12 @@ import ./physics/plane { Vector, distance, nearest_approach }
 // The magnet touches the bell when their middles are this near.
 const reach = 24.0
 
-pub data Bell { place: Vector, seconds_since_struck: F64? = none }
+pub data Bell {
+  place: Vector,
+  seconds_since_struck: F64? = none,
+  // Whether it has been struck since the magnet last set off.
+  has_rung: Bool = false,
+}
 
 // Follows the magnet from one place to the next, and returns true if it struck the bell.
 pub fn Bell.follow(edit self, from: Vector, to: Vector, seconds: F64) -> Bool {
@@ -16,6 +21,7 @@ pub fn Bell.follow(edit self, from: Vector, to: Vector, seconds: F64) -> Bool {
     @seconds_since_struck.map(it => it + seconds)
   }
 
+  if is_struck { @has_rung = true }
   is_struck
 }
 

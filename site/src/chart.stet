@@ -12,7 +12,7 @@ const height = 90.0
 
 pub view SpeedChart() {
   live samples = lab.station.run.samples
-  live earlier = lab.station.earlier_samples
+  live earlier = lab.station.run.earlier_samples
   live pinned = pinned_lines(lab.open_notebook)
   live top_speed = top_speed_for(@samples + @earlier, @pinned)
 

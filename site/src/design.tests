@@ -71,7 +71,7 @@ test "two strips aren't alike, even if they're made alike" {
 
 test "there's room for every seam of every piece" {
   experiment = Experiment.all[each(0..5)]
-  passed = Station(experiment).blanks[..experiments.pieces_passed(experiment)]
+  passed = Station(experiment).changes.blanks[..experiments.pieces_passed(experiment)]
   expect passed.sum(sheet => packed(sheet.seams()).size) <= most_bytes
 }
 

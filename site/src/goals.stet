@@ -58,7 +58,7 @@ pub fn Goal.is_met(self, station: Station) -> Bool {
 fn is_dragging(station: Station) -> Bool { station.flight is :held(hold) and hold.has_dragged }
 
 fn has_launched_to_bell(station: Station) -> Bool {
-  station.flight is :launched(_) and station.has_rung
+  station.flight is :launched(_) and station.has_rung()
 }
 
 // In millimeters a second. A magnet that's let go any faster has been thrown, and might fly right
@@ -68,7 +68,7 @@ const gentle_speed = 500.0
 // A swing by hand counts too, if it began gently, on the far side of the sheet.
 fn has_swung_to_bell(station: Station) -> Bool {
   start = station.run.samples[0]
-  station.has_rung
+  station.has_rung()
     and station.flight.is_undisturbed()
     and start.place.x < 160.0
     and start.speed <= gentle_speed

@@ -46,7 +46,7 @@ test "only the player's launch is a trial, and only one that's for show meets no
   var station = Station(:slide)
   station.set_metal(0, :lead)
   station.launch(launch)
-  expect goals_met(edit station, 1.3, _ => none).has(:slip_through) == is_met and station.has_rung
+  expect goals_met(edit station, 1.3, _ => none).has(:slip_through) == is_met and station.has_rung()
   expect (station.trial is :finished(_)) == is_trial
 }
 
@@ -92,9 +92,9 @@ test "the bell doesn't count if the metal is swapped on the way, or the magnet i
   station.launch(:opening)
   station.advance(0.36)
   station.set_metal(0, :copper)
-  expect goals_met(edit station, 0.5, _ => none).is_empty() and station.has_rung
+  expect goals_met(edit station, 0.5, _ => none).is_empty() and station.has_rung()
   station.launch(:opening)
-  expect goals_met(edit station, 1.0, _ => vector(430.0, 180.0)).is_empty() and station.has_rung
+  expect goals_met(edit station, 1.0, _ => vector(430.0, 180.0)).is_empty() and station.has_rung()
 }
 
 test "the drag is felt by pulling the magnet across the sheet, and not by holding it there" {
@@ -177,7 +177,7 @@ test "a bell that one run rang doesn't count for the next" {
 // the brass has been timed.
 fn nicked(experiment: Experiment) -> Station {
   var station = Station(experiment)
-  sheet = station.blanks[0]
+  sheet = station.changes.blanks[0]
   top = station.bench.pieces[0].pose().to_world(sheet.place_of(sheet.columns / 2))
   _ = station.saw([Line { from: top, to: top + vector(0.0, 8.0) }])
   if experiment == :drop {
@@ -201,7 +201,7 @@ fn by_throwing(edit station: Station, place: Vector, velocity: Vector) -> List<G
 test "throwing the magnet over the copper to the bell isn't sawing slots" {
   var station = nicked(:swing)
   expect by_throwing(edit station, vector(30.0, 40.0), vector(1500.0, 0.0)).is_empty()
-  expect station.has_rung
+  expect station.has_rung()
 }
 
 test "a swing by hand through the ready cuts counts, even if the hand was still moving" {

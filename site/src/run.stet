@@ -11,12 +11,26 @@ pub const duration = interval * F64(most_samples - 1)
 
 pub data Sample { place: Vector, speed: F64, ghost_speed: F64 }
 
-pub type Run { pub readonly seconds: F64 = 0.0, pub readonly samples: List<Sample>, ghost: Bench }
+pub type Run {
+  pub readonly seconds: F64 = 0.0,
+  pub readonly samples: List<Sample>,
+  // Those of the run before, for the chart to compare with.
+  pub readonly earlier_samples: List<Sample> = [],
+  ghost: Bench,
+}
 
 pub fn Run.new(magnet: Magnet) -> Run {
   var ghost = Bench(magnet.tether, magnet.motion.place, [])
   ghost.launch(magnet.motion)
   Run { samples: [sample_of(magnet.motion, magnet.motion)], ghost }
+}
+
+// A run with fewer samples than this had hardly begun, and isn't worth comparing with.
+const fewest_samples = 6
+
+pub fn Run.begin_again(edit self, magnet: Magnet) {
+  earlier_samples = if @samples.size >= fewest_samples { @samples } else { @earlier_samples }
+  self = Run { ..Run(magnet), earlier_samples }
 }
 
 pub fn Run.ghost_place(self) -> Vector { @ghost.magnet.motion.place }

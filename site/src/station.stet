@@ -1,9 +1,10 @@
-// An experiment as the player has left it: its bench, and the changes that can be undone.
-import extra/undo
+// An experiment as the player has left it. Each part has its own rules, and a station passes on to
+// the parts what the player does, and what that means for the others.
 import ./bell { Bell }
+import ./changes { Changes }
 import ./course { Course }
 import ./design { Design }
-import ./experiments { Experiment }
+import ./experiments { Experiment, stopwatch_for }
 import ./flight { Flight, Launch, Launched, Timing }
 import ./hold { Hold }
 import ./physics/bench { Bench }
@@ -11,53 +12,44 @@ import ./physics/metal { Metal }
 import ./physics/piece { Stock }
 import ./physics/plane { Line, Vector }
 import ./physics/sheet { Sheet }
-import ./reading { Reading }
-import ./run { Run, Sample }
-
-// What has come of the last launch, if it was the player's.
-pub type Trial = absent | running | spoiled | untimed | finished(Reading)
+import ./run { Run }
+import ./trial { Trial }
 
 pub type Station {
   pub readonly experiment: Experiment,
   pub readonly bench: Bench,
-  pub readonly bell: Bell?,
   pub readonly flight: Flight,
   pub readonly trial: Trial = :absent,
-  pub readonly has_rung: Bool = false,
   pub readonly run: Run,
-  pub readonly earlier_samples: List<Sample> = [],
-  // The last drop that was timed past each piece, since it was changed.
+  pub readonly bell: Bell?,
+  // The last drop that was timed past each piece, unless the piece has changed since.
   pub readonly times: List<Timing?>,
-  // Each piece's sheet before any sawing.
-  pub readonly blanks: List<Sheet>,
-  history: undo.History<List<Stock>>,
+  pub readonly changes: Changes,
   next_start: Size = 0,
 }
 
 pub fn Station.new(experiment: Experiment) -> Station {
   bench = experiments.new_bench(experiment)
-  blanks = bench.stocks().map(stock => stock.sheet)
   Station {
     experiment,
     bench,
-    bell: experiments.bell_place(experiment).map(place => Bell { place }),
-    flight: :let_go(experiments.stopwatch_for(experiment)),
+    flight: :let_go(stopwatch_for(experiment)),
     run: Run(bench.magnet),
+    bell: experiments.bell_place(experiment).map(place => Bell { place }),
     times: List.filled(bench.pieces.size, none),
-    blanks,
-    history: undo.History.new(max_steps: 200),
+    changes: Changes(bench.stocks()),
   }
 }
 
-pub fn Station.launch(edit self, launch: Launch) { @launch_from(@next_start, launch) }
+pub fn Station.launch(edit self, kind: Launch) { @launch_from(@next_start, kind) }
 
-pub fn Station.launch_from(edit self, start: Size, launch: Launch) {
+pub fn Station.launch_from(edit self, start: Size, kind: Launch) {
   @disturb()
   course = Course(@experiment, start, @bench)
   @bench = course.bench
+  @set_off(:launched(Launched { kind, course }))
+  @trial = Trial.of(kind)
   @next_start = (start + 1) % experiments.starts(@experiment).size
-  @begin_run(:launched(Launched { kind: launch, course }))
-  @trial = if launch.is_trial { :running } else { :absent }
 }
 
 pub fn Station.is_held(self) -> Bool { @bench.magnet.hand is not none }
@@ -77,46 +69,34 @@ fn Station.take_hold(edit self, place: Vector, take held: Flight) {
   @bench.pull_toward(place)
 }
 
-fn Station.disturb(edit self) {
-  if @flight.disturb() is some(timing) { @times[timing.fall.lane] = timing }
-  if @trial is :running { @trial = :spoiled }
-}
-
 pub fn Station.let_go(edit self) {
   if not @is_held() { return }
   @bench.let_go()
-  @begin_run(:let_go(experiments.stopwatch_for(@experiment)))
+  @set_off(:let_go(stopwatch_for(@experiment)))
 }
 
-// A run that had hardly begun isn't worth comparing with.
-fn Station.begin_run(edit self, take flight: Flight) {
-  if @run.samples.size > 5 { @earlier_samples = @run.samples }
-  @run = Run(@bench.magnet)
+fn Station.set_off(edit self, take flight: Flight) {
   @flight = flight
-  @has_rung = false
+  @run.begin_again(@bench.magnet)
+  if edit @bell is some(bell) { bell.has_rung = false }
+}
+
+fn Station.disturb(edit self) {
+  if @flight.disturb() is some(timing) { @times[timing.fall.lane] = timing }
+  @trial.spoil()
 }
 
 // It returns true if the bell was struck.
 pub fn Station.advance(edit self, seconds: F64) -> ignorable Bool {
   from = @bench.magnet.motion
   if @flight.advance(edit @bench, seconds) is some(timing) { @times[timing.fall.lane] = timing }
+  @trial.follow(@flight)
   to = @bench.magnet.motion
   if not @is_held() { @run.extend(from, to, seconds) }
-  if @trial is :running and @flight is :launched(launched) and launched.course.is_over() {
-    @trial = if Reading.of(launched.course) is some(reading) {
-      :finished(reading)
-    } else {
-      :untimed
-    }
-  }
-
-  if edit @bell is some(bell) and bell.follow(from.place, to.place, seconds) {
-    @has_rung = true
-    return true
-  }
-
-  false
+  if edit @bell is some(bell) { bell.follow(from.place, to.place, seconds) } else { false }
 }
+
+pub fn Station.has_rung(self) -> Bool { @bell?.has_rung == true }
 
 // A trial goes on only if every piece is as it was.
 spec fn Station.spoils_if_changed(self, before: Station) -> Bool {
@@ -159,15 +139,11 @@ pub fn Station.set_metal(edit self, piece: Size, metal: Metal) {
   @restock(stocks)
 }
 
-// Makes every piece whole again, and leaves it the metal that it is.
 pub fn Station.mend(edit self) {
   claim @bench.moves_like(old @bench)
   claim @spoils_if_changed(old self)
 
-  var stocks = @bench.stocks()
-  for i, edit stock in stocks { stock.sheet = @blanks[i] }
-
-  @restock(stocks)
+  @restock(@changes.mended(@bench.stocks()))
 }
 
 // Gives the design's pieces its metals and cuts, as one step, and the next launch goes past them.
@@ -191,11 +167,9 @@ pub fn Station.put_back(edit self, design: Design) {
 
 pub fn Station.is_sawn(self) -> Bool { @bench.pieces.any(piece => piece.is_sawn()) }
 
-pub fn Station.has_dropped_nothing(self) -> Bool {
-  every i, piece in @bench.pieces { piece.circuit.sheet.metal == @blanks[i].metal }
-}
+pub fn Station.has_dropped_nothing(self) -> Bool { @changes.have_dropped_nothing(@bench.pieces) }
 
-pub fn Station.can_undo(self) -> Bool { @history.can_undo() }
+pub fn Station.can_undo(self) -> Bool { @changes.can_undo() }
 
 pub fn Station.undo(edit self) {
   claim @bench.moves_like(old @bench)
@@ -203,7 +177,7 @@ pub fn Station.undo(edit self) {
 
   var stocks = @bench.stocks()
   before = stocks
-  if not @history.undo(edit stocks) { return }
+  if not @changes.undo(edit stocks) { return }
   @bench.restock(stocks)
   @forget_results(before)
 }
@@ -224,7 +198,7 @@ fn Station.record(edit self, take before: List<Stock>) {
 
   if before == @bench.stocks() { return }
   @forget_results(before)
-  @history.record(before)
+  @changes.record(before)
 }
 
 // A piece that has changed has to be tried again, so it's where the next launch goes.

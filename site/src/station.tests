@@ -241,6 +241,6 @@ test "solder takes back any cut that dropped nothing, wherever the pieces have g
   offcuts = station.saw([line])
   station.solder(line)
   for i, stock in station.bench.stocks() {
-    expect (stock.sheet == station.blanks[i]) == offcuts[i].metal_cells().is_empty()
+    expect (stock.sheet == station.changes.blanks[i]) == offcuts[i].metal_cells().is_empty()
   }
 }
