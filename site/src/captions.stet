@@ -1,5 +1,4 @@
 // The figures that are written on the water, under the pieces.
-import math { tau }
 import ./lab
 import ./physics/metal { Metal }
 import ./physics/piece { Piece }
@@ -24,7 +23,7 @@ fn figure_for(lane: Size, piece: Piece) -> Text {
   match lab.station.experiment {
     :swing | :slide => ""
     :drop => lab.station.times[lane].map(it => "{it.fall.seconds.to_fixed(2)} s") else "–"
-    :rings => "{piece.travel.abs().to_degrees().to_fixed(0)}°"
-    :wheel => "{(piece.speed.abs() / tau * 60.0).to_fixed(0)} rpm"
+    :rings => "{piece.degrees().to_fixed(0)}°"
+    :wheel => "{piece.rpm().to_fixed(0)} rpm"
   }
 }

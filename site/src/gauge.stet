@@ -1,5 +1,4 @@
 // What each experiment measures of a launch, to give the figures of its entry.
-import math { tau }
 import ./experiments { Experiment }
 import ./physics/bench { Bench }
 import ./stopwatch { Fall, Move, Stopwatch, lane_at }
@@ -16,8 +15,8 @@ fn Measure.of(self, bench: Bench) -> List<F64> {
       [rope.x.atan2(rope.y).to_degrees()]
     }
     :trolley_speed => [bench.pieces[0].speed.abs() / 10.0]
-    :ring_swings => bench.pieces.map(ring => ring.travel.abs().to_degrees())
-    :wheel_speed => [bench.pieces[0].speed.abs() / tau * 60.0]
+    :ring_swings => bench.pieces.map(ring => ring.degrees())
+    :wheel_speed => [bench.pieces[0].rpm()]
   }
 }
 

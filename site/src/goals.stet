@@ -1,5 +1,4 @@
 // The things to try in each experiment, and how to tell that one has been done.
-import math { tau }
 import ./course { Course }
 import ./experiments { Experiment }
 import ./flight { Timing }
@@ -8,18 +7,23 @@ import ./physics/piece { Piece }
 import ./run
 import ./station { Station }
 
+// The figures that the goals' own texts give.
+const sparing_centimeters = 30
+const ring_degrees = 20
+const wheel_rpm = 120
+
 // The names are saved in the browser, so they mustn't change.
 pub table Goal     | experiment: Experiment | text: Str {
   feel_the_drag    | :swing                 | "Drag the magnet across the sheet, and feel it lag behind your hand."
   saw_slots        | :swing                 | "Saw slots in the copper until a swing rings the bell."
-  saw_sparingly    | :swing                 | "Get “Swing it” to ring it with at most 30 cm sawn, and no copper dropped. Where does the current crowd?"
+  saw_sparingly    | :swing                 | "Get “Swing it” to ring it with at most {sparing_centimeters} cm sawn, and no copper dropped. Where does the current crowd?"
   time_every_strip | :drop                  | "Time a drop past all four strips."
   outrun_brass     | :drop                  | "Saw the copper until its time with “Drop it” beats whole brass."
   tow_the_trolley  | :slide                 | "Tow the trolley to its left buffer, by hand."
   slip_through     | :slide                 | "Find a metal that lets “Slide it” ring the bell with no sawing."
-  swing_a_ring     | :rings                 | "Wave the magnet past a ring until it swings out by 20°. A light one is easiest."
+  swing_a_ring     | :rings                 | "Wave the magnet past a ring until it swings out by {ring_degrees}°. A light one is easiest."
   open_every_ring  | :rings                 | "Slit both whole rings, and swing past them."
-  spin_the_wheel   | :wheel                 | "Stir the magnet round and round until the wheel reaches 120 rpm, with no metal dropped."
+  spin_the_wheel   | :wheel                 | "Stir the magnet round and round until the wheel reaches {wheel_rpm} rpm, with no metal dropped."
 }
 
 // What the player is told on meeting a goal.
@@ -41,7 +45,7 @@ pub fn Goal.is_met(self, station: Station) -> Bool {
   pieces = station.bench.pieces
   first = pieces[0]
   match self {
-    :feel_the_drag => is_dragging(station) and station.bench.force().length() >= 1.5
+    :feel_the_drag => is_dragging(station) and station.bench.force().length() >= noticeable_drag
     :saw_slots => has_swung_to_bell(station) and first.metal == :copper and station.is_sawn()
     :saw_sparingly => has_launched_to_bell(station) and is_sparingly_sawn(station)
     :time_every_strip => station.times.all(time => time is not none)
@@ -50,9 +54,12 @@ pub fn Goal.is_met(self, station: Station) -> Bool {
     :slip_through => has_launched_to_bell(station) and not station.is_sawn()
     :swing_a_ring => is_dragging(station) and pieces.any(is_dragged_aside)
     :open_every_ring => has_swung_past_rings(station) and pieces.all(is_open_ring)
-    :spin_the_wheel => is_driving_wheel(station) and first.speed.abs() >= 2.0 * tau
+    :spin_the_wheel => is_driving_wheel(station) and first.rpm() >= F64(wheel_rpm)
   }
 }
+
+// In newtons. It's enough to make the magnet lag well behind the hand.
+const noticeable_drag = 1.5
 
 // A click jerks the magnet too, and may find a piece already where a goal wants it.
 fn is_dragging(station: Station) -> Bool { station.flight is :held(hold) and hold.has_dragged }
@@ -65,19 +72,22 @@ fn has_launched_to_bell(station: Station) -> Bool {
 // over the sheet.
 const gentle_speed = 500.0
 
+// In millimeters across the picture. Left of this, the magnet's middle is clear of the sheet.
+const left_of_sheet = 160.0
+
 // A swing by hand counts too, if it began gently, on the far side of the sheet.
 fn has_swung_to_bell(station: Station) -> Bool {
   start = station.run.samples[0]
   station.has_rung()
     and station.flight.is_undisturbed()
-    and start.place.x < 160.0
+    and start.place.x < left_of_sheet
     and start.speed <= gentle_speed
 }
 
 fn is_sparingly_sawn(station: Station) -> Bool {
   piece = station.bench.pieces[0]
   piece.metal == :copper
-    and piece.circuit.sheet.sawn_length() <= 300.0
+    and piece.circuit.sheet.sawn_length() <= 10.0 * F64(sparing_centimeters)
     and station.has_dropped_nothing()
 }
 
@@ -112,19 +122,29 @@ fn times_for(station: Station, metal: Metal, is_sawn: Bool = false) -> List<Timi
   times
 }
 
-// It bounces off the buffer, so it may never be seen right there.
+// In millimeters. The trolley bounces off its buffer, so it may never be seen right there.
+const near_buffer = 6.0
+
 fn is_at_left_buffer(piece: Piece) -> Bool {
-  piece.setup.mount is :trolley(least, _) and piece.travel <= least + 6.0
+  piece.setup.mount is :trolley(least, _) and piece.travel <= least + near_buffer
 }
 
-// The ring has to be near enough to the magnet to feel it.
+// In newtons. A ring that's pushed any less is too far from the magnet to feel it.
+const faintest_push = 0.01
+
 fn is_dragged_aside(ring: Piece) -> Bool {
-  ring.travel.abs().to_degrees() >= 20.0 and ring.force.length() > 0.01
+  ring.degrees() >= F64(ring_degrees) and ring.force.length() > faintest_push
 }
+
+// In millimeters across the picture. A swing has to get from one to the other.
+const left_of_middle_ring = 200.0
+const inside_right_ring = 380.0
 
 fn has_swung_past_rings(station: Station) -> Bool {
   across = station.run.samples.map(sample => sample.place.x)
-  station.flight.is_undisturbed() and across.any(x => x < 200.0) and across.any(x => x > 380.0)
+  station.flight.is_undisturbed()
+    and across.any(x => x < left_of_middle_ring)
+    and across.any(x => x > inside_right_ring)
 }
 
 // A lopsided wheel turns by its own weight, and keeps that speed if it's mended. So this hold has

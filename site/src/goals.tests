@@ -1,3 +1,4 @@
+import math { tau }
 import ./flight { Launch }
 import ./physics/plane { Line, Vector, turned, vector }
 import ./physics/shapes { Spot, line, place_at }
@@ -30,6 +31,10 @@ fn flourish(edit station: Station) {
     station.pull_toward(hub + turned(vector(150.0, 0.0), tau * F64(quarter) / 4.0))
   }
 }
+
+expect Goal.saw_sparingly.text.contains("at most 30 cm sawn")
+expect Goal.swing_a_ring.text.contains("swings out by 20°.")
+expect Goal.spin_the_wheel.text.contains("reaches 120 rpm,")
 
 test "no goal is met just by watching" {
   var station = Station(Experiment.all[each(0..5)])

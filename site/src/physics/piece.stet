@@ -1,4 +1,5 @@
 // A piece of metal on its mount, which a passing magnet stirs and drags along.
+import math { tau }
 import ./circuit { Circuit }
 import ./field
 import ./flow { Flow }
@@ -61,6 +62,10 @@ pub fn Piece.new(take setup: Setup, stock: Stock) -> Piece {
 pub fn Piece.stock(self) -> Stock { Stock { metal: @metal, sheet: @circuit.sheet } }
 pub fn Piece.is_sawn(self) -> Bool { @circuit.sheet.sawn_length() > 0.0 }
 pub fn Piece.pose(self) -> Pose { @setup.mount.pose(@setup.home, @travel) }
+
+// For a piece that turns, how far it is from home and how fast it's going, either way round.
+pub fn Piece.degrees(self) -> F64 { @travel.abs().to_degrees() }
+pub fn Piece.rpm(self) -> F64 { @speed.abs() / tau * 60.0 }
 
 // Whether it's on the same mount as the other, in the same place, and going as fast.
 pub spec fn Piece.moves_like(self, other: Piece) -> Bool {
