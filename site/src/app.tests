@@ -1,7 +1,7 @@
 import test_tabs { BrowserTab, TestColor, css, wait }
 import ./helpers {
   bench, color_at, drag, findings, freeze_a_drop, highlighted, meters, open_lab, point, press_at,
-  sawn, try_out,
+  sawn, trial_status, try_out,
 }
 
 with test_tabs
@@ -14,6 +14,16 @@ test "the copper catches the swinging magnet, and then all is still" {
   expect meters(tab)[1] > 20.0
   wait(12s)
   expect tab.texts(css(".meters dd"))[..3] == ["0 cm/s", "0 A", "0.0 N"]
+}
+
+test "README.md's example runs as it's shown" {
+  set_time_limit(120s)
+  tab = open_lab()
+  try_out(tab, "Swing it")
+  expect trial_status(tab) == "Entry 1: −1.3°"
+  try_out(tab, "Saw for me")
+  expect sawn(tab) == ["151.6 cm sawn"] and trial_status(tab) == "Entry 2: 60.0°"
+  expect tab.has_text(css(".toast"), "Ding!")
 }
 
 test "a slot is sawn when the pointer is let go, and Undo and Mend take it back" {
